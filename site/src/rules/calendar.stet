@@ -1,0 +1,51 @@
+// Days, and the days of the week on which a town holds its market.
+import json { Json }
+
+// A day is a count from 1 January 1970.
+pub type Day = Int
+
+// Monday is 0.
+pub type Weekday = Int where 0 <= it <= 6
+
+pub fn weekday_of(day: Day) -> Weekday {
+  (day.floor_mod(7) + 3) % 7  // Day 0 was a Thursday.
+}
+
+pub data MarketDays is Json { weekdays: List<Weekday> } where not weekdays.is_empty()
+
+pub fn MarketDays.has(self, day: Day) -> Bool { @weekdays.has(weekday_of(day)) }
+
+pub fn MarketDays.first_after(self, day: Day) -> Day {
+  claim day < result <= day + 7 and @has(result)
+  claim every earlier in day + 1..result { not @has(earlier) }
+
+  for next in day + 1..day + 7 {
+    if @has(next) { return next }
+  }
+
+  day + 7
+}
+
+// Returns false, and changes nothing, if that would leave the town with no market day.
+pub fn MarketDays.set(edit self, weekday: Weekday, is_held: Bool) -> ignorable Bool {
+  var weekdays = @weekdays.filter(other => other != weekday)
+  if is_held { weekdays.push(weekday) }
+  if weekdays.is_empty() { return false }
+  @weekdays = weekdays.sorted()
+  true
+}
+
+// A run of days, with both of its ends.
+pub data Period { first: Day, last: Day } where first <= last
+
+pub fn Period.between(a: Day, b: Day) -> Period { Period { first: min(a, b), last: max(a, b) } }
+
+pub fn Period.has(self, day: Day) -> Bool { @first <= day <= @last }
+
+pub fn Period.length(self) -> Int { @last - @first + 1 }
+
+pub fn Period.nearest(self, day: Day) -> Day { day.clamp(@first, @last) }
+
+pub fn Period.overlaps(self, other: Period) -> Bool {
+  @first <= other.last and other.first <= @last
+}

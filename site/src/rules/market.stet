@@ -1,0 +1,87 @@
+// A town's quotes, and which of them a farmer could have heard on a given day.
+import ./calendar { Day, MarketDays }
+import ./money { Bags, Kilos, Price, load_value }
+
+// On `day`, one `measure` of maize, which holds `weight`, sold for `price`.
+pub data Quote { day: Day, price: Price, measure: Text, weight: Kilos }
+
+pub fn Quote.value(self, bags: Bags) -> Int { load_value(bags, @price, @weight) }
+
+// The newest quote that has been heard, if any has.
+pub type News = fresh(Quote) | stale(Quote) | nothing
+
+pub fn News.quote(self) -> Quote? {
+  match self {
+    :fresh(quote) | :stale(quote) => quote
+    :nothing => none
+  }
+}
+
+pub type Market { pub readonly days: MarketDays, pub readonly quotes: List<Quote> }
+  claim every later in 0..@quotes.size {
+    every earlier in 0..later { @quotes[earlier].day < @quotes[later].day }
+  }
+
+// The quotes may be in any order. Of several on one day, the first is kept.
+pub fn Market.new(days: MarketDays, quotes: [Quote]) -> Market {
+  var kept = List<Quote>()
+  for quote in quotes.sorted_by(quote => quote.day) {
+    if kept.is_empty() or kept[kept.size - 1].day < quote.day { kept.push(quote) }
+  }
+
+  Market { days, quotes: kept }
+}
+
+fn Market.newest_by(self, day: Day) -> Quote? {
+  claim (result is none) == (every quote in @quotes { quote.day > day })
+  claim if result is some(newest) {
+    @quotes.has(newest)
+      and newest.day <= day
+      and every quote in @quotes { quote == newest or quote.day < newest.day or quote.day > day }
+  }
+
+  count = @quotes.partition_point(quote => quote.day <= day)
+  if count == 0 { none } else { @quotes[count - 1] }
+}
+
+pub fn Market.quote_on(self, day: Day) -> Quote? {
+  claim (result is none) == (every quote in @quotes { quote.day != day })
+  claim if result is some(quote) { @quotes.has(quote) and quote.day == day }
+
+  quote = try @newest_by(day)
+  if quote.day == day { quote } else { none }
+}
+
+// What's known on `today` by someone who hears each quote `delay` days after it's collected. A
+// quote's age counts from when it was collected, so slow news can be stale as it arrives.
+pub fn Market.news(self, today: Day, delay: Size, shelf_life: Size) -> News {
+  claim (result is :nothing) == (every quote in @quotes { quote.day + delay > today })
+  claim if result.quote() is some(heard) {
+    @quotes.has(heard)
+      and heard.day + delay <= today
+      and every quote in @quotes { quote.day <= heard.day or quote.day + delay > today }
+  }
+
+  claim if result is :fresh(quote) { today - quote.day <= shelf_life }
+  claim if result is :stale(quote) { today - quote.day > shelf_life }
+
+  quote = @newest_by(today - delay) else return :nothing
+  if today - quote.day <= shelf_life { :fresh(quote) } else { :stale(quote) }
+}
+
+// Whether two histories of a market have the same quotes up to the end of `day`.
+pub spec fn agree_until(a: Market, b: Market, day: Day) -> Bool {
+  (every quote in a.quotes { quote.day > day or b.quotes.has(quote) })
+    and (every quote in b.quotes { quote.day > day or a.quotes.has(quote) })
+}
+
+pub proof fn news_ignores_the_unheard(
+  a: Market,
+  b: Market,
+  today: Day,
+  delay: Size,
+  shelf_life: Size,
+) {
+  require agree_until(a, b, today - delay)
+  claim a.news(today, delay, shelf_life) == b.news(today, delay, shelf_life)
+}
