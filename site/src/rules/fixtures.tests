@@ -1,6 +1,7 @@
 import ./calendar { Day, MarketDays, Weekday }
 import ./market { Market, Quote }
-import ./money { Price }
+import ./money { Price, Tariff }
+import ./trip { Farmer, Route }
 
 pub fn by_the_bag(day: Day, price: Price) -> Quote {
   Quote { day, price, measure: "bag", weight: 90 }
@@ -9,3 +10,16 @@ pub fn by_the_bag(day: Day, price: Price) -> Quote {
 pub fn market_of(weekdays: List<Weekday>, prices: [(Day, Price)]) -> Market {
   Market(MarketDays { weekdays }, prices.map(((day, price)) => by_the_bag(day, price)))
 }
+
+// Day 4 is a Monday. Home sells on Mondays, and the other town on Tuesdays and Fridays. It takes a
+// day to get there, and costs 1,000 shillings with two bags.
+pub fn route_with(home_prices: [(Day, Price)], away_prices: [(Day, Price)]) -> Route {
+  Route {
+    home: market_of([0], home_prices),
+    away: market_of([1, 4], away_prices),
+    travel_days: 1,
+    tariff: Tariff { haul_per_bag: 300, cess_per_bag: 50, fare: 300 },
+  }
+}
+
+pub const two_bags = Farmer { bags: 2, news_delay: 1, shelf_life: 7 }

@@ -1,0 +1,100 @@
+// One trip to another town: what the news promised as the farmer left, and what really came of it.
+import json { Json }
+
+import ./calendar { Day }
+import ./market { Market, News, Quote }
+import ./money { Account, Bags, Tariff }
+
+pub type Days = Int where 0 <= it <= 90, "Enter 0 to 90 whole days."
+
+// A farmer sees the home market's prices on the day, and hears other towns' after `news_delay`.
+// A quote that's older than `shelf_life` is stale.
+pub data Farmer is Json { bags: Bags = 10, news_delay: Days = 1, shelf_life: Days = 7 }
+
+pub data Route { home: Market, away: Market, travel_days: Days, tariff: Tariff }
+
+pub data Trip {
+  leaves: Day,
+  arrives: Day,
+  sells: Day,
+  home_news: News,
+  away_news: News,
+  sale: Quote?,
+  promised: Account?,
+  actual: Account?,
+}
+
+// Whether the news says that it pays to go.
+pub fn Trip.is_opportunity(self) -> Bool { @promised is some(account) and account.gain > 0 }
+
+pub fn Route.trip(self, farmer: Farmer, leaves: Day) -> Trip {
+  claim result.leaves == leaves and result.arrives == leaves + @travel_days
+
+  // The load is sold on the first market day after arrival, and no other day's price stands in.
+  claim result.sells > result.arrives and @away.days.has(result.sells)
+  claim every day in result.arrives + 1..result.sells { not @away.days.has(day) }
+  claim (result.sale is none) == (every quote in @away.quotes { quote.day != result.sells })
+  claim if result.sale is some(sale) { @away.quotes.has(sale) and sale.day == result.sells }
+  claim (result.actual is not none) == (result.home_news is :fresh(_) and result.sale is not none)
+  claim if result.home_news is :fresh(here) and result.sale is some(sale) {
+    result.actual is some(actual) and is_account_of(actual, here, sale, farmer.bags, @tariff)
+  }
+
+  // The promise is made of the two towns' fresh news, and of nothing else.
+  claim result.home_news == @home.news(leaves, 0, farmer.shelf_life)
+  claim result.away_news == @away.news(leaves, farmer.news_delay, farmer.shelf_life)
+  claim if result.home_news is :fresh(here) and result.away_news is :fresh(there) {
+    result.promised is some(promised) and is_account_of(promised, here, there, farmer.bags, @tariff)
+  } else {
+    result.promised is none
+  }
+
+  arrives = leaves + @travel_days
+  sells = @away.days.first_after(arrives)
+  home_news = @home.news(leaves, 0, farmer.shelf_life)
+  away_news = @away.news(leaves, farmer.news_delay, farmer.shelf_life)
+  sale = @away.quote_on(sells)
+  promised = compare(if_fresh(home_news), if_fresh(away_news), farmer.bags, @tariff)
+  actual = compare(if_fresh(home_news), sale, farmer.bags, @tariff)
+  Trip { leaves, arrives, sells, home_news, away_news, sale, promised, actual }
+}
+
+fn if_fresh(news: News) -> Quote? {
+  if news is :fresh(quote) { quote } else { none }
+}
+
+fn compare(here: Quote?, there: Quote?, bags: Bags, tariff: Tariff) -> Account? {
+  Account((try there).value(bags), (try here).value(bags), bags, tariff)
+}
+
+spec fn is_account_of(
+  account: Account,
+  here: Quote,
+  there: Quote,
+  bags: Bags,
+  tariff: Tariff,
+) -> Bool {
+  account.proceeds == there.value(bags)
+    and account.home_value == here.value(bags)
+    and account.costs
+      == here.value(bags) + bags * tariff.haul_per_bag + bags * tariff.cess_per_bag + tariff.fare
+}
+
+// No farmer is sent out by old news, or by a price that isn't better than home's.
+pub proof fn stale_quotes_open_nothing(route: Route, farmer: Farmer, day: Day) {
+  require route.trip(farmer, day).is_opportunity()
+  claim any here in route.home.quotes {
+    day - farmer.shelf_life <= here.day <= day and any there in route.away.quotes {
+      day - farmer.shelf_life <= there.day <= day - farmer.news_delay
+        and there.value(farmer.bags) > here.value(farmer.bags)
+    }
+  }
+}
+
+// Whatever is done to the quotes that the farmer hasn't yet heard, the promise stays the same.
+pub proof fn no_hindsight(a: Route, b: Route, farmer: Farmer, day: Day) {
+  require a.tariff == b.tariff
+  require market.agree_until(a.home, b.home, day)
+  require market.agree_until(a.away, b.away, day - farmer.news_delay)
+  claim a.trip(farmer, day).promised == b.trip(farmer, day).promised
+}
