@@ -1,4 +1,5 @@
 import ./calendar { Day, MarketDays, Weekday }
+import ./history { History, Reading }
 import ./market { Market, Quote }
 import ./money { Price, Tariff }
 import ./trip { Farmer, Route }
@@ -23,3 +24,8 @@ pub fn route_with(home_prices: [(Day, Price)], away_prices: [(Day, Price)]) -> R
 }
 
 pub const two_bags = Farmer { bags: 2, news_delay: 1, shelf_life: 7 }
+
+// A history that starts on day 100, from each day's promised and actual gain.
+pub fn history_of(gains: [(Int?, Int?)]) -> History {
+  History { first: 100, readings: gains.map(((promised, actual)) => Reading { promised, actual }) }
+}

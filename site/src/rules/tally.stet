@@ -1,0 +1,77 @@
+// How often a farmer who acted on the news still gained on arrival.
+import ./history { Reading }
+
+pub type Verdict = stayed | gained | lost | unjudged
+
+// A trip that only breaks even didn't gain, so it's counted with those that lost.
+pub fn verdict_of(reading: Reading) -> Verdict {
+  claim (result == :stayed) == (not reading.is_open())
+  claim (result == :gained) == (reading.is_open() and reading.actual is some(gain) and gain > 0)
+  claim (result == :unjudged) == (reading.is_open() and reading.actual is none)
+
+  if not reading.is_open() { return :stayed }
+  gain = reading.actual else return :unjudged
+  if gain > 0 { :gained } else { :lost }
+}
+
+// `promised` and `made` are the total gains of the trips that could be judged.
+pub data Tally {
+  gained: Int = 0,
+  lost: Int = 0,
+  unjudged: Int = 0,
+  promised: Int = 0,
+  made: Int = 0,
+}
+
+pub fn Tally.of(readings: [Reading]) -> Tally {
+  claim result.gained == readings.count(reading => verdict_of(reading) == :gained)
+  claim result.lost == readings.count(reading => verdict_of(reading) == :lost)
+
+  // No trip is dropped, and none is counted twice.
+  claim result.gained + result.lost + result.unjudged
+    == readings.count(reading => reading.is_open())
+
+  var tally = Tally {}
+  for reading in readings {
+    match verdict_of(reading) {
+      :stayed => continue
+      :gained => tally.gained += 1
+      :lost => tally.lost += 1
+      :unjudged => tally.unjudged += 1
+    }
+
+    if reading.promised is some(promised) and reading.actual is some(made) {
+      tally.promised += promised
+      tally.made += made
+    }
+  }
+
+  tally
+}
+
+pub fn Tally.judged(self) -> Int { @gained + @lost }
+
+pub fn Tally.trips(self) -> Int { @judged() + @unjudged }
+
+pub fn Tally.percent_gained(self) -> Int? { percent(@gained, @judged()) }
+
+pub fn Tally.mean_promised(self) -> Int? { rounded_ratio(@promised, @judged()) }
+
+pub fn Tally.mean_made(self) -> Int? { rounded_ratio(@made, @judged()) }
+
+// The nearest whole percentage, except that rounding never turns "nearly always" into 100%, or
+// "hardly ever" into 0%.
+pub fn percent(part: Size, whole: Size) -> Int? {
+  require part <= whole
+  claim (result is none) == (whole == 0)
+  claim if result is some(share) {
+    (share == 100) == (part == whole) and (share == 0) == (part == 0)
+  }
+
+  nearest = try rounded_ratio(100 * part, whole)
+  if 0 < part < whole { nearest.clamp(1, 99) } else { nearest }
+}
+
+fn rounded_ratio(total: Int, count: Size) -> Int? {
+  if count == 0 { none } else { (2 * total + count).floor_div(2 * count) }
+}
