@@ -1,0 +1,30 @@
+import ./fixtures { history_of }
+
+// They last three days, one day and two days.
+fn three_chances() -> List<Chance> {
+  chances_in(history_of([
+    (10, 5), (30, 5), (20, -5), (-1, 5), (40, -5), (none, 0), (50, 5), (60, none),
+  ]))
+}
+
+test "a chance says how it ended" {
+  chances = three_chances()
+  expect chances.map(chance => chance.ending) == [:gap_closed, :went_stale, :still_open]
+  expect chances.map(chance => chance.best_promise) == [30, 40, 60]
+  expect chances.map(chance => chance.tally.gained) == [2, 0, 1]
+}
+
+test "a chance that's still open has no part in the half life" {
+  expect half_life(three_chances()) == 1
+  expect half_life(three_chances()[..1]) == 3
+  expect half_life(three_chances()[2..]) is none
+}
+
+test "a wait counts just the chances that the history follows that far" {
+  chances = three_chances()
+  expect Wait.of(chances, 0) == Wait { days: 0, percent_open: 100, percent_gained: 67 }
+  expect Wait.of(chances, 1) == Wait { days: 1, percent_open: 67, percent_gained: 50 }
+  expect Wait.of(chances, 2) == Wait { days: 2, percent_open: 50, percent_gained: 50 }
+  expect Wait.of(chances, 3) == Wait { days: 3, percent_open: 0, percent_gained: 100 }
+  expect Wait.of(chances, 8) == Wait { days: 8, percent_open: none, percent_gained: none }
+}
