@@ -1,0 +1,91 @@
+// The changes that an analyst can make to a survey. Each names its town, and does nothing if that
+// has gone, as it may have in another tab.
+import unicode
+
+import ../rules/calendar { MarketDays, Weekday, weekday_of }
+import ../rules/money { Charge, Kilos, Price }
+import ./survey { Entry, Measure, QuoteDate, Road, Survey, Town, is_same_name, kilogram, road_key }
+
+// A quote as it arrives, from a file or from the form.
+pub data Report { date: QuoteDate, town: Text, price: Price, measure: Text }
+
+// A report replaces any earlier quote for its town and day. New towns and measures are added, and
+// a new town's market days are guessed from its reports.
+pub fn add_reports(edit survey: Survey, reports: [Report]) {
+  var by_town = Map<Text, List<Report>>()
+  for report in reports {
+    by_town.get_or_insert(unicode.name_key(report.town), []).push(report)
+  }
+
+  for _, group in by_town {
+    place = survey.find_town(group[0].town) else survey.towns.size
+    if place == survey.towns.size {
+      survey.towns.push(Town {
+        name: unicode.trim(group[0].town),
+        market_days: busiest_days(group),
+      })
+    }
+
+    for report in group {
+      measure = adopt_measure(edit survey.measures, report.measure)
+      survey.towns[place].entries[report.date] = Entry { price: report.price, measure }
+    }
+  }
+}
+
+// The weekdays with at least a quarter as many reports as the busiest, so that a stray date doesn't
+// make a market day.
+fn busiest_days(reports: [Report]) -> MarketDays {
+  var counts = Map<Weekday, Int>()
+  for report in reports {
+    counts.get_or_insert(weekday_of(report.date.day_number()), 0) += 1
+  }
+
+  most = counts.values().max() else panic("a new town has a report")
+  counts.retain((_, count) => 4 * count >= most)
+  MarketDays { weekdays: counts.keys().sorted() }
+}
+
+// Returns the survey's own spelling of a measure, which is added if it's new.
+fn adopt_measure(edit measures: List<Measure>, written: Str) -> Text {
+  name = unicode.name_key(written)
+  if name is "kg" | "kgs" | "kilo" | "kilos" | "kilogram" | "kilograms" { return kilogram }
+  if not measures.any(measure => measure.name == name) { measures.push(Measure { name }) }
+  name
+}
+
+pub fn remove_quote(edit survey: Survey, town: Str, date: QuoteDate) {
+  place = survey.find_town(town) else return
+  _ = survey.towns[place].entries.swap_remove(date)
+}
+
+pub fn remove_town(edit survey: Survey, name: Str) {
+  survey.towns.retain(town => town.name != name)
+  survey.roads.retain((ends, _) => ends.0 != name and ends.1 != name)
+}
+
+pub fn set_market_day(edit survey: Survey, town: Str, weekday: Weekday, is_held: Bool) {
+  place = survey.find_town(town) else return
+  survey.towns[place].market_days.set(weekday, is_held)
+}
+
+pub fn set_cess(edit survey: Survey, town: Str, cess: Charge) {
+  place = survey.find_town(town) else return
+  survey.towns[place].cess_per_bag = cess
+}
+
+pub fn set_road(edit survey: Survey, a: Str, b: Str, road: Road) {
+  survey.roads[road_key(a, b)] = road
+}
+
+pub fn set_usual_weight(edit survey: Survey, name: Str, weight: Kilos?) {
+  for edit measure in survey.measures {
+    if measure.name == name { measure.usual_weight = weight }
+  }
+}
+
+pub fn set_local_weight(edit survey: Survey, town: Str, measure: Str, weight: Kilos?) {
+  place = survey.find_town(town) else return
+  edit weights = survey.towns[place].local_weights
+  if weight is some(kilos) { weights[measure] = kilos } else { _ = weights.swap_remove(measure) }
+}

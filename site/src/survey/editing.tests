@@ -1,0 +1,72 @@
+import time
+
+import ../rules/calendar { Period }
+import ../rules/money { Tariff }
+
+// June 2026 begins on a Monday.
+pub fn june(day: Int) -> QuoteDate { time.Date.of(2026, 6, day) else panic("June has that day") }
+
+pub fn report(day: Int, town: Str, price: Price, measure: Str) -> Report {
+  Report { date: june(day), town, price, measure }
+}
+
+fn survey_of(reports: [Report]) -> Survey {
+  var survey = Survey {}
+  add_reports(edit survey, reports)
+  survey
+}
+
+fn bag_prices(survey: Survey, place: Int) -> List<Int> {
+  survey.market(survey.towns[place]).quotes.map(quote => quote.value(1))
+}
+
+test "a town's own weight comes before the usual one, and a quote with neither is set aside" {
+  var survey = survey_of([
+    report(1, "Bomet", 100, "tin"), report(2, "Kisii", 100, "tin"), report(9, "Kisii", 41, "Kilo"),
+  ])
+  expect survey.count_unweighed() == 2
+  expect bag_prices(survey, 1) == [3690]
+
+  set_usual_weight(edit survey, "tin", 2)
+  set_local_weight(edit survey, "Kisii", "tin", 2.5)
+  expect survey.count_unweighed() == 0
+  expect bag_prices(survey, 0) == [4500] and bag_prices(survey, 1) == [3600, 3690]
+
+  set_local_weight(edit survey, "Kisii", "tin", none)
+  expect bag_prices(survey, 1) == [4500, 3690]
+}
+
+test "names are matched however they're typed, and the later of a day's quotes is kept" {
+  survey = survey_of([report(1, " Bomet", 100, "Tin"), report(1, "BOMET ", 110, "tin ")])
+  expect survey.towns.map(town => town.name) == ["Bomet"]
+  expect survey.measures == [Measure { name: "tin" }]
+  expect survey.towns[0].entries.values() == [Entry { price: 110, measure: "tin" }]
+}
+
+test "a stray date doesn't make a market day" {
+  survey = survey_of([29, 8, 15, 22, 1, 4, 11, 6].map(day => report(day, "Bomet", 40, "kg")))
+  expect survey.towns[0].market_days.weekdays == [0, 3]
+  expect survey.span() == Period.between(june(1).day_number(), june(29).day_number())
+}
+
+test "a road is used once it's complete, and goes both ways with the far town's cess" {
+  var survey = survey_of([report(1, "Bomet", 40, "kg"), report(2, "Kisii", 50, "kg")])
+  set_cess(edit survey, "Kisii", 30)
+  set_road(edit survey, "Kisii", "Bomet", Road { travel_days: 1, fare: 500 })
+  expect survey.route(survey.towns[0], survey.towns[1]) is none
+
+  set_road(edit survey, "Kisii", "Bomet", Road { travel_days: 1, haul_per_bag: 200, fare: 500 })
+  expect survey.route(survey.towns[0], survey.towns[1])?.tariff
+    == Tariff { haul_per_bag: 200, cess_per_bag: 30, fare: 500 }
+  expect survey.route(survey.towns[1], survey.towns[0])?.tariff
+    == Tariff { haul_per_bag: 200, cess_per_bag: 0, fare: 500 }
+
+  remove_town(edit survey, "Kisii")
+  expect survey.towns.size == 1 and survey.roads.is_empty()
+}
+
+test "a survey whose last quote is removed has no span" {
+  var survey = survey_of([report(1, "Bomet", 40, "kg")])
+  remove_quote(edit survey, "Bomet", june(1))
+  expect survey.span() is none
+}

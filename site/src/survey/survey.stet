@@ -1,0 +1,98 @@
+// All that the analyst has entered: the towns and their quotes, the measures and the roads.
+import json { Json }
+import time
+import unicode
+
+import ../rules/calendar { MarketDays, Period }
+import ../rules/market { Market, Quote }
+import ../rules/money { Charge, Kilos, Price, Tariff }
+import ../rules/trip { Days, Route }
+
+// The one measure that weighs the same everywhere, and so isn't among a survey's `measures`.
+pub const kilogram = "kg"
+
+// The chart has every day from the first quote to the last, so a mistyped century is refused.
+pub type QuoteDate = time.Date where 1970 <= it.year <= 2099, "Enter a date from 1970 to 2099."
+
+// A quote as it was written down, before its measure is turned into kilograms.
+pub data Entry is Json { price: Price, measure: Text }
+
+pub data Town is Json {
+  key name: Text,
+  market_days: MarketDays,
+  cess_per_bag: Charge = 0,
+  local_weights: Map<Text, Kilos> = Map(),
+  entries: Map<QuoteDate, Entry> = Map(),
+}
+
+pub data Measure is Json { key name: Text, usual_weight: Kilos? = none }
+
+// A blank isn't taken for zero, so a road is used only once all of it has been filled in.
+pub data Road is Json {
+  travel_days: Days? = none,
+  haul_per_bag: Charge? = none,
+  fare: Charge? = none,
+}
+
+pub data Survey is Json {
+  towns: List<Town> = [],
+  measures: List<Measure> = [],
+  roads: Map<(Text, Text), Road> = Map(),
+  has_invented_quotes: Bool = false,
+}
+
+pub fn is_same_name(a: Str, b: Str) -> Bool { a == b or unicode.name_key(a) == unicode.name_key(b) }
+
+pub fn Survey.find_town(self, name: Str) -> Size? {
+  @towns.find_where(town => is_same_name(town.name, name))
+}
+
+// A road is the same in both directions.
+pub fn road_key(a: Str, b: Str) -> (Text, Text) {
+  if a < b { (a, b) } else { (b, a) }
+}
+
+pub fn Survey.road(self, a: Str, b: Str) -> Road { @roads.get(road_key(a, b)) else Road {} }
+
+pub fn Survey.weight(self, town: Town, measure: Str) -> Kilos? {
+  if measure == kilogram { return 1 }
+  if town.local_weights.get(measure) is some(local) { return local }
+  @measures.first_where(it => it.name == measure)?.usual_weight
+}
+
+// This is none while nobody has said what the measure weighs, since a guess could invent a gap.
+pub fn Survey.convert(self, town: Town, date: QuoteDate, entry: Entry) -> Quote? {
+  weight = try @weight(town, entry.measure)
+  Quote { day: date.day_number(), price: entry.price, measure: entry.measure, weight }
+}
+
+pub fn Survey.market(self, town: Town) -> Market {
+  var quotes = List<Quote>()
+  for date, entry in town.entries {
+    if @convert(town, date, entry) is some(quote) { quotes.push(quote) }
+  }
+
+  Market(town.market_days, quotes)
+}
+
+pub fn Survey.route(self, home: Town, away: Town) -> Route? {
+  road = @road(home.name, away.name)
+  travel_days = try road.travel_days
+  tariff = Tariff {
+    haul_per_bag: try road.haul_per_bag,
+    cess_per_bag: away.cess_per_bag,
+    fare: try road.fare,
+  }
+
+  Route { home: @market(home), away: @market(away), travel_days, tariff }
+}
+
+// The days from the first quote to the last.
+pub fn Survey.span(self) -> Period? {
+  days = @towns.flat_map(town => town.entries.map((date, _) => Int(date.day_number())))
+  Period.between(try days.min(), try days.max())
+}
+
+pub fn Survey.count_unweighed(self) -> Int {
+  @towns.sum(town => town.entries.count((_, entry) => @weight(town, entry.measure) is none))
+}
