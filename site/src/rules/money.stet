@@ -4,9 +4,11 @@
 // A load is counted in standard bags, whatever a bag holds in the towns that it goes between.
 pub const kilos_in_bag = 90
 
+pub type Hundredths = Decimal(2)
+
 // The upper limits are far above any real figure, and are there to catch a slip of the keys.
-pub type Price = Decimal(2) where 0.01 <= it <= 1_000_000, "Enter 0.01 to 1,000,000 shillings."
-pub type Kilos = Decimal(2) where 0.1 <= it <= 1000, "Enter 0.1 to 1,000 kilograms."
+pub type Price = Hundredths where 0.01 <= it <= 1_000_000, "Enter 0.01 to 1,000,000 shillings."
+pub type Kilos = Hundredths where 0.1 <= it <= 1000, "Enter 0.1 to 1,000 kilograms."
 pub type Bags = Int where 1 <= it <= 1000, "Enter 1 to 1,000 bags."
 pub type Charge = Int where 0 <= it <= 1_000_000, "Enter 0 to 1,000,000 whole shillings."
 

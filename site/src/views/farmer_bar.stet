@@ -1,0 +1,45 @@
+// Who is asking: the home market, the load, and how news reaches the farmer.
+import ../rules/trip { Farmer }
+import ../state/saved
+import ../state/study
+
+pub view FarmerBar() {
+  <div class="farmer" role="group" aria-label="The farmer">
+    <label>
+      "Home market"
+      <select value={study.home?.name else ""} on.change={saved.set_home(value)}>
+        for town in saved.survey.towns { <option value={town.name}>{town.name}</option> }
+      </select>
+    </label>
+    <label>
+      "Load, in 90 kg bags"
+      <input
+        type="number"
+        min="1"
+        max="1000"
+        value={saved.farmer.bags}
+        on.change={saved.set_farmer(Farmer { ..saved.farmer, bags: value })}
+      />
+    </label>
+    <label>
+      "Days for news to arrive"
+      <input
+        type="number"
+        min="0"
+        max="90"
+        value={saved.farmer.news_delay}
+        on.change={saved.set_farmer(Farmer { ..saved.farmer, news_delay: value })}
+      />
+    </label>
+    <label>
+      "Days a quote stays fresh"
+      <input
+        type="number"
+        min="0"
+        max="90"
+        value={saved.farmer.shelf_life}
+        on.change={saved.set_farmer(Farmer { ..saved.farmer, shelf_life: value })}
+      />
+    </label>
+  </div>
+}
