@@ -1,0 +1,19 @@
+const first_of_june = 20_605  // In 2026
+
+fn labels(days: Int) -> List<Text> {
+  ticks(Period.between(first_of_june, first_of_june + days - 1)).map(tick => tick.label)
+}
+
+test "the dates go from days to years" {
+  expect labels(3) == ["1 Jun", "Tue 2", "Wed 3"]
+  expect labels(20) == ["1 Jun", "8 Jun", "15 Jun"]
+  expect labels(100) == ["Jun", "Jul", "Aug", "Sep"]
+  expect labels(400) == ["Jul", "Oct", "2027", "Apr", "Jul"]
+  expect labels(9000) == ["2030", "2035", "2040", "2045", "2050"]
+}
+
+test "a scale has round ends, and some height even with nothing to show" {
+  expect Scale.holding([-2400, 6100]) == Scale { low: -2500, high: 6500 }
+  expect Scale.holding([]) == Scale { low: 0, high: 5 }
+  expect Scale { low: -100, high: 300 }.depth(0) == 75.0
+}
