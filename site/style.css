@@ -9,12 +9,14 @@
   --maize: light-dark(#e9a800, #f0b92e);
   --maize-mark: light-dark(#ffd75e, #7a5a08);
   --maize-wash: light-dark(#fdf0c2, #3f3414);
+  --stale: light-dark(#e6e8ec, #30333a);
   --gained: light-dark(#0f7562, #4fcbb0);
   --lost: light-dark(#c23f18, #ff8b66);
   --unjudged: light-dark(#a39d90, #807a6e);
 }
 
 body { background: var(--paper) }
+h2 { font-family: var(--font-heading) }
 
 .page { max-width: 92rem; margin: 0 auto; padding: 0 clamp(0.75rem, 2.5vw, 2rem) 3rem }
 
@@ -28,7 +30,7 @@ body { background: var(--paper) }
   border-bottom: 2px solid var(--foreground);
 }
 
-.masthead h1 { display: flex; align-items: center; gap: 0.5rem; font-size: 1.45rem }
+.masthead h1 { display: flex; align-items: center; gap: 0.5rem; margin: 0; font-size: 1.45rem }
 .masthead h1 svg { color: var(--maize) }
 
 .panel { padding: 1rem 1.15rem; border: 1px solid var(--border); border-radius: var(--radius); background: var(--card) }

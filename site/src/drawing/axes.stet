@@ -55,9 +55,9 @@ fn round_step(spread: Int) -> Int {
   claim result >= 1
 
   var step = 10
-  while step * 20 < spread { step *= 10 }
+  while step * 50 < spread { step *= 10 }
 
-  step / 2
+  step
 }
 
 // How far down the lane an amount is, in percent.

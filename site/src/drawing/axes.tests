@@ -13,7 +13,7 @@ test "the dates go from days to years" {
 }
 
 test "a scale has round ends, and some height even with nothing to show" {
-  expect Scale.holding([-2400, 6100]) == Scale { low: -2500, high: 6500 }
-  expect Scale.holding([]) == Scale { low: 0, high: 5 }
+  expect Scale.holding([-2400, 6100]) == Scale { low: -3000, high: 7000 }
+  expect Scale.holding([]) == Scale { low: 0, high: 10 }
   expect Scale { low: -100, high: 300 }.depth(0) == 75.0
 }

@@ -17,6 +17,7 @@ pub data Destination {
 }
 
 pub live span = saved.survey.span()
+pub live markets = saved.survey.towns.map(town => saved.survey.market(town))
 
 // The first town stands in until one is chosen, or if the chosen one has been removed.
 pub live home = saved.survey.towns.get(saved.survey.find_town(saved.home_name) else 0)

@@ -1,5 +1,6 @@
 // The main screen.
 import ../state/study
+import ./chart { Chart }
 import ./farmer_bar { FarmerBar }
 import ./headline { Headline }
 
@@ -10,5 +11,6 @@ pub view Findings() {
   <div class="findings">
     <Headline home={home.name} period={span}/>
     <FarmerBar/>
+    <Chart/>
   </div>
 }

@@ -1,0 +1,38 @@
+.frame { position: relative; margin: 0 0.25rem 0 2.9rem }
+
+.dates { position: relative; height: 1.4rem; overflow: hidden; border-top: 1px solid var(--border) }
+
+.dates span {
+  position: absolute;
+  padding: 0.15rem 0.3rem 0;
+  border-left: 1px solid var(--muted-foreground);
+  background: var(--card);
+  font-size: 0.75rem;
+  white-space: nowrap;
+}
+
+.legend {
+  display: flex;
+  flex-wrap: wrap;
+  gap: 0.15rem 1.1rem;
+  margin: 0.6rem 0 0;
+  padding: 0;
+  font-size: 0.78rem;
+  color: var(--muted-foreground);
+}
+
+.legend li { display: flex; align-items: center; gap: 0.35rem; margin: 0 }
+.legend i { width: 1rem; height: 7px }
+.legend .round { width: 7px; border-radius: 50% }
+.legend .key-gap { height: 1px; background: var(--foreground) }
+.legend .key-open { height: 0.9rem; background: linear-gradient(var(--maize-wash) 50%, var(--maize) 50%) }
+.legend .key-stale { height: 0.9rem; background: var(--stale) }
+.key-gained { background: var(--gained) }
+.key-lost { background: var(--lost) }
+.key-unjudged { background: var(--unjudged) }
+.key-quoted { background: currentColor }
+.key-missed { border: 1px solid }
+
+@media (max-width: 40rem) {
+  .dates:has(span:nth-child(7)) span:nth-child(even) { display: none }
+}

@@ -1,0 +1,46 @@
+// The chart, whose lanes all share one run of days.
+import ../drawing/axes
+import ../state/focus
+import ../state/study
+import ./lanes { GapLane, PriceLane }
+
+pub view Chart() {
+  <section class="panel" aria-label="Chart">
+    <div class="frame">
+      <div class="surface">
+        <Dates/>
+        <PriceLane/>
+        for destination in study.destinations { <GapLane to={destination}/> }
+        <Dates/>
+      </div>
+    </div>
+    <Legend/>
+  </section>
+}
+
+view Dates() {
+  <div class="dates">
+    for tick in axes.ticks(focus.visible) {
+      <span style.left="{100.0 * focus.viewport.edge(tick.day)}%">{tick.label}</span>
+    }
+  </div>
+}
+
+view Legend() {
+  <ul class="legend" aria-label="Key">
+    <li><i class="key-gap"></i>"Gain that the news promised, after costs"</li>
+    <li><i class="key-open"></i>"Worth going"</li>
+    <li><i class="key-stale"></i>"Stale news"</li>
+    <li><i class="key-gained"></i>"Gained on arrival"</li>
+    <li><i class="key-lost"></i>"Didn’t"</li>
+    <li><i class="key-unjudged"></i>"No quote to judge by"</li>
+    if focus.is_close_up {
+      <li><i class="key-gained round"></i><i class="key-lost round"></i>"What each trip made"</li>
+      <li>
+        <i class="key-quoted round"></i>
+        <i class="key-missed round"></i>
+        "Market day, with a quote or without"
+      </li>
+    }
+  </ul>
+}

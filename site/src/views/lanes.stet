@@ -1,0 +1,99 @@
+// The chart's lanes: one with every town's prices, and one with the gap to each destination.
+import ../drawing/axes { Scale }
+import ../drawing/shapes
+import ../rules/history { Reading }
+import ../rules/tally { Verdict, verdict_of }
+import ../state/focus
+import ../state/saved
+import ../state/study { Destination }
+import ../words
+import ./plot { Level, Plot }
+
+const town_colors = 8
+
+pub view PriceLane() {
+  live quotes = study.markets.map(market => shapes.quotes_near(market, focus.visible))
+  live scale = Scale.holding(@quotes.flat_map(near => near.map(quote => quote.value(1))))
+
+  <section class="lane prices" aria-label="Prices">
+    <header>
+      <p><b>"Maize"</b> " KSh per 90 kg"</p>
+      <ul>
+        for place, town in saved.survey.towns {
+          <li class="town-{place % town_colors}" class.home={town.name == study.home?.name}>
+            {town.name}
+          </li>
+        }
+      </ul>
+    </header>
+    <div class="plot">
+      <Plot>
+        for place, town in saved.survey.towns {
+          near = @quotes.get(place) else continue
+          <g class="town-{place % town_colors}" class.home={town.name == study.home?.name}>
+            <path class="price-line" d={shapes.price_line(near, focus.visible, @scale)}/>
+            if focus.is_close_up {
+              <path class="price-dots" d={shapes.price_dots(near, focus.visible, @scale)}/>
+            }
+          </g>
+        }
+      </Plot>
+      for i, amount in [@scale.high, (@scale.low + @scale.high) / 2, @scale.low] key i {
+        <Level scale={@scale} amount={amount} label={amount.with_commas()}/>
+      }
+    </div>
+  </section>
+}
+
+pub view GapLane(to: Destination) {
+  live readings = to.history.during(focus.visible)
+
+  <section class="lane town-{to.place % town_colors}" aria-label="Gap to {to.name}">
+    <header>
+      <p><b class="name">"To {to.name}"</b> " {words.counted(to.route.travel_days, "day")} away"</p>
+    </header>
+    <Gap to={to} readings={@readings}/>
+    <div class="ribbon">
+      <Plot>
+        for verdict in [Verdict.gained, Verdict.lost, Verdict.unjudged] {
+          <path class={verdict.name} d={shapes.bands(@readings, it => verdict_of(it) == verdict)}/>
+        }
+      </Plot>
+    </div>
+    <div class="market-days">
+      if focus.is_close_up {
+        <Plot>
+          missed = shapes.market_days(to.route.away, focus.visible, false)
+          <path class="quoted" d={shapes.market_days(to.route.away, focus.visible, true)}/>
+          <path class="missed" d={missed}/>
+          <path class="hollow" d={missed}/>
+        </Plot>
+      }
+    </div>
+  </section>
+}
+
+view Gap(to: Destination, readings: [Reading]) {
+  live scale = shapes.gap_scale(readings, focus.is_close_up)
+
+  <div class="plot">
+    <Plot>
+      <path class="stale" d={shapes.bands(readings, reading => reading.promised is none)}/>
+      <path class="stretches" d={shapes.shading(to.chances.map(it => it.period), focus.visible)}/>
+      <path class="gap-area" d={shapes.gap_area(readings, @scale)}/>
+      <path class="gap-line" d={shapes.gap_line(readings, @scale)}/>
+      if focus.is_close_up {
+        for verdict in [Verdict.gained, Verdict.lost] {
+          (dots, stems) = shapes.results(readings, verdict, @scale)
+          <path class="stems {verdict.name}" d={stems}/>
+          <path class="results {verdict.name}" d={dots}/>
+        }
+      }
+    </Plot>
+    for i, amount in [@scale.high, 0, @scale.low] key i {
+      // An end that's close to zero goes without, so that the labels don't collide.
+      if i != 1 and (@scale.depth(amount) - @scale.depth(0)).abs() < 16.0 { continue }
+      <Level scale={@scale} amount={amount} label={words.signed(amount)}/>
+    }
+  </div>
+}

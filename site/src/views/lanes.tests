@@ -1,0 +1,51 @@
+import test_tabs { BrowserTab, css }
+
+import ../june { open_june }
+
+with test_tabs
+
+fn path(tab: BrowserTab, lane: Str, shape: Str) -> Text {
+  tab.attribute(css("[aria-label='{lane}'] {shape}"), "d") else panic("a path has a shape")
+}
+
+// The days of June that each band covers, from its first to its last.
+fn days_under(tab: BrowserTab, town: Str, shape: Str) -> List<(Int, Int)> {
+  path(tab, "Gap to {town}", shape).split('M').list().filter_map(band => {
+    (from, some(rest)) = band.cut_text(" 0H") else return none
+    ((try from.to_int()) + 1, try rest.cut('V').0.to_int())
+  })
+}
+
+test "each lane shades the days that were worth going, and grays the stale ones" {
+  tab = open_june()
+  expect days_under(tab, "Kisii", ".stretches") == [(3, 9), (17, 23)]
+  expect days_under(tab, "Kisii", ".stale") == [(1, 2), (24, 29)]
+  expect days_under(tab, "Narok", ".stretches") == [(11, 24)]
+  expect days_under(tab, "Narok", ".stale") == [(1, 3)]
+}
+
+test "the ribbon shows what came of leaving on each of those days" {
+  tab = open_june()
+  expect days_under(tab, "Kisii", ".ribbon .gained") == [(3, 3)]
+  expect days_under(tab, "Kisii", ".ribbon .lost") == [(4, 9)]
+  expect days_under(tab, "Narok", ".ribbon .gained") == [(11, 14)]
+  expect days_under(tab, "Narok", ".ribbon .unjudged") == [(22, 24)]
+}
+
+test "the gap is drawn to the scale beside it" {
+  tab = open_june()
+  expect tab.texts(css("[aria-label='Gap to Narok'] .level")) == ["+5,000", "0", "−2,000"]
+  expect path(tab, "Gap to Narok", ".gap-line") == "M3 82.9H7V97.1H10V7.1H17V45.7H24V84.3H29"
+  expect path(tab, "Gap to Narok", ".results.gained")
+    == "M10.5 45.7h0M11.5 45.7h0M12.5 45.7h0M13.5 45.7h0"
+  expect path(tab, "Gap to Kisii", ".missed") == "M18.5 50h0M22.5 50h0M25.5 50h0"
+}
+
+test "quotes by the tin are drawn as the price of a bag" {
+  tab = open_june()
+  expect tab.texts(css(".prices .level")) == ["4,100", "3,550", "3,000"]
+
+  // These are 3,600, 3,420, 3,240, 3,150 and 4,050.
+  expect path(tab, "Prices", ".town-1 .price-line")
+    == "M1.5 45.5h0L4.5 61.8L8.5 78.2L11.5 86.4L15.5 4.5"
+}
