@@ -22,7 +22,7 @@ const trend = [
 // place the town, in kilometres.
 table Place | title: Str | measure: Str | weight: Kilos | cess: Charge | premium: F64 | swing: F64
     | peak: F64 | east: F64 | north: F64 {
-  kitale  | "Kitale"  | "bag" | 90   | 30 | -350.0 | 330.0 | 170.0 | 0.0   | 0.0
+  kitale  | "Kitale"  | "bag" | 90   | 30 | -270.0 | 330.0 | 170.0 | 0.0   | 0.0
   kisumu  | "Kisumu"  | "tin" | 2    | 40 | -90.0  | 230.0 | 130.0 | -30.0 | -150.0
   nairobi | "Nairobi" | "kg"  | 1    | 70 | 130.0  | 120.0 | 180.0 | 240.0 | -300.0
   kitui   | "Kitui"   | "tin" | 2.25 | 40 | 90.0   | 150.0 | 330.0 | 400.0 | -320.0
@@ -75,9 +75,9 @@ fn make_town(place: Place) -> Town {
 
   var shortage = 0.0, collector_returns = 0
   for day in first_day..=last_day {
-    // A shortage comes suddenly, and fades as traders bring maize in.
-    shortage = 0.92 * shortage + 22.0 * rng.normal()
-    if rng.chance(0.008) { shortage += 300.0 + 700.0 * rng.float() }
+    // A shortage comes suddenly, and fades as traders bring maize in. Kitale grows its own.
+    shortage = 0.87 * shortage + 30.0 * rng.normal()
+    if place != :kitale and rng.chance(0.013) { shortage += 400.0 + 800.0 * rng.float() }
 
     // A collector misses the odd market, and now and then several weeks of them.
     if rng.chance(0.0012) { collector_returns = day + rng.between(18, 45) }
