@@ -81,3 +81,10 @@ pub fn enter(tab: BrowserTab, field: Str, text: Str) {
 
 // The trips that gained, didn't gain and are unjudged, and then the mean promise and result.
 pub fn figures(tab: BrowserTab) -> List<Text> { tab.texts(test_tabs.css(".headline dd")) }
+
+pub const surface = "Gaps by day"
+
+// How many pixels into the chart the middle of a day is, while all of June is in view.
+pub fn x_of(tab: BrowserTab, day: Int) -> F64 {
+  tab.bounding_box(surface).width * (F64(day) - 0.5) / 29.0
+}

@@ -1,7 +1,7 @@
 // How days and amounts are written on the page.
 import time
 
-import ./rules/calendar { Day, weekday_of }
+import ./rules/calendar { Day, Period, weekday_of }
 import ./rules/market { Quote }
 import ./rules/money { Hundredths }
 import ./survey/survey { kilogram }
@@ -21,6 +21,8 @@ pub fn day_and_month(day: Day) -> Text { "{date_of(day).day} {month(day)}" }
 pub fn with_weekday(day: Day) -> Text { "{weekday_names[weekday_of(day)]} {day_and_month(day)}" }
 
 pub fn with_year(day: Day) -> Text { "{day_and_month(day)} {date_of(day).year}" }
+
+pub fn period(days: Period) -> Text { "{with_year(days.first)} to {with_year(days.last)}" }
 
 pub fn counted(count: Int, noun: Str) -> Text {
   if count == 1 { "1 {noun}" } else { "{count.with_commas()} {noun}s" }

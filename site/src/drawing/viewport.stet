@@ -9,7 +9,8 @@ pub fn Viewport.of(period: Period) -> Viewport {
   Viewport { start: F64(period.first), days: F64(period.length()) }
 }
 
-pub fn Viewport.around(period: Period, days: F64) -> Viewport {
+pub fn Viewport.around(period: Period, wanted_days: F64) -> Viewport {
+  days = max(wanted_days, fewest_days)
   Viewport { start: F64(period.first) + (F64(period.length()) - days) / 2.0, days }
 }
 

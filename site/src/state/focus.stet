@@ -4,9 +4,26 @@ import ../drawing/viewport { Viewport }
 import ../rules/calendar { Period }
 import ./study
 
+// This is none while the chart shows everything.
+var zoomed: Viewport? = none
+
 // With no quotes there's no chart, so any day will do.
 pub live span = study.span else Period.between(0, 0)
 
-pub live viewport = Viewport.of(@span)
+pub live viewport = (@zoomed else Viewport.of(@span)).within(@span)
+pub live shows_all = @viewport == Viewport.of(@span)
 pub live visible = @viewport.visible()
 pub live is_close_up = @viewport.is_close_up()
+
+pub fn show_all() { @zoomed = none }
+
+pub fn show(wanted: Viewport) {
+  @zoomed = wanted
+  if @shows_all { show_all() }
+}
+
+pub fn zoom_to(days: F64) { show(Viewport.around(@visible, days)) }
+
+pub fn move(anchor: F64, shift: F64, scale: F64) {
+  show(@viewport.moved(@span, anchor, shift, scale))
+}

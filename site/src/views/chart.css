@@ -1,3 +1,4 @@
+.toolbar { display: flex; flex-wrap: wrap; align-items: center; gap: 0.25rem 0.4rem; margin-bottom: 0.6rem }
 .frame { position: relative; margin: 0 0.25rem 0 2.9rem }
 
 .dates { position: relative; height: 1.4rem; overflow: hidden; border-top: 1px solid var(--border) }

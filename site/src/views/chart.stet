@@ -3,16 +3,22 @@ import ../drawing/axes
 import ../state/focus
 import ../state/study
 import ./lanes { GapLane, PriceLane }
+import ./surface { Surface }
+import ./zoom { Overview, ZoomButtons }
 
 pub view Chart() {
   <section class="panel" aria-label="Chart">
+    <div class="toolbar">
+      <ZoomButtons/>
+    </div>
     <div class="frame">
-      <div class="surface">
+      <Surface>
         <Dates/>
         <PriceLane/>
         for destination in study.destinations { <GapLane to={destination}/> }
         <Dates/>
-      </div>
+      </Surface>
+      <Overview/>
     </div>
     <Legend/>
   </section>

@@ -1,0 +1,62 @@
+import test_tabs { BrowserTab, css }
+
+import ../june { open_june, surface, x_of }
+
+with test_tabs
+
+fn in_view(tab: BrowserTab) -> Text { tab.texts(css(".in-view")).join("") }
+
+test "the buttons zoom in to market days, and out to everything" {
+  tab = open_june()
+  expect tab.is_disabled("Zoom out") and not tab.is_visible("Year")
+  tab.click("Market days")
+  expect in_view(tab) == "8 Jun 2026 to 22 Jun 2026"
+  expect tab.attribute(css(".prices svg"), "viewBox") == "0.5 0 14 100"
+  tab.click("Zoom in")
+  expect tab.is_disabled("Zoom in")
+  tab.click("All")
+  expect in_view(tab) == "1 Jun 2026 to 29 Jun 2026"
+}
+
+test "the slider and the chart follow each other" {
+  tab = open_june()
+  tab.type("First day in view", "20614")
+  expect in_view(tab) == "10 Jun 2026 to 29 Jun 2026"
+  expect tab.attribute(css("[aria-label='Gap to Narok'] .stretches"), "d") == "M1 0H15V100H1Z"
+  tab.press_in(surface, "0")
+  expect tab.value("First day in view") == "20605"
+}
+
+test "a drag moves the chart, as far as its first day" {
+  tab = open_june()
+  tab.click("Market days")
+  tab.point_at(surface, x_of(tab, 1), 60.0)
+  tab.pointer_down()
+  tab.point_at(surface, x_of(tab, 31), 60.0)
+  tab.pointer_up()
+  expect in_view(tab) == "1 Jun 2026 to 14 Jun 2026"
+}
+
+test "a pinch zooms, and one that's interrupted leaves no finger behind" {
+  tab = open_june()
+  tab.finger_down(surface, x_of(tab, 10), 60.0)
+  tab.finger_down(surface, x_of(tab, 20), 60.0, finger: 2)
+  tab.finger_move(surface, x_of(tab, 5), 60.0)
+  tab.finger_move(surface, x_of(tab, 25), 60.0, finger: 2)
+  tab.cancel_touch()
+  expect in_view(tab) == "8 Jun 2026 to 22 Jun 2026"
+
+  tab.finger_down(surface, x_of(tab, 10), 60.0)
+  tab.finger_move(surface, x_of(tab, 20), 60.0)
+  tab.finger_up()
+  expect in_view(tab) == "3 Jun 2026 to 17 Jun 2026"
+}
+
+test "the wheel moves the chart only sideways" {
+  tab = open_june()
+  tab.click("Market days")
+  tab.scroll_by(surface, 0.0, -100.0)
+  expect in_view(tab) == "8 Jun 2026 to 22 Jun 2026"
+  tab.scroll_by(surface, 2000.0, 0.0)
+  expect in_view(tab) == "16 Jun 2026 to 29 Jun 2026"
+}
