@@ -10,6 +10,7 @@
   --maize-mark: light-dark(#ffd75e, #7a5a08);
   --maize-wash: light-dark(#fdf0c2, #3f3414);
   --stale: light-dark(#e6e8ec, #30333a);
+  --cursor: light-dark(#2b3a67, #a9b9ee);
   --gained: light-dark(#0f7562, #4fcbb0);
   --lost: light-dark(#c23f18, #ff8b66);
   --unjudged: light-dark(#a39d90, #807a6e);
@@ -39,3 +40,4 @@ h2 { font-family: var(--font-heading) }
 .note { max-width: 75ch; margin: 0.2rem 0 0.75rem; font-size: 0.85rem; color: var(--muted-foreground) }
 .gained { color: var(--gained) }
 .lost { color: var(--lost) }
+.unjudged { color: var(--unjudged) }

@@ -1,8 +1,10 @@
 // The chart, whose lanes all share one run of days.
 import ../drawing/axes
+import ../state/cursors
 import ../state/focus
 import ../state/study
 import ./lanes { GapLane, PriceLane }
+import ./ruler { Ruler, Veils }
 import ./surface { Surface }
 import ./zoom { Overview, ZoomButtons }
 
@@ -10,13 +12,22 @@ pub view Chart() {
   <section class="panel" aria-label="Chart">
     <div class="toolbar">
       <ZoomButtons/>
+      <button
+        class="small end"
+        disabled={cursors.period == focus.visible}
+        on.click={cursors.enclose(focus.visible)}
+      >
+        "Cursors to this view"
+      </button>
     </div>
     <div class="frame">
+      <Ruler/>
       <Surface>
         <Dates/>
         <PriceLane/>
         for destination in study.destinations { <GapLane to={destination}/> }
         <Dates/>
+        <Veils/>
       </Surface>
       <Overview/>
     </div>

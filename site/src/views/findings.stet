@@ -1,4 +1,5 @@
 // The main screen.
+import ../state/cursors
 import ../state/study
 import ./chart { Chart }
 import ./farmer_bar { FarmerBar }
@@ -6,10 +7,9 @@ import ./headline { Headline }
 
 pub view Findings() {
   home = study.home else return
-  span = study.span else return
 
   <div class="findings">
-    <Headline home={home.name} period={span}/>
+    <Headline home={home.name} period={cursors.period}/>
     <FarmerBar/>
     <Chart/>
   </div>

@@ -2,12 +2,14 @@
 import ../drawing/axes { Scale }
 import ../drawing/shapes
 import ../rules/history { Reading }
-import ../rules/tally { Verdict, verdict_of }
+import ../rules/tally { Tally, Verdict, verdict_of }
+import ../state/cursors
 import ../state/focus
 import ../state/saved
 import ../state/study { Destination }
 import ../words
 import ./plot { Level, Plot }
+import ./score { Score }
 
 const town_colors = 8
 
@@ -51,6 +53,7 @@ pub view GapLane(to: Destination) {
   <section class="lane town-{to.place % town_colors}" aria-label="Gap to {to.name}">
     <header>
       <p><b class="name">"To {to.name}"</b> " {words.counted(to.route.travel_days, "day")} away"</p>
+      <Score tally={Tally.of(to.history.during(cursors.period))}/>
     </header>
     <Gap to={to} readings={@readings}/>
     <div class="ribbon">
