@@ -18,6 +18,7 @@
 
 body { background: var(--paper) }
 h2 { font-family: var(--font-heading) }
+:where(main) :is(h2, p, header) { margin: 0 }
 
 .page { max-width: 92rem; margin: 0 auto; padding: 0 clamp(0.75rem, 2.5vw, 2rem) 3rem }
 

@@ -1,7 +1,7 @@
 // What the analyst is looking at. Each choice is fitted to the quotes as it's read, so it survives
 // any change to them.
 import ../drawing/viewport { Viewport }
-import ../rules/calendar { Period }
+import ../rules/calendar { Day, Period }
 import ./study
 
 // This is none while the chart shows everything.
@@ -22,7 +22,21 @@ pub fn show(wanted: Viewport) {
   if @shows_all { show_all() }
 }
 
-pub fn zoom_to(days: F64) { show(Viewport.around(@visible, days)) }
+// Zooms in on a day if that's in view, and otherwise on the middle of the chart.
+pub fn zoom_to(days: F64, toward: Day) {
+  show(
+    Viewport.around(
+      if @visible.has(toward) { Period.between(toward, toward) } else { @visible },
+      days,
+    )
+  )
+}
+
+pub fn bring_into_view(day: Day) {
+  if not @visible.has(day) {
+    show(Viewport.around(Period.between(day, day), @viewport.days))
+  }
+}
 
 pub fn move(anchor: F64, shift: F64, scale: F64) {
   show(@viewport.moved(@span, anchor, shift, scale))

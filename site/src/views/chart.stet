@@ -3,6 +3,7 @@ import ../drawing/axes
 import ../state/cursors
 import ../state/focus
 import ../state/study
+import ./journey { Departure }
 import ./lanes { GapLane, PriceLane }
 import ./ruler { Ruler, Veils }
 import ./surface { Surface }
@@ -28,6 +29,7 @@ pub view Chart() {
         for destination in study.destinations { <GapLane to={destination}/> }
         <Dates/>
         <Veils/>
+        <Departure/>
       </Surface>
       <Overview/>
     </div>

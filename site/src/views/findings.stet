@@ -4,6 +4,7 @@ import ../state/study
 import ./chart { Chart }
 import ./farmer_bar { FarmerBar }
 import ./headline { Headline }
+import ./ticket { Ticket }
 
 pub view Findings() {
   home = study.home else return
@@ -12,5 +13,6 @@ pub view Findings() {
     <Headline home={home.name} period={cursors.period}/>
     <FarmerBar/>
     <Chart/>
+    <Ticket home={home.name}/>
   </div>
 }

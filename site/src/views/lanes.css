@@ -42,6 +42,6 @@ li::before { content: ""; display: inline-block; width: 0.8em; margin-right: 0.3
 
 .ribbon { height: 8px; margin-top: 2px }
 .ribbon path { fill: currentColor }
-.market-days { height: 12px }
+.market-days { position: relative; height: 14px }
 .market-days path { stroke: var(--town); stroke-width: 7 }
 .market-days .hollow { stroke: var(--card); stroke-width: 4.5 }

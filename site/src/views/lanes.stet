@@ -5,9 +5,11 @@ import ../rules/history { Reading }
 import ../rules/tally { Tally, Verdict, verdict_of }
 import ../state/cursors
 import ../state/focus
+import ../state/pick
 import ../state/saved
 import ../state/study { Destination }
 import ../words
+import ./journey { Journey }
 import ./plot { Level, Plot }
 import ./score { Score }
 
@@ -17,7 +19,7 @@ pub view PriceLane() {
   live quotes = study.markets.map(market => shapes.quotes_near(market, focus.visible))
   live scale = Scale.holding(@quotes.flat_map(near => near.map(quote => quote.value(1))))
 
-  <section class="lane prices" aria-label="Prices">
+  <section class="lane prices" aria-label="Prices" on.pointerenter={pick.enter_lane(none)}>
     <header>
       <p><b>"Maize"</b> " KSh per 90 kg"</p>
       <ul>
@@ -50,10 +52,14 @@ pub view PriceLane() {
 pub view GapLane(to: Destination) {
   live readings = to.history.during(focus.visible)
 
-  <section class="lane town-{to.place % town_colors}" aria-label="Gap to {to.name}">
+  <section
+    class="lane town-{to.place % town_colors}"
+    aria-label="Gap to {to.name}"
+    on.pointerenter={pick.enter_lane(to.name)}
+  >
     <header>
       <p><b class="name">"To {to.name}"</b> " {words.counted(to.route.travel_days, "day")} away"</p>
-      <Score tally={Tally.of(to.history.during(cursors.period))}/>
+      <p><Score tally={Tally.of(to.history.during(cursors.period))}/></p>
     </header>
     <Gap to={to} readings={@readings}/>
     <div class="ribbon">
@@ -72,6 +78,7 @@ pub view GapLane(to: Destination) {
           <path class="hollow" d={missed}/>
         </Plot>
       }
+      if pick.town == to.name { <Journey/> }
     </div>
   </section>
 }

@@ -2,9 +2,26 @@
 import extra/gestures { Motion }
 
 import ../state/focus
+import ../state/pick
 
 pub view Surface(children: view()) {
   var pointers = gestures.Pointers.new()
+
+  fn move(event: PointerEvent) {
+    if @pointers.move(event) is some(motion) {
+      pick.end_preview()
+      follow(motion, event.width)
+    } else if @pointers.count() == 0 {
+      preview(event)
+    }
+  }
+
+  fn lift(event: PointerEvent) {
+    is_tap = @pointers.lift(event)
+    if not is_tap { return }
+    preview(event)
+    pick.keep_preview()
+  }
 
   <div
     class="surface"
@@ -12,14 +29,19 @@ pub view Surface(children: view()) {
     aria-label="Gaps by day"
     tabindex="0"
     on.pointerdown={@pointers.press(event)}
-    on.pointermove={if @pointers.move(event) is some(motion) { follow(motion, event.width) }}
-    on.pointerup={@pointers.lift(event)}
+    on.pointermove={move(event)}
+    on.pointerup={lift(event)}
+    on.pointerleave={pick.end_preview()}
     on.pointercancel={@pointers.cancel(event)}
     on.wheel={turn_wheel(event)}
     on.keydown={press_key(event)}
   >
     children()
   </div>
+}
+
+fn preview(event: PointerEvent) {
+  pick.preview(focus.viewport.day_at(event.x / max(event.width, 1.0)))
 }
 
 fn follow(motion: Motion, width: F64) {

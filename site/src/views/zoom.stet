@@ -5,6 +5,7 @@ import widgets/range_slider { Range }
 import ../drawing/viewport { Viewport }
 import ../rules/calendar { Period }
 import ../state/focus
+import ../state/pick
 import ../words
 
 table Preset  | label: Str    | days: F64 {
@@ -22,7 +23,7 @@ pub view ZoomButtons() {
       <button
         class="small"
         aria-pressed={focus.viewport.days == preset.days}
-        on.click={focus.zoom_to(preset.days)}
+        on.click={focus.zoom_to(preset.days, pick.day)}
       >
         {preset.label}
       </button>
@@ -32,7 +33,7 @@ pub view ZoomButtons() {
     class="small icon ghost"
     aria-label="Zoom out"
     disabled={focus.shows_all}
-    on.click={focus.zoom_to(focus.viewport.days * 2.0)}
+    on.click={focus.zoom_to(focus.viewport.days * 2.0, pick.day)}
   >
     <Icon name={icons.zoom_out}/>
   </button>
@@ -40,7 +41,7 @@ pub view ZoomButtons() {
     class="small icon ghost"
     aria-label="Zoom in"
     disabled={focus.viewport.days <= viewport.fewest_days}
-    on.click={focus.zoom_to(focus.viewport.days / 2.0)}
+    on.click={focus.zoom_to(focus.viewport.days / 2.0, pick.day)}
   >
     <Icon name={icons.zoom_in}/>
   </button>

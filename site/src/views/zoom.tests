@@ -6,11 +6,11 @@ with test_tabs
 
 fn in_view(tab: BrowserTab) -> Text { tab.texts(css(".in-view")).join("") }
 
-test "the buttons zoom in to market days, and out to everything" {
+test "the buttons zoom in on the ticket's day, the 17th, and out to everything" {
   tab = open_june()
   expect tab.is_disabled("Zoom out") and not tab.is_visible("Year")
   tab.click("Market days")
-  expect in_view(tab) == "8 Jun 2026 to 22 Jun 2026"
+  expect in_view(tab) == "10 Jun 2026 to 24 Jun 2026"
   expect tab.attribute(css(".prices svg"), "viewBox") == "0.5 0 14 100"
   tab.click("Zoom in")
   expect tab.is_disabled("Zoom in")
@@ -56,7 +56,7 @@ test "the wheel moves the chart only sideways" {
   tab = open_june()
   tab.click("Market days")
   tab.scroll_by(surface, 0.0, -100.0)
-  expect in_view(tab) == "8 Jun 2026 to 22 Jun 2026"
+  expect in_view(tab) == "10 Jun 2026 to 24 Jun 2026"
   tab.scroll_by(surface, 2000.0, 0.0)
   expect in_view(tab) == "16 Jun 2026 to 29 Jun 2026"
 }

@@ -1,0 +1,25 @@
+// The ticket's trip, as it's marked on the chart.
+import ../state/focus
+import ../state/pick
+import ../words
+
+// A line down every lane, on the day of departure.
+pub view Departure() {
+  place = focus.viewport.middle(pick.day)
+
+  if pick.trip is not none and 0.0 <= place <= 1.0 {
+    <div class="departure" style.left="{100.0 * place}%">
+      <span style.translate="{-100.0 * place}%">{words.with_weekday(pick.day)}</span>
+    </div>
+  }
+}
+
+// A line along the destination's market days, from departure to the sale.
+pub view Journey() {
+  trip = pick.trip else return
+  (from, to) = (focus.viewport.middle(trip.leaves), focus.viewport.middle(trip.sells))
+
+  <div class="track">
+    <div class="journey" style.left="{100.0 * from}%" style.width="{100.0 * (to - from)}%"></div>
+  </div>
+}
