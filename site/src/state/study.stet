@@ -16,6 +16,10 @@ pub data Destination {
   chances: List<Chance>,
 }
 
+pub fn Destination.chances_opening(self, period: Period) -> List<Chance> {
+  @chances.filter(chance => period.has(chance.period.first))
+}
+
 pub live span = saved.survey.span()
 pub live markets = saved.survey.towns.map(town => saved.survey.market(town))
 

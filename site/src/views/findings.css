@@ -5,6 +5,8 @@
   align-items: start;
 }
 
+.details { display: grid; grid-template-columns: minmax(0, 2fr) minmax(0, 3fr); gap: 1.25rem; margin-top: 1.25rem }
+
 @media (max-width: 62rem) {
-  .findings { grid-template-columns: minmax(0, 1fr) }
+  .findings, .details { grid-template-columns: minmax(0, 1fr) }
 }

@@ -2,6 +2,7 @@
 import ../state/cursors
 import ../state/study
 import ./chart { Chart }
+import ./closing { Closing }
 import ./farmer_bar { FarmerBar }
 import ./headline { Headline }
 import ./ticket { Ticket }
@@ -14,5 +15,8 @@ pub view Findings() {
     <FarmerBar/>
     <Chart/>
     <Ticket home={home.name}/>
+  </div>
+  <div class="details">
+    <Closing/>
   </div>
 }
