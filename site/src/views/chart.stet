@@ -10,7 +10,7 @@ import ./surface { Surface }
 import ./zoom { Overview, ZoomButtons }
 
 pub view Chart() {
-  <section class="panel" aria-label="Chart">
+  <section id="chart" class="panel" aria-label="Chart">
     <div class="toolbar">
       <ZoomButtons/>
       <button

@@ -1,6 +1,7 @@
 // The main screen.
 import ../state/cursors
 import ../state/study
+import ./chance_table { ChanceTable }
 import ./chart { Chart }
 import ./closing { Closing }
 import ./farmer_bar { FarmerBar }
@@ -18,5 +19,6 @@ pub view Findings() {
   </div>
   <div class="details">
     <Closing/>
+    <ChanceTable/>
   </div>
 }
