@@ -33,9 +33,12 @@ h2 { font-family: var(--font-heading) }
 }
 
 .masthead h1 { display: flex; align-items: center; gap: 0.5rem; margin: 0; font-size: 1.45rem }
+.masthead [role="tablist"] { margin: 0; border: 0; box-shadow: none }
 .masthead h1 svg { color: var(--maize) }
 
 .panel { padding: 1rem 1.15rem; border: 1px solid var(--border); border-radius: var(--radius); background: var(--card) }
+.panel > header { display: flex; flex-wrap: wrap; align-items: center; justify-content: space-between; gap: 0.5rem; min-height: 2rem }
+.panel > header select { width: auto; max-width: 100% }
 .panel h2 { font-size: 1.25rem }
 .eyebrow { font-size: 0.75rem; font-weight: 700; letter-spacing: 0.06em; text-transform: uppercase; color: var(--primary-text) }
 .note { max-width: 75ch; margin: 0.2rem 0 0.75rem; font-size: 0.85rem; color: var(--muted-foreground) }

@@ -1,12 +1,58 @@
 import icons { Icon }
+import widgets/tabs
+import widgets/tooltips
 
+import ./state/saved
+import ./state/screen { Screen }
 import ./views/findings { Findings }
+import ./views/setup { Setup }
 
 view Page() {
   <div class="page">
-    <header class="masthead">
-      <h1><Icon name={icons.wheat}/>"Worth the Trip to Market"</h1>
-    </header>
-    <main><Findings/></main>
+    <Masthead/>
+    <main>
+      <tabs.Panel id="screens">
+        match screen.current {
+          :findings => <Findings/>
+          :setup => <Setup/>
+        }
+      </tabs.Panel>
+    </main>
+    <tooltips.Tooltips/>
   </div>
+}
+
+view Masthead() {
+  <header class="masthead">
+    <h1><Icon name={icons.wheat}/>"Worth the Trip to Market"</h1>
+    <tabs.Tabs
+      id="screens"
+      aria-label="Screens"
+      items={Screen.all}
+      selected={screen.current}
+      on.select={screen.open(value)}
+    >
+      view label(item) { {item.label} }
+    </tabs.Tabs>
+    <div class="row end">
+      <button
+        class="icon ghost"
+        aria-label="Undo"
+        data-tip="Undo a change to the data"
+        disabled={not saved.can_undo}
+        on.click={saved.undo_change()}
+      >
+        <Icon name={icons.undo_2}/>
+      </button>
+      <button
+        class="icon ghost"
+        aria-label="Redo"
+        data-tip="Redo it"
+        disabled={not saved.can_redo}
+        on.click={saved.redo_change()}
+      >
+        <Icon name={icons.redo_2}/>
+      </button>
+    </div>
+  </header>
 }

@@ -1,6 +1,3 @@
-header { display: flex; flex-wrap: wrap; align-items: center; justify-content: space-between; gap: 0.5rem }
-select { width: auto }
-
 .waits { position: relative; display: flex; height: 15.5rem; margin: 1.5rem 0 1.5rem 2.4rem }
 span { position: absolute; font-size: 0.72rem; color: var(--muted-foreground) }
 .gridline { position: absolute; inset-inline: 0; border-top: 1px solid var(--border) }

@@ -6,5 +6,5 @@
 }
 
 label { gap: 0.15rem; font-size: 0.8rem; color: var(--muted-foreground) }
-input, select { width: 100%; min-width: 0; color: var(--foreground); background-color: var(--card) }
+label > * { width: 100%; min-width: 0; color: var(--foreground); background-color: var(--card) }
 select { font-weight: 700 }

@@ -7,9 +7,7 @@ pub view FarmerBar() {
   <div class="farmer" role="group" aria-label="The farmer">
     <label>
       "Home market"
-      <select value={study.home?.name else ""} on.change={saved.set_home(value)}>
-        for town in saved.survey.towns { <option value={town.name}>{town.name}</option> }
-      </select>
+      <HomeSelect/>
     </label>
     <label>
       "Load, in 90 kg bags"
@@ -42,4 +40,10 @@ pub view FarmerBar() {
       />
     </label>
   </div>
+}
+
+pub view HomeSelect(...select) {
+  <select value={study.home?.name else ""} on.change={saved.set_home(value)} ...>
+    for town in saved.survey.towns { <option value={town.name}>{town.name}</option> }
+  </select>
 }
