@@ -1,11 +1,15 @@
 // The screen where the analyst enters what the quotes themselves don't say.
 import ../state/study
+import ./measures { Measures }
 import ./roads { Roads }
+import ./towns { Towns }
 
 pub view Setup() {
   home = study.home else return
 
   <div class="setup">
     <Roads home={home.name}/>
+    <Measures/>
+    <Towns/>
   </div>
 }

@@ -68,3 +68,47 @@ test "two tabs that edit one road at once keep both changes, and can't undo each
   expect one.value("Days to Narok") == "3" and other.value("Fare to Narok") == "700"
   expect one.is_disabled("Undo")
 }
+
+test "without its own smaller tin, a town is no longer worth the trip" {
+  tab = open_setup()
+  expect tab.value("Kg per tin in Kisii") == "2.00"
+  enter(tab, "Kg per tin in Kisii", "")
+
+  // Only the tin at 90 still beats home, and no quote judges it.
+  expect charted_figures(tab)[..3] == ["4", "7", "10"]
+  expect tab.texts(css(".lane .score"))[0] == "7 unjudged"
+}
+
+test "the usual weight converts every town that has none of its own" {
+  tab = open_setup()
+  enter(tab, "Usual kg per bag", "100")
+  tab.click("Chart")
+  expect tab.texts(css(".prices .level")).last() == "2,700"
+}
+
+test "a new market day is where the load is sold, even if it has no quotes" {
+  tab = open_setup()
+  expect tab.is_disabled("Wed in Narok")
+  tab.click("Sun in Narok")
+  tab.click("Wed in Narok")
+  expect tab.texts(css(".towns td:nth-child(5)")) == ["0", "0", "4"]
+  expect charted_figures(tab)[..3] == ["1", "6", "21"]
+}
+
+test "cess is paid where the load is sold" {
+  tab = open_setup()
+  enter(tab, "Cess in Bomet", "500")
+  enter(tab, "Cess in Kisii", "55")
+  tab.click("Chart")
+  expect tab.texts(css(".line-cess td"))[0] == "550"
+}
+
+test "when home is removed, the next town takes its place" {
+  tab = open_setup()
+  tab.click("Remove Bomet")
+  tab.click("Cancel")
+  expect tab.value("Home market") == "Bomet"
+  tab.click("Remove Bomet")
+  tab.click("Remove")
+  expect tab.value("Home market") == "Kisii"
+}
