@@ -1,11 +1,13 @@
 import icons { Icon }
 import widgets/dialog
 import widgets/tabs
+import widgets/toasts
 import widgets/tooltips
 
 import ./state/saved
 import ./state/screen { Screen }
 import ./views/findings { Findings }
+import ./views/quotes { Quotes }
 import ./views/setup { Setup }
 
 view Page() {
@@ -16,10 +18,12 @@ view Page() {
         match screen.current {
           :findings => <Findings/>
           :setup => <Setup/>
+          :quotes => <Quotes/>
         }
       </tabs.Panel>
     </main>
     <dialog.ConfirmDialog/>
+    <toasts.ToastList/>
     <tooltips.Tooltips/>
   </div>
 }

@@ -3,6 +3,7 @@
 pub table Screen | label: Str {
   findings       | "Chart"
   setup          | "Roads and measures"
+  quotes         | "Quotes"
 }
 
 pub var current = Screen.findings

@@ -47,6 +47,10 @@ pub fn Survey.find_town(self, name: Str) -> Size? {
   @towns.find_where(town => is_same_name(town.name, name))
 }
 
+pub fn Survey.has_quote(self, town: Str, date: QuoteDate) -> Bool {
+  @find_town(town) is some(place) and @towns[place].entries.has(date)
+}
+
 // A road is the same in both directions.
 pub fn road_key(a: Str, b: Str) -> (Text, Text) {
   if a < b { (a, b) } else { (b, a) }

@@ -33,7 +33,7 @@ const columns = [
   data_table.column("town", "Town"),
   data_table.column("market_days", "Market days", has_data: false),
   data_table.column("cess", "Cess, KSh a bag", sortable: false),
-  data_table.column("quotes", "Quotes"),
+  data_table.column("quotes", "Quotes collected"),
   data_table.column("off_days", "Not on a market day"),
   data_table.actions_column("Remove"),
 ]
