@@ -8,6 +8,7 @@ import ../state/saved
 import ../survey/editing
 import ../survey/survey { QuoteDate, Survey, Town }
 import ../words
+import ./files { FilePanel }
 import ./quote_form { QuoteForm }
 
 data Row is fields.Fields {
@@ -46,6 +47,7 @@ const columns = [
 pub view Quotes() {
   <div class="quotes">
     <div class="stack">
+      <FilePanel/>
       <QuoteForm/>
     </div>
     <section class="panel"><QuoteTable/></section>

@@ -1,0 +1,124 @@
+// Bringing quotes in from a file, taking them out again, and starting over.
+import icons { Icon }
+import uploads
+import widgets/dialog
+
+import ../state/saved
+import ../state/screen
+import ../survey/editing
+import ../survey/quote_file { Contents }
+import ../survey/sample
+import ../survey/survey { Survey }
+import ../words
+
+const most_rows_explained = 5
+
+pub view FilePanel() {
+  var pending: Contents? = none
+  var problem = ""
+
+  action open_file(files: List<File>) {
+    restart if running
+
+    @problem = ""
+    [file] = files else return refuse("Open one file at a time.")
+    text = await Files.read_text(file) else return refuse("That file isn’t UTF-8 text.")
+    @pending = quote_file.read(text) catch mistake { return refuse(mistake.message) }
+  }
+
+  fn refuse(reason: Str) { @problem = reason }
+
+  <uploads.DropZone class="panel files" on.files={open_file(value)}>
+    <h2>"Bring your own quotes"</h2>
+    <p class="note">"Open or drop a CSV file like this one. It stays in your browser."</p>
+    <pre>
+      "date,town,price,measure\n2026-06-01,Bomet,3000,bag\n2026-06-02,Kisii,80,tin\n2026-06-03,Narok,38.50,kg"
+    </pre>
+    <div class="row">
+      <uploads.FileButton
+        class="primary"
+        accept=".csv,.tsv,.txt"
+        multiple={false}
+        on.files={open_file(value)}
+      >
+        <Icon name={icons.upload}/>"Open a file"
+      </uploads.FileButton>
+      <button on.click={download()}><Icon name={icons.download}/>"Save quotes"</button>
+    </div>
+    if @problem != "" { <p class="lost" role="alert">{@problem}</p> }
+    <div class="row">
+      <button class="link" on.click={start_over("Clear everything?", Survey {})}>
+        "Clear everything"
+      </button>
+      <button class="link" on.click={start_over("Load the sample?", sample.make_survey())}>
+        "Load the sample"
+      </button>
+    </div>
+  </uploads.DropZone>
+  if @pending is some(contents) {
+    <Preview contents={contents} on.close={@pending = none}/>
+  }
+}
+
+view Preview(contents: Contents, on.close) {
+  live replaced = contents.reports.count(it => saved.survey.has_quote(it.town, it.date))
+
+  fn add() {
+    reports = contents.reports
+    saved.change(it => editing.add_reports(edit it, reports))
+    screen.open_whole_chart()
+  }
+
+  fn start_afresh() {
+    var fresh = Survey {}
+    editing.add_reports(edit fresh, contents.reports)
+    saved.change(it => it = copy fresh)
+    screen.open_whole_chart()
+  }
+
+  <dialog.Dialog aria-label="The file’s quotes" on.close={on.close()}>
+    <div class="stack">
+      <h2>"{words.counted(contents.reports.size, "quote")} found"</h2>
+      if not contents.skipped.is_empty() {
+        <p class="lost">"{words.counted(contents.skipped.size, "row")} will be skipped."</p>
+        <ul>
+          for (row, mistake) in contents.skipped[..min(contents.skipped.size, most_rows_explained)]
+              key row {
+            <li>"Row {row}: {mistake.message}"</li>
+          }
+        </ul>
+      }
+      if contents.repeats > 0 {
+        <p>
+          "A town has one quote a day, so {words.counted(contents.repeats, "row")} will give way to a later one."
+        </p>
+      }
+      if @replaced > 0 {
+        <p>"Adding replaces what’s here for {words.counted(@replaced, "row")}."</p>
+      }
+      <p class="muted">"A new survey drops the quotes, measures and roads that are here now."</p>
+      <div class="row">
+        <button class="primary" disabled={contents.reports.is_empty()} on.click={start_afresh()}>
+          "Start a new survey"
+        </button>
+        <button disabled={contents.reports.is_empty()} on.click={add()}>"Add to this one"</button>
+        <button class="ghost" autofocus on.click={on.close()}>"Cancel"</button>
+      </div>
+    </div>
+  </dialog.Dialog>
+}
+
+fn download() {
+  name = if saved.survey.has_invented_quotes { "invented-quotes.csv" } else { "quotes.csv" }
+  Files.download(Files.from_bytes(name, "text/csv", quote_file.write(saved.survey)))
+}
+
+action start_over(question: Text, replacement: Survey) {
+  skip if running
+
+  detail = "This drops the quotes, measures and roads that are here now."
+  if await dialog.confirm(question, detail, accept: "Go ahead", is_destructive: true) {
+    saved.change(it => it = copy replacement)
+    screen.forget_zoom_and_cursors()
+  }
+}

@@ -1,0 +1,72 @@
+import test_tabs { BrowserTab, css }
+
+import ../june { figures, open_june }
+
+with test_tabs
+
+const july =
+  "date,town,price,measure\n2026-07-01,Narok,50,kg\n2026-06-17,narok,30,kg\nJuly,Narok,1,kg"
+
+fn drop_file(tab: BrowserTab, text: Str) {
+  tab.click("Quotes")
+  tab.add_file("prices.csv", "text/csv", text.bytes)
+  tab.drop_files(css(".files"), ["prices.csv"])
+}
+
+test "a file is described before anything changes" {
+  tab = open_june()
+  drop_file(tab, july)
+  expect tab.is_visible("2 quotes found") and tab.is_visible("1 row will be skipped.")
+  expect tab.has_text(css("dialog li"), "Row 4: The date")
+  expect tab.is_visible("Adding replaces what’s here for 1 row.")
+  tab.click("Cancel")
+  expect tab.is_disabled("Undo")
+}
+
+test "added quotes join the survey, and the chart opens on all of it" {
+  tab = open_june()
+  tab.click("Market days")
+  tab.click("Cursors to this view")
+  drop_file(tab, july)
+  tab.click("Add to this one")
+  expect tab.texts(css(".in-view")) == ["1 Jun 2026 to 1 Jul 2026"]
+
+  // Narok is now open only from the 11th to the 17th, and every trip there loses.
+  expect figures(tab)[..3] == ["1", "13", "7"]
+}
+
+test "a new survey has just the file's quotes, until that's undone" {
+  tab = open_june()
+  drop_file(tab, july)
+  tab.click("Start a new survey")
+  tab.click("Quotes")
+  tab.click("Save quotes")
+  expect tab.downloads()[0].text().lines()[1..]
+    == ["2026-06-17,Narok,30.00,kg", "2026-07-01,Narok,50.00,kg"]
+  tab.click("Undo")
+  expect tab.count(css("tbody tr")) == 14
+}
+
+test "a file that isn't quotes is refused with a reason" {
+  tab = open_june()
+  drop_file(tab, "Dear Wanjiru,")
+  expect tab.is_visible("The first row has to name the columns date, town, price and measure.")
+}
+
+test "a file with no usable row can't wipe the survey" {
+  tab = open_june()
+  drop_file(tab, "date,town,price,measure")
+  expect tab.is_disabled("Start a new survey")
+}
+
+test "the survey can be cleared, and the sample brought back" {
+  tab = open_june()
+  tab.click("Quotes")
+  tab.click("Clear everything")
+  tab.click("Go ahead")
+  expect tab.is_visible("There are no quotes yet.")
+  tab.click("Load the sample")
+  tab.click("Go ahead")
+  tab.click("Save quotes")
+  expect tab.downloads()[0].name == "invented-quotes.csv"
+}
