@@ -6,7 +6,9 @@ import widgets/tooltips
 
 import ./state/saved
 import ./state/screen { Screen }
+import ./state/study
 import ./views/findings { Findings }
+import ./views/notices { NoQuotes, SampleBadge }
 import ./views/quotes { Quotes }
 import ./views/setup { Setup }
 
@@ -15,10 +17,11 @@ view Page() {
     <Masthead/>
     <main>
       <tabs.Panel id="screens">
-        match screen.current {
-          :findings => <Findings/>
-          :setup => <Setup/>
-          :quotes => <Quotes/>
+        match (screen.current, study.home?.name) {
+          (:quotes, _) => <Quotes/>
+          (:setup, some(home)) => <Setup home={home}/>
+          (:findings, some(home)) if study.span is not none => <Findings home={home}/>
+          else => <NoQuotes/>
         }
       </tabs.Panel>
     </main>
@@ -41,6 +44,7 @@ view Masthead() {
       view label(item) { {item.label} }
     </tabs.Tabs>
     <div class="row end">
+      <SampleBadge/>
       <button
         class="icon ghost"
         aria-label="Undo"

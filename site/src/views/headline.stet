@@ -13,6 +13,8 @@ pub view Headline(home: Str, period: Period) {
         "Acting on the news still gained " <strong>"{share}%"</strong> " of the time."
       } else if @tally.trips() > 0 {
         "The news said go, but no trip can be judged."
+      } else if study.destinations.is_empty() {
+        "There’s nowhere to go yet."
       } else {
         "The news never said go."
       }

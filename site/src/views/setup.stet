@@ -4,11 +4,9 @@ import ./measures { Measures }
 import ./roads { Roads }
 import ./towns { Towns }
 
-pub view Setup() {
-  home = study.home else return
-
+pub view Setup(home: Str) {
   <div class="setup">
-    <Roads home={home.name}/>
+    <Roads home={home}/>
     <Measures/>
     <Towns/>
   </div>

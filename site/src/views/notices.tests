@@ -1,0 +1,45 @@
+import test_tabs { css, open_tab }
+
+import ../june { enter, figures, june_survey, open_june, open_with }
+import ../survey/quote_file
+import ../survey/survey { Survey }
+
+with test_tabs
+
+test "the notices lead an analyst from an empty page to a full chart" {
+  tab = open_with(Survey {})
+  tab.click("Add quotes")
+  tab.add_file("june.csv", "text/csv", quote_file.write(june_survey()).bytes)
+  tab.drop_files(css(".files"), ["june.csv"])
+  tab.click("Start a new survey")
+  expect tab.texts(css(".alert span")) == [
+    "10 quotes can’t be converted, for want of a measure’s weight.",
+    "There’s no complete road from Bomet to Kisii, Narok.",
+  ]
+  expect tab.texts(css(".headline h2")) == ["There’s nowhere to go yet."]
+
+  tab.click("Enter the weights")
+  for (field, text) in [
+    ("Usual kg per bag", "90"), ("Kg per tin in Kisii", "2"), ("Cess in Kisii", "40"),
+    ("Days to Kisii", "1"), ("Hauling to Kisii", "200"), ("Fare to Kisii", "600"),
+    ("Days to Narok", "2"), ("Hauling to Narok", "400"), ("Fare to Narok", "1000"),
+  ] {
+    enter(tab, field, text)
+  }
+
+  tab.click("Chart")
+  expect tab.count(css(".alert")) == 0
+  expect figures(tab) == ["5", "13", "10", "+2,806", "−294"]
+}
+
+test "news that's always stale is pointed out" {
+  tab = open_june()
+  enter(tab, "Days for news to arrive", "8")
+  expect tab.is_visible("News this slow is always stale by the time it arrives.")
+  expect figures(tab)[..3] == ["0", "0", "0"]
+}
+
+test "only the sample is marked as invented" {
+  expect open_tab("/").is_visible("Invented sample prices")
+  expect not open_june().is_visible("Invented sample prices")
+}
