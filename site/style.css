@@ -6,7 +6,7 @@
   --font-heading: "Iowan Old Style", "Palatino Linotype", Georgia, "Liberation Serif", serif;
   --radius: 8px;
   --paper: light-dark(#faf6ec, #17140f);
-  --maize: light-dark(#e9a800, #f0b92e);
+  --maize: light-dark(#f0b323, #a87812);
   --maize-mark: light-dark(#ffd75e, #7a5a08);
   --maize-wash: light-dark(#fdf0c2, #3f3414);
   --stale: light-dark(#e6e8ec, #30333a);
@@ -36,7 +36,7 @@ h2 { font-family: var(--font-heading) }
 .masthead [role="tablist"] { margin: 0; border: 0; box-shadow: none }
 .masthead h1 svg { color: var(--maize) }
 
-.panel { padding: 1rem 1.15rem; border: 1px solid var(--border); border-radius: var(--radius); background: var(--card) }
+.panel { --background: var(--card); padding: 1rem 1.15rem; border: 1px solid var(--border); border-radius: var(--radius); background: var(--card) }
 .panel > header { display: flex; flex-wrap: wrap; align-items: center; justify-content: space-between; gap: 0.5rem; min-height: 2rem }
 .panel > header select { width: auto; max-width: 100% }
 .panel h2 { font-size: 1.25rem }

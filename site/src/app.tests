@@ -54,3 +54,17 @@ test "a load that makes no sense changes nothing" {
   expect figures(tab) == ["5", "13", "10", "+2,806", "−294"]
   expect tab.value("Load, in 90 kg bags") == "10"
 }
+
+test "every screen fits a phone" {
+  tab = open_june()
+  tab.resize(360, 800)
+  for name in ["Chart", "Roads and measures", "Quotes"] {
+    tab.click(name)
+    expect not tab.overflows_horizontally(css("html"))
+  }
+}
+
+test "clicking and typing at random breaks nothing" {
+  set_time_limit(120s)
+  open_june().run_random_steps(80)
+}

@@ -57,7 +57,7 @@ pub view ChanceTable() {
   )
 
   <section class="panel chances">
-    <h2>"Every chance"</h2>
+    <header><h2>"Every chance"</h2></header>
     <p class="note">"Choose one to see it on the chart."</p>
     <data_table.Table
       table={@table}
@@ -81,7 +81,7 @@ pub view ChanceTable() {
         }
       }
     </data_table.Table>
-    <data_table.Footer table={@table}/>
+    <data_table.Footer table={@table} style.margin-top="0.6rem"/>
   </section>
 }
 

@@ -1,4 +1,4 @@
-.waits { position: relative; display: flex; height: 15.5rem; margin: 1.5rem 0 1.5rem 2.4rem }
+.waits { position: relative; display: flex; height: 18.5rem; margin: 1.5rem 0 1.5rem 2.4rem }
 span { position: absolute; font-size: 0.72rem; color: var(--muted-foreground) }
 .gridline { position: absolute; inset-inline: 0; border-top: 1px solid var(--border) }
 .gridline span { right: calc(100% + 0.4rem); translate: 0 -55% }

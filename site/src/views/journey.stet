@@ -21,5 +21,11 @@ pub view Journey() {
 
   <div class="track">
     <div class="journey" style.left="{100.0 * from}%" style.width="{100.0 * (to - from)}%"></div>
+    if focus.visible.has(trip.leaves) {
+      <span class="gist" style.left="{100.0 * from}%" style.translate="{-100.0 * from}%">
+        "Promised {words.signed_or_dash(trip.promised?.gain)}, "
+        "on arrival {words.signed_or_dash(trip.actual?.gain)}"
+      </span>
+    }
   </div>
 }

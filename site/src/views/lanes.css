@@ -45,3 +45,9 @@ li::before { content: ""; display: inline-block; width: 0.8em; margin-right: 0.3
 .market-days { position: relative; height: 14px }
 .market-days path { stroke: var(--town); stroke-width: 7 }
 .market-days .hollow { stroke: var(--card); stroke-width: 4.5 }
+
+/* A header that could wrap would make the lanes jump as the cursors move. */
+@media (max-width: 40rem) {
+  header { padding-inline: 0; column-gap: 0.25rem }
+  .distance { display: none }
+}

@@ -58,7 +58,11 @@ pub view GapLane(to: Destination) {
     on.pointerenter={pick.enter_lane(to.name)}
   >
     <header>
-      <p><b class="name">"To {to.name}"</b> " {words.counted(to.route.travel_days, "day")} away"</p>
+      <p>
+        <b class="name">"To {to.name}"</b> <span class="distance">
+          " {words.counted(to.route.travel_days, "day")} away · KSh on the load"
+        </span>
+      </p>
       <p><Score tally={Tally.of(to.history.during(cursors.period))}/></p>
     </header>
     <Gap to={to} readings={@readings}/>

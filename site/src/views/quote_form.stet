@@ -30,7 +30,7 @@ pub view QuoteForm() {
   <form class="panel" on.submit={submit()}>
     <h2>"Add a quote"</h2>
     <label>"Date" <input type="date" value={edit @date}/></label>
-    <NameField label="Market" text={edit @town} known={saved.survey.towns.map(it => it.name)}/>
+    <NameField label="Market town" text={edit @town} known={saved.survey.towns.map(it => it.name)}/>
     <label>"Price, KSh" <input inputmode="decimal" value={edit @price}/></label>
     <NameField
       label="Per"

@@ -8,7 +8,7 @@ fn add_quote(date: Str, town: Str, price: Str, measure: Str) -> BrowserTab {
   tab = open_june()
   tab.click("Quotes")
   tab.type("Date", date)
-  tab.type("Market", town)
+  tab.type("Market town", town)
   tab.type("Per", measure)
   tab.type("Price, KSh", price)
   tab.click("Add quote")

@@ -29,6 +29,7 @@
 }
 
 .grip.first { translate: -100%; border-radius: 6px 0 0 6px }
+.grip.off-chart { border: 1px solid; background: var(--card); color: var(--cursor) }
 
 /* This gives a finger more to aim at. */
 .grip::after { content: ""; position: absolute; inset: -0.5rem -0.25rem }

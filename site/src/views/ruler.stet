@@ -63,20 +63,29 @@ pub view Ruler() {
 }
 
 view Grip(cursor: Cursor, ...div) {
+  day = cursors.day_of(cursor)
+
   <div
     class="grip {cursor.name}"
+    class.off-chart={not focus.visible.has(day)}
     style.left="{100.0 * place_of(cursor)}%"
     role="slider"
     tabindex="0"
     aria-label={cursor.label}
     aria-valuemin={focus.span.first}
     aria-valuemax={focus.span.last}
-    aria-valuenow={cursors.day_of(cursor)}
-    aria-valuetext={words.with_year(cursors.day_of(cursor))}
+    aria-valuenow={day}
+    aria-valuetext={words.with_year(day)}
     on.keydown={nudge(cursor, event)}
     ...
   >
-    <Icon name={icons.grip_vertical}/>
+    if day < focus.visible.first {
+      <Icon name={icons.chevrons_left}/>
+    } else if day > focus.visible.last {
+      <Icon name={icons.chevrons_right}/>
+    } else {
+      <Icon name={icons.grip_vertical}/>
+    }
   </div>
 }
 

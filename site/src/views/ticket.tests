@@ -76,10 +76,12 @@ test "pointing previews a trip, and a click keeps it" {
 
 test "a tap picks a trip, and a swipe doesn't" {
   tab = open_june()
+  tab.resize(390, 1600)
   tab.finger_down(lane_of("Narok"), x_of(tab, 12), 50.0)
   tab.finger_up()
   tab.finger_down(lane_of("Kisii"), x_of(tab, 3), 50.0)
   tab.finger_move(lane_of("Kisii"), x_of(tab, 9), 50.0)
   tab.finger_up()
   expect tab.value("Destination") == "Narok" and tab.texts(css(".ticket h2")) == ["12 Jun 2026"]
+  expect tab.is_visible("Promised +4,500, on arrival +1,800")
 }
