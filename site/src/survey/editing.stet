@@ -31,6 +31,8 @@ pub fn add_reports(edit survey: Survey, reports: [Report]) {
       survey.towns[place].entries[report.date] = Entry { price: report.price, measure }
     }
   }
+
+  drop_idle_measures(edit survey)
 }
 
 // The weekdays with at least a quarter as many reports as the busiest, so that a stray date doesn't
@@ -54,14 +56,27 @@ fn adopt_measure(edit measures: List<Measure>, written: Str) -> Text {
   name
 }
 
+// A mistyped measure goes with its last quote, but one that has been weighed is kept.
+fn drop_idle_measures(edit survey: Survey) {
+  var in_use = Set<Text>()
+  for town in survey.towns {
+    for name, _ in town.local_weights { in_use.add(name) }
+    for _, entry in town.entries { in_use.add(entry.measure) }
+  }
+
+  survey.measures.retain(it => it.usual_weight is not none or in_use.has(it.name))
+}
+
 pub fn remove_quote(edit survey: Survey, town: Str, date: QuoteDate) {
   place = survey.find_town(town) else return
   _ = survey.towns[place].entries.swap_remove(date)
+  drop_idle_measures(edit survey)
 }
 
 pub fn remove_town(edit survey: Survey, name: Str) {
   survey.towns.retain(town => town.name != name)
   survey.roads.retain((ends, _) => ends.0 != name and ends.1 != name)
+  drop_idle_measures(edit survey)
 }
 
 pub fn set_market_day(edit survey: Survey, town: Str, weekday: Weekday, is_held: Bool) {

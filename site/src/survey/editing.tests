@@ -4,9 +4,9 @@ import ../rules/calendar { Period }
 import ../rules/money { Tariff }
 
 // June 2026 begins on a Monday.
-pub fn june(day: Int) -> QuoteDate { time.Date.of(2026, 6, day) else panic("June has that day") }
+fn june(day: Int) -> QuoteDate { time.Date.of(2026, 6, day) else panic("June has that day") }
 
-pub fn report(day: Int, town: Str, price: Price, measure: Str) -> Report {
+fn report(day: Int, town: Str, price: Price, measure: Str) -> Report {
   Report { date: june(day), town, price, measure }
 }
 
@@ -69,4 +69,14 @@ test "a survey whose last quote is removed has no span" {
   var survey = survey_of([report(1, "Bomet", 40, "kg")])
   remove_quote(edit survey, "Bomet", june(1))
   expect survey.span() is none
+}
+
+test "a measure that has no quotes left is dropped, unless it has a weight" {
+  var survey = survey_of([report(1, "Bomet", 90, "tni"), report(2, "Bomet", 90, "bga")])
+  add_reports(edit survey, [report(1, "Bomet", 90, "tin")])
+  expect survey.measures.map(it => it.name) == ["bga", "tin"]
+
+  set_local_weight(edit survey, "Bomet", "tin", 2)
+  for day in 1..=2 { remove_quote(edit survey, "Bomet", june(day)) }
+  expect survey.measures.map(it => it.name) == ["tin"]
 }
