@@ -16,6 +16,7 @@ live survey_slot = storage.slot("survey", sample.make_survey(), on.outside_chang
 live choices = storage.slot("choices", Choices {})
 
 pub live survey = @survey_slot.value
+pub live is_unreadable = @survey_slot.is_unreadable
 pub live farmer = @choices.value.farmer
 pub live home_name = @choices.value.home
 

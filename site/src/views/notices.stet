@@ -9,6 +9,11 @@ pub view Notices(home: Str) {
   live roadless =
     study.other_towns.filter(name => not study.destinations.any(to => to.name == name))
 
+  if saved.is_unreadable {
+    <p class="alert danger">
+      <span>"The saved survey couldn’t be read, so this is the sample."</span>
+    </p>
+  }
   if @unweighed > 0 {
     <p class="alert warning">
       <span>

@@ -43,3 +43,18 @@ test "only the sample is marked as invented" {
   expect open_tab("/").is_visible("Invented sample prices")
   expect not open_june().is_visible("Invented sample prices")
 }
+
+test "a damaged survey isn't quietly swapped for the sample" {
+  tab = open_june()
+  tab.store(:local, "survey", "not JSON")
+  tab.reload()
+  expect tab.is_visible("The saved survey couldn’t be read, so this is the sample.")
+}
+
+test "a change that can't be saved is reported" {
+  tab = open_june()
+  tab.click("Roads and measures")
+  tab.set_storage_full(true)
+  enter(tab, "Fare to Narok", "20")
+  expect tab.has_text(css("body"), "couldn't be saved")
+}
