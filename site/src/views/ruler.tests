@@ -55,3 +55,21 @@ test "Escape calls off a drag" {
   tab.pointer_up()
   expect between(tab) == ["1 Jun 2026", "29 Jun 2026"]
 }
+
+test "the cursors, the dates and the ticket's day all line up with the shading" {
+  tab = open_june()
+  for _ in 1..11 { tab.press_in("First cursor", "right") }
+  for _ in 24..29 { tab.press_in("Last cursor", "left") }
+
+  // Narok's stretch is the fourteen days from the 11th.
+  stretch = tab.bounding_box(css("[aria-label='Gap to Narok'] .stretches"))
+  before = tab.bounding_box(css(".veil.before"))
+  for (x, days_in) in [
+    (before.x + before.width, 0.0),
+    (tab.bounding_box(css(".dates:first-child span", text: "15 Jun")).x, 4.0),
+    (tab.bounding_box(css(".departure")).x, 6.5),
+    (tab.bounding_box(css(".veil.after")).x, 14.0),
+  ] {
+    expect (x - stretch.x - stretch.width * days_in / 14.0).abs() < 1.0
+  }
+}

@@ -60,3 +60,17 @@ test "the wheel moves the chart only sideways" {
   tab.scroll_by(surface, 2000.0, 0.0)
   expect in_view(tab) == "16 Jun 2026 to 29 Jun 2026"
 }
+
+test "the slider's thumb can be dragged" {
+  tab = open_june()
+  slider = css("[aria-label='Days in view']")
+  box = tab.bounding_box(slider)
+  tab.point_at(slider, 8.0, box.height / 2.0)
+  tab.pointer_down()
+  for part in [0.2, 0.7, 0.5] {
+    tab.point_at(slider, box.width * part - 8.0, box.height / 2.0)
+  }
+
+  tab.pointer_up()
+  expect in_view(tab) == "15 Jun 2026 to 29 Jun 2026"
+}
