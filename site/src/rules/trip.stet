@@ -49,6 +49,8 @@ pub fn Route.trip(self, farmer: Farmer, leaves: Day) -> Trip {
     result.promised is none
   }
 
+  claim result.is_opportunity() == (result.promised is some(books) and books.proceeds > books.costs)
+
   arrives = leaves + @travel_days
   sells = @away.days.first_after(arrives)
   home_news = @home.news(leaves, 0, farmer.shelf_life)

@@ -49,3 +49,12 @@ test "quotes by the tin are drawn as the price of a bag" {
   expect path(tab, "Prices", ".town-1 .price-line")
     == "M1.5 45.5h0L4.5 61.8L8.5 78.2L11.5 86.4L15.5 4.5"
 }
+
+test "a lane has its own town's market days, and a bar of its own trips" {
+  tab = open_june()
+  expect path(tab, "Gap to Narok", ".quoted") == "M2.5 50h0M9.5 50h0M16.5 50h0M23.5 50h0"
+  for (verdict, trips) in [("gained", 4), ("lost", 7), ("unjudged", 3)] {
+    part = css("[aria-label='Gap to Narok'] .bar .{verdict}")
+    expect tab.attribute(part, "style") == "flex-grow: {trips};"
+  }
+}
