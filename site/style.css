@@ -5,6 +5,7 @@
 :root {
   --font-heading: "Iowan Old Style", "Palatino Linotype", Georgia, "Liberation Serif", serif;
   --radius: 8px;
+  --background: var(--card);
   --paper: light-dark(#faf6ec, #17140f);
   --maize: light-dark(#f0b323, #a87812);
   --maize-mark: light-dark(#ffd75e, #7a5a08);
@@ -36,12 +37,40 @@ h2 { font-family: var(--font-heading) }
 .masthead [role="tablist"] { margin: 0; border: 0; box-shadow: none }
 .masthead h1 svg { color: var(--maize) }
 
-.panel { --background: var(--card); padding: 1rem 1.15rem; border: 1px solid var(--border); border-radius: var(--radius); background: var(--card) }
-.panel > header { display: flex; flex-wrap: wrap; align-items: center; justify-content: space-between; gap: 0.5rem; min-height: 2rem }
+.panel {
+  padding: 1rem 1.15rem;
+  border: 1px solid var(--border);
+  border-radius: var(--radius);
+  background: var(--card);
+}
+
+.panel > header {
+  display: flex;
+  flex-wrap: wrap;
+  align-items: center;
+  justify-content: space-between;
+  gap: 0.5rem;
+  min-height: 2rem;
+}
+
 .panel > header select { width: auto; max-width: 100% }
 .panel h2 { font-size: 1.25rem }
-.eyebrow { font-size: 0.75rem; font-weight: 700; letter-spacing: 0.06em; text-transform: uppercase; color: var(--primary-text) }
-.note { max-width: 75ch; margin: 0.2rem 0 0.75rem; font-size: 0.85rem; color: var(--muted-foreground) }
+
+.eyebrow {
+  font-size: 0.75rem;
+  font-weight: 700;
+  letter-spacing: 0.06em;
+  text-transform: uppercase;
+  color: var(--primary-text);
+}
+
+.note {
+  max-width: 75ch;
+  margin: 0.2rem 0 0.75rem;
+  font-size: 0.85rem;
+  color: var(--muted-foreground);
+}
+
 .gained { color: var(--gained) }
 .lost { color: var(--lost) }
 .unjudged { color: var(--unjudged) }

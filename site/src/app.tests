@@ -12,7 +12,8 @@ test "the first visit shows the sample" {
 
 test "the headline counts the trips to every town" {
   tab = open_june()
-  expect tab.texts(css(".headline p")) == ["Leaving Bomet, 1 Jun 2026 to 29 Jun 2026"]
+  expect tab.texts(css(".headline p"))
+    == ["Maize from Bomet to dearer markets, 1 Jun 2026 to 29 Jun 2026"]
   expect tab.texts(css(".headline h2")) == ["Acting on the news still gained 28% of the time."]
 
   // The 18 judged trips were promised 50,500 in all, and made -5,300.

@@ -1,4 +1,11 @@
-.toolbar { display: flex; flex-wrap: wrap; align-items: center; gap: 0.25rem 0.4rem; margin-bottom: 0.6rem }
+.toolbar {
+  display: flex;
+  flex-wrap: wrap;
+  align-items: center;
+  gap: 0.25rem 0.4rem;
+  margin-bottom: 0.6rem;
+}
+
 .frame { position: relative; margin: 0 0.25rem 0 2.9rem }
 
 .dates { position: relative; height: 1.4rem; overflow: hidden; border-top: 1px solid var(--border) }
@@ -26,7 +33,12 @@
 .legend i { width: 1rem; height: 7px }
 .legend .round { width: 7px; border-radius: 50% }
 .legend .key-gap { height: 1px; background: var(--foreground) }
-.legend .key-open { height: 0.9rem; background: linear-gradient(var(--maize-wash) 50%, var(--maize) 50%) }
+
+.legend .key-open {
+  height: 0.9rem;
+  background: linear-gradient(var(--maize-wash) 50%, var(--maize) 50%);
+}
+
 .legend .key-stale { height: 0.9rem; background: var(--stale) }
 .key-gained { background: var(--gained) }
 .key-lost { background: var(--lost) }

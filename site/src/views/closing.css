@@ -11,8 +11,24 @@ span { position: absolute; font-size: 0.72rem; color: var(--muted-foreground) }
 .wait .still-open { position: absolute; inset: auto 1.5px 0 }
 .wait .still-gained { position: absolute; left: 50%; width: 9px; height: 9px; translate: -50% 50% }
 
-label { gap: 0; margin-left: 2.4rem; font-size: 0.8rem; font-weight: 400; text-align: center; color: var(--muted-foreground) }
+label {
+  gap: 0;
+  margin-left: 2.4rem;
+  font-size: 0.8rem;
+  font-weight: 400;
+  text-align: center;
+  color: var(--muted-foreground);
+}
+
 input { width: 100% }
 
-.readout { display: grid; gap: 0.1rem; margin-top: 0.9rem; padding: 0.6rem 0.8rem; border-radius: var(--radius); background: var(--muted) }
+.readout {
+  display: grid;
+  gap: 0.1rem;
+  margin-top: 0.9rem;
+  padding: 0.6rem 0.8rem;
+  border-radius: var(--radius);
+  background: var(--muted);
+}
+
 .readout i { display: inline-block; width: 9px; height: 9px; margin-right: 0.5rem }

@@ -98,10 +98,20 @@ view Preview(contents: Contents, on.close) {
       }
       <p class="muted">"A new survey drops the quotes, measures and roads that are here now."</p>
       <div class="row">
-        <button class="primary" disabled={contents.reports.is_empty()} on.click={start_afresh()}>
+        <button
+          class.primary={saved.survey.has_invented_quotes}
+          disabled={contents.reports.is_empty()}
+          on.click={start_afresh()}
+        >
           "Start a new survey"
         </button>
-        <button disabled={contents.reports.is_empty()} on.click={add()}>"Add to this one"</button>
+        <button
+          class.primary={not saved.survey.has_invented_quotes}
+          disabled={contents.reports.is_empty()}
+          on.click={add()}
+        >
+          "Add to this one"
+        </button>
         <button class="ghost" autofocus on.click={on.close()}>"Cancel"</button>
       </div>
     </div>

@@ -6,7 +6,13 @@
 }
 
 .beside { position: sticky; top: 0.75rem }
-.details { display: grid; grid-template-columns: minmax(0, 2fr) minmax(0, 3fr); gap: 1.25rem; margin-top: 1.25rem }
+
+.details {
+  display: grid;
+  grid-template-columns: minmax(0, 2fr) minmax(0, 3fr);
+  gap: 1.25rem;
+  margin-top: 1.25rem;
+}
 
 @media (max-width: 62rem) {
   .beside { position: static }

@@ -7,7 +7,7 @@ pub view Headline(home: Str, period: Period) {
   live tally = study.tally_during(period)
 
   <div class="headline">
-    <p class="eyebrow">"Leaving {home}, {words.period(period)}"</p>
+    <p class="eyebrow">"Maize from {home} to dearer markets, {words.period(period)}"</p>
     <h2>
       if @tally.percent_gained() is some(share) {
         "Acting on the news still gained " <strong>"{share}%"</strong> " of the time."

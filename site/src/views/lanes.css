@@ -24,7 +24,15 @@ header b { font-size: 0.9rem; color: var(--foreground) }
 header b.name { margin-right: 0.25rem; color: var(--town) }
 ul { display: flex; flex-wrap: wrap; column-gap: 0.9rem; margin: 0; padding: 0; list-style: none }
 li { margin: 0; color: var(--town) }
-li::before { content: ""; display: inline-block; width: 0.8em; margin-right: 0.3em; border-top: 3px solid; vertical-align: middle }
+
+li::before {
+  content: "";
+  display: inline-block;
+  width: 0.8em;
+  margin-right: 0.3em;
+  border-top: 3px solid;
+  vertical-align: middle;
+}
 
 .plot { position: relative; height: clamp(4.25rem, 8.2vh, 7rem) }
 .prices { padding: 0.3rem 0 0.7rem }

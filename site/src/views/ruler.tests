@@ -21,7 +21,8 @@ test "only the trips that leave between the cursors are counted" {
 
   for _ in 1..9 { tab.press_in("First cursor", "right") }
   for _ in 12..29 { tab.press_in("Last cursor", "left") }
-  expect tab.texts(css(".headline p")) == ["Leaving Bomet, 9 Jun 2026 to 12 Jun 2026"]
+  expect tab.texts(css(".headline p"))
+    == ["Maize from Bomet to dearer markets, 9 Jun 2026 to 12 Jun 2026"]
   expect figures(tab) == ["2", "1", "0", "+3,067", "+367"]
   expect tab.texts(css(".lane .score")) == ["0% 0 of 1 gained", "100% 2 of 2 gained"]
 
