@@ -25,7 +25,11 @@ pub data Trip {
 }
 
 // Whether the news says that it pays to go.
-pub fn Trip.is_opportunity(self) -> Bool { @promised is some(account) and account.gain > 0 }
+pub fn Trip.is_opportunity(self) -> Bool {
+  claim result == (@promised is some(books) and books.proceeds > books.costs)
+
+  @promised is some(account) and account.gain > 0
+}
 
 pub fn Route.trip(self, farmer: Farmer, leaves: Day) -> Trip {
   claim result.leaves == leaves and result.arrives == leaves + @travel_days
@@ -48,8 +52,6 @@ pub fn Route.trip(self, farmer: Farmer, leaves: Day) -> Trip {
   } else {
     result.promised is none
   }
-
-  claim result.is_opportunity() == (result.promised is some(books) and books.proceeds > books.costs)
 
   arrives = leaves + @travel_days
   sells = @away.days.first_after(arrives)
