@@ -56,7 +56,20 @@ pub fn road_key(a: Str, b: Str) -> (Text, Text) {
   if a < b { (a, b) } else { (b, a) }
 }
 
-pub fn Survey.road(self, a: Str, b: Str) -> Road { @roads.get(road_key(a, b)) else Road {} }
+pub fn Survey.road(self, a: Str, b: Str) -> Road {
+  claim if @roads.get(road_key(a, b)) is some(entered) {
+    result == entered
+  } else {
+    result.travel_days is none and result.haul_per_bag is none and result.fare is none
+  }
+
+  @roads.get(road_key(a, b)) else Road {}
+}
+
+// No other pair of towns shares a road's figures.
+pub proof fn a_road_joins_just_its_two_towns(a: Str, b: Str, c: Str, d: Str) {
+  claim (road_key(a, b) == road_key(c, d)) == ((a == c and b == d) or (a == d and b == c))
+}
 
 pub fn Survey.weight(self, town: Town, measure: Str) -> Kilos? {
   if measure == kilogram { return 1 }
@@ -80,6 +93,23 @@ pub fn Survey.market(self, town: Town) -> Market {
 }
 
 pub fn Survey.route(self, home: Town, away: Town) -> Route? {
+  // There's a route just when all of the road has been filled in, and its figures are the road's.
+  spec entered = @road(home.name, away.name)
+  claim (result is none)
+    == (entered.travel_days is none or entered.haul_per_bag is none or entered.fare is none)
+  claim if result is some(route) {
+    entered.travel_days == route.travel_days
+      and entered.haul_per_bag == route.tariff.haul_per_bag
+      and entered.fare == route.tariff.fare
+  }
+
+  // Each end has its own town's quotes, and cess is paid where the load is sold.
+  claim if result is some(route) {
+    route.home == @market(home)
+      and route.away == @market(away)
+      and route.tariff.cess_per_bag == away.cess_per_bag
+  }
+
   road = @road(home.name, away.name)
   travel_days = try road.travel_days
   tariff = Tariff {

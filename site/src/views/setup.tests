@@ -34,8 +34,19 @@ test "a quicker road catches an earlier market" {
 
 test "a road with a blank in it isn't used, and isn't taken for free" {
   tab = open_setup()
-  enter(tab, "Hauling to Narok", "")
+  enter(tab, each("Days to Narok", "Hauling to Narok", "Fare to Narok"), "")
   expect charted_figures(tab)[..3] == ["1", "6", "7"]
+  expect tab.texts(css(".alert span")) == ["There’s no complete road from Bomet to Narok."]
+  expect tab.texts(css(".lane .name")) == ["To Kisii"]
+}
+
+test "a fare of nothing isn't a blank" {
+  tab = open_setup()
+  enter(tab, "Fare to Narok", "0")
+
+  // Narok is 1,000 cheaper, as it is with the cheaper road above.
+  expect charted_figures(tab)[..3] == ["16", "6", "15"]
+  expect tab.count(css(".alert")) == 0
 }
 
 test "a cost that isn't whole shillings is refused" {
