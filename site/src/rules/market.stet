@@ -24,8 +24,25 @@ pub type Market { pub readonly days: MarketDays, pub readonly quotes: List<Quote
 
 // The quotes may be in any order. Of several on one day, the first is kept.
 pub fn Market.new(days: MarketDays, quotes: [Quote]) -> Market {
+  claim result.days == days
+
+  // No quote is made up or altered, and no day loses its quote.
+  claim every quote in result.quotes { quotes.has(quote) }
+  claim every quote in quotes {
+    any other in result.quotes { other.day == quote.day }
+  }
+
+  claim every quote in result.quotes { quotes.first_where(it => it.day == quote.day) == quote }
+
   var kept = List<Quote>()
-  for quote in quotes.sorted_by(quote => quote.day) {
+  by_day = quotes.sorted_by(quote => quote.day)
+  for at, quote in by_day {
+    invariant every done in by_day[..at] {
+      any other in kept { other.day == done.day }
+    }
+
+    invariant every other in kept { by_day.first_where(it => it.day == other.day) == other }
+
     if kept.is_empty() or kept[kept.size - 1].day < quote.day { kept.push(quote) }
   }
 
