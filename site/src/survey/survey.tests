@@ -1,5 +1,5 @@
-// The claims begin at a Market, so this checks the way there too, against a plain model that works
-// straight from what the analyst entered.
+// The whole way from a quote to a day's gains, against a plain model that works straight from what
+// the analyst entered.
 import ../rules/history { History, Reading }
 import ../rules/trip { Farmer }
 import ./sample
