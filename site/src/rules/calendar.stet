@@ -1,5 +1,6 @@
 // Days, and the days of the week on which a town holds its market.
 import json { Json }
+import time
 
 // A day is a count from 1 January 1970.
 pub type Day = Int
@@ -11,9 +12,18 @@ pub fn weekday_of(day: Day) -> Weekday {
   (day.floor_mod(7) + 3) % 7  // Day 0 was a Thursday.
 }
 
+pub proof fn weekdays_follow_the_calendar(date: time.Date) {
+  claim weekday_of(date.day_number()) == date.weekday() - 1
+}
+
 pub data MarketDays is Json { weekdays: List<Weekday> } where not weekdays.is_empty()
 
-pub fn MarketDays.has(self, day: Day) -> Bool { @weekdays.has(weekday_of(day)) }
+pub fn MarketDays.has(self, day: Day) -> Bool {
+  // Day 4 was a Monday.
+  claim result == any weekday in @weekdays { (day - 4 - weekday) % 7 == 0 }
+
+  @weekdays.has(weekday_of(day))
+}
 
 pub fn MarketDays.first_after(self, day: Day) -> Day {
   claim day < result <= day + 7 and @has(result)
@@ -28,6 +38,12 @@ pub fn MarketDays.first_after(self, day: Day) -> Day {
 
 // Returns false, and changes nothing, if that would leave the town with no market day.
 pub fn MarketDays.set(edit self, weekday: Weekday, is_held: Bool) -> ignorable Bool {
+  claim result == (is_held or any other in old @weekdays { other != weekday })
+  claim if result { @weekdays.has(weekday) == is_held } else { identical(self, old self) }
+  claim every other: Weekday {
+    other == weekday or @weekdays.has(other) == (old @weekdays).has(other)
+  }
+
   var weekdays = @weekdays.filter(other => other != weekday)
   if is_held { weekdays.push(weekday) }
   if weekdays.is_empty() { return false }

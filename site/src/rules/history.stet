@@ -29,7 +29,15 @@ fn reading_of(route: Route, farmer: Farmer, day: Day) -> Reading {
 }
 
 // Nothing is known of a day outside the history.
-pub fn History.on(self, day: Day) -> Reading { @readings.get(day - @first) else Reading {} }
+pub fn History.on(self, day: Day) -> Reading {
+  claim if @first <= day < @first + @readings.size {
+    result == @readings[day - @first]
+  } else {
+    result.promised is none and result.actual is none
+  }
+
+  @readings.get(day - @first) else Reading {}
+}
 
 pub fn History.during(self, period: Period) -> List<Reading> {
   claim result.size == period.last - period.first + 1

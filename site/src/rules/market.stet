@@ -5,7 +5,12 @@ import ./money { Bags, Kilos, Price, load_value }
 // On `day`, one `measure` of maize, which holds `weight`, sold for `price`.
 pub data Quote { day: Day, price: Price, measure: Text, weight: Kilos }
 
-pub fn Quote.value(self, bags: Bags) -> Int { load_value(bags, @price, @weight) }
+pub fn Quote.value(self, bags: Bags) -> Int {
+  // It's the nearest whole shilling, at this quote's own price and weight.
+  claim -@weight.units < 2 * (result * @weight.units - bags * 90 * @price.units) <= @weight.units
+
+  load_value(bags, @price, @weight)
+}
 
 // The newest quote that has been heard, if any has.
 pub type News = fresh(Quote) | stale(Quote) | nothing
@@ -73,7 +78,7 @@ pub fn Market.quote_on(self, day: Day) -> Quote? {
 // quote's age counts from when it was collected, so slow news can be stale as it arrives.
 pub fn Market.news(self, today: Day, delay: Size, shelf_life: Size) -> News {
   claim (result is :nothing) == (every quote in @quotes { quote.day + delay > today })
-  claim if result.quote() is some(heard) {
+  claim if result is :fresh(heard) | :stale(heard) {
     @quotes.has(heard)
       and heard.day + delay <= today
       and every quote in @quotes { quote.day <= heard.day or quote.day + delay > today }

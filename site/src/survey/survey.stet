@@ -3,10 +3,10 @@ import json { Json }
 import time
 import unicode
 
-import ../rules/calendar { MarketDays, Period }
+import ../rules/calendar { Day, MarketDays, Period }
 import ../rules/market { Market, Quote }
 import ../rules/money { Charge, Kilos, Price, Tariff }
-import ../rules/trip { Days, Route }
+import ../rules/trip { Days, Farmer, Route }
 
 // The one measure that weighs the same everywhere, and so isn't among a survey's `measures`.
 pub const kilogram = "kg"
@@ -210,4 +210,41 @@ proof fn each_date_has_its_own_day(town: Town) {
   prove every date, _ in town.entries { time.date_of_epoch_day(date.day_number()) == date } by {
     time.epoch_day_round_trip(date)
   }
+}
+
+// No farmer is sent out unless the analyst entered a fresh, weighed quote for each town, and a
+// kilogram really was dearer away than at home.
+pub proof fn a_chance_is_never_invented(
+  survey: Survey,
+  home: Town,
+  away: Town,
+  farmer: Farmer,
+  day: Day,
+) {
+  claim if survey.route(home, away) returns some(route)
+      and route.trip(farmer, day).is_opportunity() {
+    any at_home, here in home.entries {
+      any when_away, there in away.entries {
+        day - farmer.shelf_life <= at_home.day_number() <= day
+          and day - farmer.shelf_life <= when_away.day_number() <= day - farmer.news_delay
+          and survey.weight(home, here.measure) is some(here_kilos)
+          and survey.weight(away, there.measure) is some(there_kilos)
+          and there.price.units * here_kilos.units > here.price.units * there_kilos.units
+      }
+    }
+  }
+
+  route = survey.route(home, away) else return
+  trip = route.trip(farmer, day)
+  (:fresh(low), :fresh(high)) = (trip.home_news, trip.away_news) else return
+  if not trip.is_opportunity() { return }
+  prove high.value(farmer.bags) > low.value(farmer.bags)
+  if high.price.units * low.weight.units <= low.price.units * high.weight.units {
+    money.rounding_opens_no_gap(farmer.bags, (high.price, high.weight), (low.price, low.weight))
+  }
+
+  prove high.price.units * low.weight.units > low.price.units * high.weight.units
+  prove route.home.quotes.has(low) and route.away.quotes.has(high)
+  prove any date, entry in home.entries { survey.is_quote_for(low, home, date, entry) }
+  prove any date, entry in away.entries { survey.is_quote_for(high, away, date, entry) }
 }
