@@ -17,3 +17,9 @@ test "with no judged trip there's no rate" {
 test "one loss in a thousand isn't 100%" {
   expect percent(999, 1000) == 99 and percent(1, 1000) == 1 and percent(2, 3) == 67
 }
+
+test "a mean or a rate that falls on a half rounds up" {
+  tally = Tally.of(history_of([(1, -1), (2, -2)]).readings)
+  expect tally.mean_promised() == 2 and tally.mean_made() == -1
+  expect percent(1, 8) == 13 and percent(1, 200) == 1 and percent(199, 200) == 99
+}
