@@ -22,10 +22,44 @@ pub data Chance {
 }
 
 pub fn chances_in(history: History) -> List<Chance> {
+  // There's one chance for each stretch, in order.
+  claim result.map(chance => chance.period) == history.stretches()
+  claim every chance in result { is_described(chance, history) }
+
+  // A chance is never said to have closed while the news still says to go.
+  claim every chance in result {
+    next = chance.period.last + 1 - history.first
+    chance.ending != :gap_closed or (history.readings[next].promised is some(gain) and gain <= 0)
+  }
+
   history.stretches().map(period => describe(history, period))
 }
 
+// Whether all that a chance says is what the history has for its days.
+pub spec fn is_described(chance: Chance, history: History) -> Bool {
+  readings = history.readings
+  (first, next) = (chance.period.first - history.first, chance.period.last + 1 - history.first)
+  if first < 0 or next > readings.size { return false }
+
+  during = readings[first..next]
+  (chance.ending == :still_open) == (next == readings.size)
+    and (chance.ending == :went_stale) == (next < readings.size and readings[next].promised is none)
+    and during.any(day => day.promised == chance.best_promise)
+    and during.all(day => (day.promised else 0) <= chance.best_promise)
+    and chance.tally == Tally.of(during)
+    // That's the day when it opened, and three weeks more.
+    and chance.aftermath == readings[first..min(first + 22, readings.size)]
+}
+
 fn describe(history: History, period: Period) -> Chance {
+  proved require history.first <= period.first
+    and period.last < history.first + history.readings.size
+  proved require every i in period.first - history.first..=period.last - history.first {
+    history.readings[i].is_open()
+  }
+
+  claim result.period == period and is_described(result, history)
+
   onward = history.readings[period.first - history.first..]
   during = onward[..period.length()]
   Chance {

@@ -28,3 +28,9 @@ test "a wait counts just the chances that the history follows that far" {
   expect Wait.of(chances, 3) == Wait { days: 3, percent_open: 0, percent_gained: 100 }
   expect Wait.of(chances, 8) == Wait { days: 8, percent_open: none, percent_gained: none }
 }
+
+test "a chance is followed for 21 days after the day that it opened" {
+  gains = List.filled_by(30, day => (some(if day == 2 { 10 } else { -10 }), some(day)))
+  [chance] = chances_in(history_of(gains)) else panic("there's one")
+  expect chance.aftermath.first()?.actual == 2 and chance.aftermath.last()?.actual == 23
+}
