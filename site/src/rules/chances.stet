@@ -1,7 +1,7 @@
 // How long the chances lasted, and what it cost to hesitate.
 import ./calendar { Period }
 import ./history { History, Reading }
-import ./tally { Tally, percent }
+import ./tally { Tally, is_percent, percent }
 
 pub const longest_wait = 21
 
@@ -79,9 +79,39 @@ fn ending_before(next_day: Reading?) -> Ending {
 // The fewest days within which half of the chances had closed. One that's still open has no length
 // yet, and is left out.
 pub fn half_life(chances: [Chance]) -> Int? {
+  spec over = chances.count(chance => chance.ending != :still_open)
+  claim (result is none) == (over == 0)
+  claim if result is some(days) {
+    2 * closed_within(chances, days) >= over and 2 * closed_within(chances, days - 1) < over
+  }
+
   closed = chances.filter(chance => chance.ending != :still_open)
   if closed.is_empty() { return none }
-  closed.map(chance => chance.period.length()).sorted()[(closed.size - 1) / 2]
+  lengths = closed.map(chance => chance.period.length()).sorted()
+  middle = (closed.size - 1) / 2
+  proof place_counts_the_shorter(lengths, middle)
+  prove closed_within(chances, lengths[middle]) == lengths.count(it => it <= lengths[middle])
+  prove closed_within(chances, lengths[middle] - 1) == lengths.count(it => it < lengths[middle])
+  lengths[middle]
+}
+
+proof fn place_counts_the_shorter(lengths: [Int], place: Int) {
+  require 0 <= place < lengths.size
+  require every later in 0..lengths.size {
+    every earlier in 0..later { lengths[earlier] <= lengths[later] }
+  }
+
+  claim lengths.count(it => it <= lengths[place]) > place
+  claim lengths.count(it => it < lengths[place]) <= place
+
+  prove lengths == lengths[..place + 1] + lengths[place + 1..]
+  prove lengths[..place + 1].count(it => it <= lengths[place]) == place + 1
+  prove lengths == lengths[..place] + lengths[place..]
+  prove lengths[place..].count(it => it < lengths[place]) == 0
+}
+
+spec fn closed_within(chances: [Chance], days: Int) -> Int {
+  chances.count(it => it.ending != :still_open and it.period.last - it.period.first + 1 <= days)
 }
 
 // How things stood for a farmer who left `days` after a chance opened, whatever the news was by
@@ -89,6 +119,24 @@ pub fn half_life(chances: [Chance]) -> Int? {
 pub data Wait { key days: Size, percent_open: Int?, percent_gained: Int? }
 
 pub fn Wait.of(chances: [Chance], days: Size) -> Wait {
+  claim result.days == days
+
+  // Of the chances that were followed that far, the share whose stretch still had that day.
+  claim is_percent(
+    result.percent_open,
+    chances.count(it => days < it.aftermath.size and it.period.first + days <= it.period.last),
+    chances.count(it => days < it.aftermath.size),
+  )
+
+  // Of those whose trip on that day can be judged, the share that did better than break even.
+  claim is_percent(
+    result.percent_gained,
+    chances.count(
+      it => days < it.aftermath.size and it.aftermath[days].actual is some(gain) and gain > 0
+    ),
+    chances.count(it => days < it.aftermath.size and it.aftermath[days].actual is not none),
+  )
+
   seen = chances.count(chance => days < chance.aftermath.size)
   open = chances.count(chance => days < min(chance.period.length(), chance.aftermath.size))
   gains = chances.filter_map(chance => chance.aftermath.get(days)?.actual)
