@@ -63,6 +63,10 @@ fn outcome(trip: Trip) -> Text {
 }
 
 fn tone(account: Account?) -> Literal {
+  // Breaking even isn't a gain.
+  claim (result == "gained") == (account is some(books) and books.proceeds > books.costs)
+  claim (result == "lost") == (account is some(books) and books.proceeds <= books.costs)
+
   gain = account?.gain else return "muted"
   if gain > 0 { "gained" } else { "lost" }
 }

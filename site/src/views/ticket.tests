@@ -1,12 +1,15 @@
 import test_tabs { BrowserTab, css }
 
-import ../june { open_june, x_of }
+import ../june { figures, june_survey, open_june, open_with, x_of }
+import ../rules/money { Charge }
+import ../survey/editing
+import ../survey/survey { Road, Survey }
 
 with test_tabs
 
 // The ticket starts at the 17th.
-fn open_trip(town: Str, day: Int) -> BrowserTab {
-  tab = open_june()
+fn open_trip(town: Str, day: Int, survey: Survey = june_survey()) -> BrowserTab {
+  tab = open_with(survey)
   tab.type("Destination", town)
   for _ in day..17 { tab.click("Leave a day earlier") }
   for _ in 17..day { tab.click("Leave a day later") }
@@ -18,6 +21,19 @@ fn column(tab: BrowserTab, number: Int) -> Text {
 }
 
 fn summary(tab: BrowserTab) -> Text { tab.texts(css(".outcome > *")).join(" ") }
+
+// The colors of the outcome, of the promised gain and of the gain on arrival.
+fn tones(tab: BrowserTab) -> List<Text> {
+  [".outcome span", ".line-gain td:nth-of-type(1)", ".line-gain td:nth-of-type(2)"].map(
+    part => tab.attribute(css(part), "class") else ""
+  )
+}
+
+fn with_fare_to_kisii(fare: Charge) -> Survey {
+  var changed = june_survey()
+  editing.set_road(edit changed, "Bomet", "Kisii", Road { travel_days: 1, haul_per_bag: 200, fare })
+  changed
+}
 
 fn lane_of(town: Str) -> Text { css("[aria-label='Gap to {town}']") }
 
@@ -34,6 +50,31 @@ test "a ticket tells a trip's story, and its books add up" {
   ]
   expect column(tab, 1) == "36,000 30,000 2,000 400 600 33,000 +3,000"
   expect column(tab, 2) == "32,400 30,000 2,000 400 600 33,000 −600"
+  expect tones(tab) == ["lost", "gained", "lost"]
+}
+
+// At the usual fare of 600, leaving on the 3rd makes 1,200, and the 6th is promised as much.
+test "a trip has to beat its costs by a shilling to be shown as a gain" {
+  (fare, told, tone_shown, gained) = each(
+    (1799, "The trip gained KSh 1.", "gained", "5"),
+    (1800, "The trip only covered its costs.", "lost", "4"),
+    (1801, "The trip lost KSh 1.", "lost", "4"),
+  )
+  tab = open_trip("Kisii", 3, survey: with_fare_to_kisii(fare))
+  expect summary(tab) == "The news said go. {told}"
+  expect tones(tab) == [tone_shown, "gained", tone_shown]
+  expect figures(tab)[0] == gained
+}
+
+test "a promise of breaking even is no reason to go" {
+  (fare, told, tone_shown, golden) = each(
+    (1799, "The news said go. The trip lost KSh 1,799.", "gained", 1),
+    (1800, "The news said stay. A trip would have lost KSh 1,800.", "lost", 0),
+  )
+  tab = open_trip("Kisii", 6, survey: with_fare_to_kisii(fare))
+  expect summary(tab) == told
+  expect tones(tab) == ["lost", tone_shown, "lost"]
+  expect tab.count(css(".outcome.open")) == golden
 }
 
 test "a price that hadn't been heard yet is a chance missed" {
@@ -47,6 +88,7 @@ test "a stale quote promises nothing, however high it was" {
   expect summary(tab) == "There was no fresh news to act on. The trip can’t be judged."
   expect tab.is_visible("Kisii: KSh 90 per tin of 2 kg, 8 days old and stale")
   expect column(tab, 1) == "— — — — — — —"
+  expect tones(tab) == ["muted", "muted", "muted"]
 }
 
 test "the ticket stops at the first day, and the chart follows it there" {
