@@ -24,13 +24,14 @@ pub data Tally {
 }
 
 // The readings of the trips that were made and could be judged.
-spec fn judged_in(readings: [Reading]) -> [Reading] {
+pub spec fn judged_in(readings: [Reading]) -> [Reading] {
   readings.filter(reading => reading.is_open() and reading.actual is not none)
 }
 
 pub fn Tally.of(readings: [Reading]) -> Tally {
   claim result.gained == readings.count(reading => verdict_of(reading) == :gained)
   claim result.lost == readings.count(reading => verdict_of(reading) == :lost)
+  claim result.unjudged == readings.count(reading => verdict_of(reading) == :unjudged)
 
   // No trip is dropped, and none is counted twice.
   claim result.gained + result.lost + result.unjudged

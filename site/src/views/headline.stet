@@ -1,10 +1,11 @@
 // The answer to the page's question, for the trips that left in one period.
 import ../rules/calendar { Period }
 import ../state/study
+import ../survey/destinations { tally_during }
 import ../words
 
 pub view Headline(home: Str, period: Period) {
-  live tally = study.tally_during(period)
+  live tally = tally_during(study.destinations, period)
 
   <div class="headline">
     <p class="eyebrow">"Maize from {home} to dearer markets, {words.period(period)}"</p>

@@ -7,7 +7,8 @@ import ../state/cursors
 import ../state/focus
 import ../state/pick
 import ../state/saved
-import ../state/study { Destination }
+import ../state/study
+import ../survey/destinations { Destination }
 import ../words
 import ./journey { Journey }
 import ./plot { Level, Plot }
