@@ -90,7 +90,8 @@ pub fn set_cess(edit survey: Survey, town: Str, cess: Charge) {
 }
 
 pub fn set_road(edit survey: Survey, a: Str, b: Str, road: Road) {
-  survey.roads[road_key(a, b)] = road
+  (some(from), some(to)) = (survey.find_town(a), survey.find_town(b)) else return
+  survey.roads[road_key(survey.towns[from].name, survey.towns[to].name)] = road
 }
 
 pub fn set_usual_weight(edit survey: Survey, name: Str, weight: Kilos?) {

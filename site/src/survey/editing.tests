@@ -65,6 +65,14 @@ test "a road is used once it's complete, and goes both ways with the far town's 
   expect survey.towns.size == 1 and survey.roads.is_empty()
 }
 
+test "a road to a town that has gone isn't kept for when it comes back" {
+  var survey = survey_of([report(1, "Bomet", 40, "kg"), report(2, "Kisii", 50, "kg")])
+  remove_town(edit survey, "Kisii")
+  (a, b) = each(("Bomet", "Kisii"), ("Kisii", "Bomet"))
+  set_road(edit survey, a, b, Road { travel_days: 1, haul_per_bag: 200, fare: 500 })
+  expect survey.roads.is_empty()
+}
+
 test "a survey whose last quote is removed has no span" {
   var survey = survey_of([report(1, "Bomet", 40, "kg")])
   remove_quote(edit survey, "Bomet", june(1))
