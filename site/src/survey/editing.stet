@@ -58,6 +58,8 @@ fn adopt_measure(edit measures: List<Measure>, written: Str) -> Text {
 
 // A mistyped measure goes with its last quote, but one that has been weighed is kept.
 fn drop_idle_measures(edit survey: Survey) {
+  claim identical(survey, Survey { ..old survey, measures: survey.measures })
+
   var in_use = Set<Text>()
   for town in survey.towns {
     for name, _ in town.local_weights { in_use.add(name) }
@@ -74,6 +76,13 @@ pub fn remove_quote(edit survey: Survey, town: Str, date: QuoteDate) {
 }
 
 pub fn remove_town(edit survey: Survey, name: Str) {
+  // The town goes with its roads, and every other town and road stays as it was.
+  claim survey.towns == (old survey.towns).filter(town => town.name != name)
+  claim every ends, _ in survey.roads { ends.0 != name and ends.1 != name }
+  claim every ends, road in old survey.roads {
+    ends.0 == name or ends.1 == name or survey.roads.get(ends) == road
+  }
+
   survey.towns.retain(town => town.name != name)
   survey.roads.retain((ends, _) => ends.0 != name and ends.1 != name)
   drop_idle_measures(edit survey)
@@ -90,6 +99,16 @@ pub fn set_cess(edit survey: Survey, town: Str, cess: Charge) {
 }
 
 pub fn set_road(edit survey: Survey, a: Str, b: Str, road: Road) {
+  claim identical(survey, Survey { ..old survey, roads: survey.roads })
+  claim if survey.find_town(a) is some(from) and survey.find_town(b) is some(to) {
+    ends = road_key(survey.towns[from].name, survey.towns[to].name)
+    survey.roads.get(ends) == road and every other: (Text, Text) {
+      other == ends or survey.roads.get(other) == (old survey.roads).get(other)
+    }
+  } else {
+    identical(survey, old survey)
+  }
+
   (some(from), some(to)) = (survey.find_town(a), survey.find_town(b)) else return
   survey.roads[road_key(survey.towns[from].name, survey.towns[to].name)] = road
 }

@@ -1,0 +1,175 @@
+// Any run of edits, against a plain model that keeps each thing that was entered under its own key.
+import time
+
+import ../rules/calendar { Weekday }
+import ../rules/money { Charge, Kilos, Price }
+import ./editing { Report }
+import ./survey { Entry, QuoteDate, Road, Survey, Town }
+
+// With so few towns, measures and days, the edits often meet.
+table Place | title: Str | retyped: Str {
+  bomet     | "Bomet"    | "BOMET "
+  kisii     | "Kisii"    | " kisii"
+  narok     | "Narok"    | "nAROK"
+}
+
+table Unit | retyped: Str {
+  tin      | " Tin"
+  bag      | "BAG"
+  kg       | "Kilos"
+}
+
+type Date = Int where 0 <= it <= 3
+
+data Heard { place: Place, date: Date, price: Price, unit: Unit, is_retyped: Bool }
+
+type Edit =
+  | add(List<Heard>)
+  | remove_quote(Place, Date)
+  | remove_town(Place)
+  | cess(Place, Charge)
+  | market_day(Place, Weekday, Bool)
+  | road(Place, Place, Road)
+  | usual_weight(Unit, Kilos?)
+  | local_weight(Place, Unit, Kilos?)
+
+data Ledger {
+  towns: List<Place> = [],
+  quotes: Map<(Place, Date), (Price, Unit)> = Map(),
+  cess: Map<Place, Charge> = Map(),
+  market_days: Set<(Place, Weekday)> = Set(),
+  roads: Map<(Place, Place), Road> = Map(),
+  usual: Map<Unit, Kilos> = Map(),
+  local: Map<(Place, Unit), Kilos> = Map(),
+}
+
+fn date_of(date: Date) -> QuoteDate { time.Date.from_day_number(20_605 + date) }
+
+// A measure can be weighed once a quote has used it, and until nothing refers to it.
+fn Ledger.lists(self, unit: Unit) -> Bool {
+  unit != :kg
+    and (@usual.has(unit)
+      or @local.any((key, _) => key.1 == unit)
+      or @quotes.any((_, quote) => quote.1 == unit))
+}
+
+fn Ledger.weight(self, place: Place, unit: Unit) -> Kilos? {
+  if unit == :kg { 1 } else { @local.get((place, unit)) else @usual.get(unit) }
+}
+
+fn make(step: Edit, edit survey: Survey, edit ledger: Ledger) {
+  match step {
+    :add(batch) => add(batch, edit survey, edit ledger)
+    :remove_quote(place, date) => {
+      editing.remove_quote(edit survey, place.title, date_of(date))
+      _ = ledger.quotes.swap_remove((place, date))
+    }
+    :remove_town(place) => {
+      editing.remove_town(edit survey, place.title)
+      ledger.towns.retain(it => it != place)
+      ledger.quotes.retain((key, _) => key.0 != place)
+      ledger.market_days.retain(key => key.0 != place)
+      ledger.roads.retain((ends, _) => ends.0 != place and ends.1 != place)
+      ledger.local.retain((key, _) => key.0 != place)
+      _ = ledger.cess.swap_remove(place)
+    }
+    :cess(place, cess) => {
+      editing.set_cess(edit survey, place.title, cess)
+      if ledger.towns.has(place) { ledger.cess[place] = cess }
+    }
+    :market_day(place, weekday, is_held) => {
+      editing.set_market_day(edit survey, place.title, weekday, is_held)
+      if is_held and ledger.towns.has(place) { ledger.market_days.add((place, weekday)) }
+      if not is_held and ledger.market_days.count(key => key.0 == place) > 1 {
+        _ = ledger.market_days.swap_remove((place, weekday))
+      }
+    }
+    :road(a, b, road) => {
+      editing.set_road(edit survey, a.title, b.title, road)
+      if ledger.towns.has(a) and ledger.towns.has(b) {
+        ledger.roads[(a, b)] = road
+        ledger.roads[(b, a)] = road
+      }
+    }
+    // The page has fields only for the measures that it lists.
+    :usual_weight(unit, _) | :local_weight(_, unit, _) if not ledger.lists(unit) => {}
+    :usual_weight(unit, weight) => {
+      editing.set_usual_weight(edit survey, unit.name, weight)
+      if weight is some(kilos) {
+        ledger.usual[unit] = kilos
+      } else {
+        _ = ledger.usual.swap_remove(unit)
+      }
+    }
+    :local_weight(place, unit, weight) => {
+      editing.set_local_weight(edit survey, place.title, unit.name, weight)
+      _ = ledger.local.swap_remove((place, unit))
+      if weight is some(kilos) and ledger.towns.has(place) { ledger.local[(place, unit)] = kilos }
+    }
+  }
+}
+
+fn add(batch: [Heard], edit survey: Survey, edit ledger: Ledger) {
+  var reports = List<Report>(), new_towns = List<Place>()
+  for Heard { place, date, price, unit, is_retyped } in batch {
+    is_new = not ledger.towns.has(place)
+    if is_new {
+      ledger.towns.push(place)
+      new_towns.push(place)
+    }
+
+    ledger.quotes[(place, date)] = (price, unit)
+
+    // A town is named as it was first written.
+    town = if is_retyped and not is_new { place.retyped } else { place.title }
+    measure = if is_retyped { unit.retyped } else { unit.name }
+    reports.push(Report { date: date_of(date), town, price, measure })
+  }
+
+  editing.add_reports(edit survey, reports)
+
+  // A new town's market days are a guess, which has a test of its own.
+  for place in new_towns {
+    town = survey.towns.first_where(it => it.name == place.title) else panic("it's been added")
+    for weekday in town.market_days.weekdays { ledger.market_days.add((place, weekday)) }
+  }
+}
+
+fn expect_town(survey: Survey, town: Town, ledger: Ledger, place: Place) {
+  expect town.cess_per_bag == (ledger.cess.get(place) else 0)
+  for weekday in 0..7 {
+    expect town.market_days.weekdays.has(weekday) == ledger.market_days.has((place, weekday))
+  }
+
+  for other in Place.all {
+    expect survey.road(place.title, other.title) == (ledger.roads.get((place, other)) else Road {})
+  }
+
+  for unit in Unit.all {
+    expect survey.weight(town, unit.name) == ledger.weight(place, unit)
+  }
+
+  for date in 0..=3 {
+    expect town.entries.get(date_of(date))
+      == ledger.quotes.get((place, date))
+        .map(((price, unit)) => Entry { price, measure: unit.name })
+  }
+}
+
+test "each edit changes what it names, and nothing else" (first: List<Heard>, steps: List<Edit>) {
+  var survey = Survey {}, ledger = Ledger {}
+  for step in [Edit.add(first)] + steps {
+    make(step, edit survey, edit ledger)
+    expect survey.towns.map(town => town.name) == ledger.towns.map(place => "{place.title}")
+    for i, place in ledger.towns { expect_town(survey, survey.towns[i], ledger, place) }
+
+    // Whatever was set aside is counted in the notice, and its measure is there to be weighed.
+    expect survey.count_unweighed()
+      == ledger.quotes.count((key, quote) => ledger.weight(key.0, quote.1) is none)
+    for unit in Unit.all {
+      if ledger.lists(unit) {
+        expect survey.measures.count(it => it.name == unit.name) == 1
+      }
+    }
+  }
+}
