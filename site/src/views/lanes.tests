@@ -1,6 +1,6 @@
-import test_tabs { BrowserTab, css }
+import test_tabs { BrowserTab, css, open_tab }
 
-import ../june { open_june }
+import ../june { figures, open_june }
 
 with test_tabs
 
@@ -8,7 +8,8 @@ fn path(tab: BrowserTab, lane: Str, shape: Str) -> Text {
   tab.attribute(css("[aria-label='{lane}'] {shape}"), "d") else panic("a path has a shape")
 }
 
-// The days of June that each band covers, from its first to its last.
+// The days that each band covers, from its first to its last. The chart's first day counts as 1, so
+// they're days of June until it's zoomed.
 fn days_under(tab: BrowserTab, town: Str, shape: Str) -> List<(Int, Int)> {
   path(tab, "Gap to {town}", shape).split('M').list().filter_map(band => {
     (from, some(rest)) = band.cut_text(" 0H") else return none
@@ -57,4 +58,42 @@ test "a lane has its own town's market days, and a bar of its own trips" {
     part = css("[aria-label='Gap to Narok'] .bar .{verdict}")
     expect tab.attribute(part, "style") == "flex-grow: {trips};"
   }
+}
+
+test "every mark stays on its own day when the chart is zoomed" {
+  tab = open_june()
+  tab.type("First day in view", "20614")  // 10 June
+  expect days_under(tab, "Kisii", ".stale") == [(15, 20)]
+  expect days_under(tab, "Narok", ".ribbon .gained") == [(2, 5)]
+  expect days_under(tab, "Narok", ".ribbon .lost") == [(6, 12)]
+  expect path(tab, "Gap to Narok", ".gap-line") == "M0 97.1H1V7.1H8V45.7H15V84.3H20"
+  expect path(tab, "Gap to Narok", ".gap-area") == "M0 71.4H1V7.1H8V45.7H15V71.4H20V71.4Z"
+  expect path(tab, "Gap to Narok", ".results.lost")
+    == [5, 6, 7, 8, 9, 10, 11].map(day => "M{day}.5 84.3h0").join("")
+  expect path(tab, "Gap to Narok", ".stems.gained")
+    == [1, 2, 3, 4].map(day => "M{day}.5 7.1V45.7").join("")
+  expect path(tab, "Gap to Narok", ".quoted") == "M0.5 50h0M7.5 50h0M14.5 50h0"
+  expect path(tab, "Gap to Kisii", ".missed") == "M9.5 50h0M13.5 50h0M16.5 50h0"
+  expect path(tab, "Prices", ".town-1 .price-line")
+    == "M-7.5 45.5h0L-4.5 61.8L-0.5 78.2L2.5 86.4L6.5 4.5"
+  expect path(tab, "Prices", ".town-1 .price-dots")
+    == "M-7.5 45.5h0M-4.5 61.8h0M-0.5 78.2h0M2.5 86.4h0M6.5 4.5h0"
+
+  // It's the cursors that choose which trips are counted, and not the zoom.
+  expect figures(tab) == ["5", "13", "10", "+2,806", "−294"]
+}
+
+fn days_in_all_lanes(tab: BrowserTab, shape: Str) -> Int {
+  ["Kisumu", "Nairobi", "Kitui", "Lodwar"]
+    .flat_map(town => days_under(tab, town, shape))
+    .sum(((first, last)) => last - first + 1)
+}
+
+test "over the sample's six years, there's a shaded day for each trip that the headline counts" {
+  set_time_limit(120s)
+  tab = open_tab("/")
+  trips = ["gained", "lost", "unjudged"].map(it => days_in_all_lanes(tab, ".ribbon .{it}"))
+  expect trips.all(count => count > 0)
+  expect figures(tab)[..3] == trips.map(count => count.with_commas())
+  expect days_in_all_lanes(tab, ".stretches") == trips.sum()
 }

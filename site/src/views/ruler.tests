@@ -48,6 +48,16 @@ test "a cursor follows a drag, and stays where it's dropped" {
   expect tab.texts(css(".lane .score")) == ["7 unjudged", "0% 0 of 5 gained"]
 }
 
+test "the last cursor takes in the day that it's dropped after, and no more" {
+  tab = open_june()
+  tab.point_at("Last cursor", 2.0, 10.0)
+  tab.pointer_down()
+  tab.point_at(css(".ruler"), x_of(tab, 12) + x_of(tab, 1), 10.0)
+  tab.pointer_up()
+  expect between(tab) == ["1 Jun 2026", "12 Jun 2026"]
+  expect figures(tab)[..3] == ["3", "6", "0"]
+}
+
 test "Escape calls off a drag" {
   tab = open_june()
   pull_to(tab, 17)

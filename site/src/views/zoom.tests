@@ -1,4 +1,4 @@
-import test_tabs { BrowserTab, css }
+import test_tabs { BrowserTab, css, open_tab }
 
 import ../june { open_june, surface, x_of }
 
@@ -16,6 +16,18 @@ test "the buttons zoom in on the ticket's day, the 17th, and out to everything" 
   expect tab.is_disabled("Zoom in")
   tab.click("All")
   expect in_view(tab) == "1 Jun 2026 to 29 Jun 2026"
+}
+
+test "the sample zooms from its six years to market days, and out again" {
+  set_time_limit(120s)
+  tab = open_tab("/")
+  for (button, days) in [
+    ("Year", "365"), ("Season", "120"), ("Month", "31"), ("Market days", "14"), ("Zoom out", "28"),
+    ("All", "2191"),
+  ] {
+    tab.click(button)
+    expect tab.attribute(css(".prices svg"), "viewBox")?.ends_with(" 0 {days} 100") == true
+  }
 }
 
 test "the slider and the chart follow each other" {
