@@ -18,6 +18,8 @@ test "the headline counts the trips to every town" {
 
   // The 18 judged trips were promised 50,500 in all, and made -5,300.
   expect figures(tab) == ["5", "13", "10", "+2,806", "−294"]
+  expect tab.texts(css(".headline dt"))
+    == ["Gained", "Didn’t gain", "Unjudged", "Mean promise, KSh", "Mean result, KSh"]
 }
 
 test "the home market is remembered" {
@@ -46,6 +48,9 @@ test "news that goes stale sooner, or comes sooner, changes the trips" {
 
   // That adds the 2nd and the 16th for Kisii, and the 10th and the 17th for Narok.
   enter(tab, "Days for news to arrive", "0")
+  expect figures(tab) == ["3", "1", "2", "+3,075", "+825"]
+
+  tab.reload()
   expect figures(tab) == ["3", "1", "2", "+3,075", "+825"]
 }
 

@@ -27,4 +27,7 @@ test "choosing a chance brings it up on the chart and the ticket" {
   tab.click("Show Kisii, 3 Jun 2026")
   expect tab.texts(css(".in-view")) == ["1 Jun 2026 to 21 Jun 2026"]
   expect tab.texts(css(".ticket h2")) == ["3 Jun 2026"]
+
+  tab.click("Show Narok, 11 Jun 2026")
+  expect tab.value("Destination") == "Narok" and tab.texts(css(".ticket h2")) == ["11 Jun 2026"]
 }

@@ -1,6 +1,7 @@
 import test_tabs { css, open_tab }
 
 import ../june { enter, figures, june_survey, open_june, open_with }
+import ../survey/editing
 import ../survey/quote_file
 import ../survey/survey { Survey }
 
@@ -34,9 +35,20 @@ test "the notices lead an analyst from an empty page to a full chart" {
 
 test "news that's always stale is pointed out" {
   tab = open_june()
+  enter(tab, "Days for news to arrive", "7")
+  expect tab.count(css(".alert")) == 0
   enter(tab, "Days for news to arrive", "8")
   expect tab.is_visible("News this slow is always stale by the time it arrives.")
   expect figures(tab)[..3] == ["0", "0", "0"]
+}
+
+test "one quote with no weight is enough for the notice, and judges no trip" {
+  var survey = june_survey()
+  editing.add_reports(edit survey, [quote_file.read_report("2026-06-19", "Kisii", "900", "debe")])
+  tab = open_with(survey)
+  expect tab.texts(css(".alert span"))
+    == ["1 quote can’t be converted, for want of a measure’s weight."]
+  expect figures(tab) == ["5", "13", "10", "+2,806", "−294"]
 }
 
 test "only the sample is marked as invented" {

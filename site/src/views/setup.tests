@@ -102,6 +102,7 @@ test "a new market day is where the load is sold, even if it has no quotes" {
   expect tab.is_disabled("Wed in Narok")
   tab.click("Sun in Narok")
   tab.click("Wed in Narok")
+  expect tab.texts(css(".towns td:nth-child(4)")) == ["5", "5", "4"]
   expect tab.texts(css(".towns td:nth-child(5)")) == ["0", "0", "4"]
   expect charted_figures(tab)[..3] == ["1", "6", "21"]
 }

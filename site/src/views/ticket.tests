@@ -1,6 +1,6 @@
 import test_tabs { BrowserTab, css }
 
-import ../june { figures, june_survey, open_june, open_with, x_of }
+import ../june { enter, figures, june_survey, open_june, open_with, x_of }
 import ../rules/money { Charge }
 import ../survey/editing
 import ../survey/survey { Road, Survey }
@@ -48,6 +48,10 @@ test "a ticket tells a trip's story, and its books add up" {
     "Tue 9 Jun: sells at the next market",
     "KSh 72 per tin of 2 kg",
   ]
+  expect tab.texts(css(".books th")) == [
+    "KSh", "Promised", "On arrival", "Proceeds", "Home sale given up", "Hauling", "Market cess",
+    "Fare", "Costs", "Gain",
+  ]
   expect column(tab, 1) == "36,000 30,000 2,000 400 600 33,000 +3,000"
   expect column(tab, 2) == "32,400 30,000 2,000 400 600 33,000 −600"
   expect tones(tab) == ["lost", "gained", "lost"]
@@ -75,6 +79,34 @@ test "a promise of breaking even is no reason to go" {
   expect summary(tab) == told
   expect tones(tab) == ["lost", tone_shown, "lost"]
   expect tab.count(css(".outcome.open")) == golden
+}
+
+test "the ticket is for the farmer who was chosen" {
+  tab = open_trip("Kisii", 10)
+  enter(tab, "Load, in 90 kg bags", "4")
+
+  // The 9th's tin at 72 hasn't been heard yet, so the promise is from the 5th's at 76.
+  enter(tab, "Days for news to arrive", "2")
+  expect tab.is_visible("One trip, with 4 bags")
+  expect column(tab, 1) == "13,680 12,400 800 160 600 13,960 −280"
+  expect column(tab, 2) == "12,600 12,400 800 160 600 13,960 −1,360"
+
+  enter(tab, "Days a quote stays fresh", "4")
+  expect summary(tab) == "There was no fresh news to act on. A trip would have lost KSh 1,360."
+}
+
+test "the ticket is from the home market that was chosen" {
+  tab = open_trip("Kisii", 16)
+  tab.type("Home market", "Kisii")
+  expect tab.texts(css(".story b, .story p")) == [
+    "Tue 16 Jun: leaves Kisii",
+    "Kisii: KSh 90 per tin of 2 kg, today’s",
+    "Bomet: KSh 3,100 per bag of 90 kg, 1 day old",
+    "Wed 17 Jun: reaches Bomet",
+    "Mon 22 Jun: sells at the next market",
+    "KSh 3,100 per bag of 90 kg",
+  ]
+  expect column(tab, 2) == "31,000 40,500 2,000 0 600 43,100 −12,100"
 }
 
 test "a price that hadn't been heard yet is a chance missed" {
