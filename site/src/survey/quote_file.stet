@@ -70,11 +70,12 @@ pub fn read_report(date: Str, town: Str, price: Str, measure: Str) -> Report fai
 // Only this form is read, since 3/4/2026 is two different days in Nairobi and New York.
 fn read_date(text: Str) -> QuoteDate? { QuoteDate.of(try time.Date.parse(text)) }
 
-// A comma may only separate thousands, so that 42,50 isn't read as 4,250.
+// A comma may only separate thousands, so that 42,50 isn't read as 4,250, nor 0,500 as 500.
 fn read_price(text: Str) -> Price? {
   plain = text.replace(",", "")
-  if text != plain and text != plain.with_commas() { return none }
-  Price.of(try Hundredths.read(plain))
+  price = try Price.of(try Hundredths.read(plain))
+  if text != plain and (text != plain.with_commas() or price < 1000) { return none }
+  price
 }
 
 fn read_name(text: Str) -> Text? {

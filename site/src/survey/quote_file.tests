@@ -21,6 +21,29 @@ test "a row that could be misread is skipped, with its number" {
   expect read("date,town,price,measure\n\n{row}") == Contents { skipped: [(3, mistake)] }
 }
 
+test "a price and a date are read exactly, up to their limits and no further" {
+  (date, price, wanted) = each(
+    ("1970-01-01", "0.01", "1970-01-01 0.01"),
+    ("2099-12-31", "1,000,000", "2099-12-31 1000000.00"),
+    (" 2028-02-29 ", " 42.5 ", "2028-02-29 42.50"),
+    ("2026-06-02", "1e3", "2026-06-02 1000.00"),
+    ("1969-12-31", "42", "date"),
+    ("2100-01-01", "42", "date"),
+    ("2026-06-02", "1,000,000.01", "price"),
+    ("2026-06-02", "-42", "price"),
+    ("2026-06-02", "3.500,00", "price"),
+    ("2026-06-02", "3 500", "price"),
+    ("2026-06-02", "0,500", "price"),
+    ("2026-06-02", "99999999999999999999", "price"),
+  )
+  report = read_report(date, "Kisii", price, "kg") catch mistake {
+    expect mistake.name == wanted
+    return
+  }
+
+  expect "{report.date} {report.price}" == wanted
+}
+
 test "a file that isn't quotes is refused" {
   expect read("") fails Mistake.no_header
   expect read("date,town,price\n") fails Mistake.no_header
@@ -32,14 +55,15 @@ test "a town's second quote for a day is counted as a repeat" {
     == 1
 }
 
-test "what's written reads back the same" (quotes: List<(u8, u8, Price)>) {
+test "what's written reads back the same" (quotes: List<(u8, u8, Price, u8)>) {
   towns = ["Murang’a", "Gate \"B\", Nakuru", "=1+1"]
+  measures = ["tin", "kg", "gorogoro", "bag, 50", "-"]
   var survey = Survey {}, again = Survey {}
-  editing.add_reports(edit survey, quotes.map(((town, day, price)) => Report {
+  editing.add_reports(edit survey, quotes.map(((town, day, price, measure)) => Report {
     date: time.Date.from_day_number(20_000 + Int(day)),
     town: towns[town % 3],
     price,
-    measure: "tin",
+    measure: measures[measure % 5],
   }))
 
   editing.add_reports(edit again, read(write(survey)).reports)

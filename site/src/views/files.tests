@@ -1,4 +1,4 @@
-import test_tabs { BrowserTab, css }
+import test_tabs { BrowserTab, css, open_tab }
 
 import ../june { figures, open_june }
 
@@ -45,6 +45,26 @@ test "a new survey has just the file's quotes, until that's undone" {
     == ["2026-06-17,Narok,30.00,kg", "2026-07-01,Narok,50.00,kg"]
   tab.click("Undo")
   expect tab.count(css("tbody tr")) == 14
+}
+
+test "of a file's two quotes for a day the later is kept, and the preview says so" {
+  tab = open_june()
+  drop_file(tab, "date,town,price,measure\n2026-07-01,Narok,50,kg\n2026-07-01,NAROK,45,kg")
+  expect tab.is_visible("A town has one quote a day, so 1 row will give way to a later one.")
+  tab.click("Start a new survey")
+  tab.click("Quotes")
+  expect tab.texts(css("tbody td"))[..3] == ["1 Jul 2026", "Narok", "45"]
+}
+
+test "the sample is marked as invented until a new survey replaces it" {
+  set_time_limit(120s)
+  tab = open_tab("/")
+  drop_file(tab, july)
+  tab.click("Add to this one")
+  expect tab.is_visible("Invented sample prices")
+  drop_file(tab, july)
+  tab.click("Start a new survey")
+  expect not tab.is_visible("Invented sample prices")
 }
 
 test "a file that isn't quotes is refused with a reason" {
