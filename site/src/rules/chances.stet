@@ -95,6 +95,7 @@ pub fn half_life(chances: [Chance]) -> Int? {
   lengths[middle]
 }
 
+// In a sorted list, an item's place says how many are no longer than it, and how many are shorter.
 proof fn place_counts_the_shorter(lengths: [Int], place: Int) {
   require 0 <= place < lengths.size
   require every later in 0..lengths.size {
@@ -103,11 +104,6 @@ proof fn place_counts_the_shorter(lengths: [Int], place: Int) {
 
   claim lengths.count(it => it <= lengths[place]) > place
   claim lengths.count(it => it < lengths[place]) <= place
-
-  prove lengths == lengths[..place + 1] + lengths[place + 1..]
-  prove lengths[..place + 1].count(it => it <= lengths[place]) == place + 1
-  prove lengths == lengths[..place] + lengths[place..]
-  prove lengths[place..].count(it => it < lengths[place]) == 0
 }
 
 spec fn closed_within(chances: [Chance], days: Int) -> Int {

@@ -136,9 +136,6 @@ pub fn Survey.market(self, town: Town) -> Market {
 
   // No two dates share a day, so the market has no reason to drop any of these.
   proof each_date_has_its_own_day(town)
-  prove every a in quotes {
-    every b in quotes { a.day != b.day or a == b }
-  }
 
   Market(town.market_days, quotes)
 }
@@ -206,10 +203,6 @@ proof fn each_date_has_its_own_day(town: Town) {
   claim every a, _ in town.entries {
     every b, _ in town.entries { a == b or a.day_number() != b.day_number() }
   }
-
-  prove every date, _ in town.entries { time.date_of_epoch_day(date.day_number()) == date } by {
-    time.epoch_day_round_trip(date)
-  }
 }
 
 // No farmer is sent out unless the analyst entered a fresh, weighed quote for each town, and a
@@ -238,13 +231,13 @@ pub proof fn a_chance_is_never_invented(
   trip = route.trip(farmer, day)
   (:fresh(low), :fresh(high)) = (trip.home_news, trip.away_news) else return
   if not trip.is_opportunity() { return }
-  prove high.value(farmer.bags) > low.value(farmer.bags)
+
+  // If a kilogram were no dearer away, the rounded load would be worth no more there either.
   if high.price.units * low.weight.units <= low.price.units * high.weight.units {
     money.rounding_opens_no_gap(farmer.bags, (high.price, high.weight), (low.price, low.weight))
   }
 
   prove high.price.units * low.weight.units > low.price.units * high.weight.units
-  prove route.home.quotes.has(low) and route.away.quotes.has(high)
   prove any date, entry in home.entries { survey.is_quote_for(low, home, date, entry) }
   prove any date, entry in away.entries { survey.is_quote_for(high, away, date, entry) }
 }
