@@ -1,16 +1,21 @@
 import test_tabs { BrowserTab, css, role }
 
-import ../june { figures, open_june }
+import ../june { enter, figures, june_survey, open_june, open_with }
+import ../survey/editing
 
 with test_tabs
 
-fn add_quote(date: Str, town: Str, price: Str, measure: Str) -> BrowserTab {
-  tab = open_june()
-  tab.click("Quotes")
+fn fill_in(tab: BrowserTab, date: Str, town: Str, price: Str, measure: Str) {
   tab.type("Date", date)
   tab.type("Market town", town)
   tab.type("Per", measure)
   tab.type("Price, KSh", price)
+}
+
+fn add_quote(date: Str, town: Str, price: Str, measure: Str) -> BrowserTab {
+  tab = open_june()
+  tab.click("Quotes")
+  fill_in(tab, date, town, price, measure)
   tab.click("Add quote")
   tab
 }
@@ -51,4 +56,26 @@ test "deleting a quote takes away the chance that it opened" {
   tab.click("Delete Kisii, 16 Jun 2026")
   tab.click("Chart")
   expect figures(tab)[..3] == ["5", "13", "3"]
+}
+
+test "a town that's typed in a quote at a time sells on both of its market days" {
+  var survey = june_survey()
+  editing.remove_town(edit survey, "Kisii")
+  tab = open_with(survey)
+  tab.click("Quotes")
+  for (day, price) in [(2, "80"), (5, "76"), (9, "72"), (12, "70"), (16, "90")] {
+    fill_in(tab, "2026-06-{day.zero_pad(2)}", "Kisii", price, "tin")
+    tab.click("Add quote")
+  }
+
+  tab.click("Roads and measures")
+  for (field, text) in [
+    ("Kg per tin in Kisii", "2"), ("Cess in Kisii", "40"), ("Days to Kisii", "1"),
+    ("Hauling to Kisii", "200"), ("Fare to Kisii", "600"),
+  ] {
+    enter(tab, field, text)
+  }
+
+  tab.click("Chart")
+  expect figures(tab) == ["5", "13", "10", "+2,806", "−294"]
 }
