@@ -49,6 +49,24 @@ test "a stray date doesn't make a market day" {
   expect survey.span() == Period.between(june(1).day_number(), june(29).day_number())
 }
 
+type DayInJune = Int where 1 <= it <= 30
+
+test "the market days depend on a town's quotes, and not on how they came" (
+  batches: List<List<DayInJune>>,
+  deleted: List<DayInJune>,
+) {
+  var survey = Survey {}
+  for days in batches {
+    add_reports(edit survey, days.map(day => report(day, "Bomet", 40, "kg")))
+  }
+
+  for day in deleted { remove_quote(edit survey, "Bomet", june(day)) }
+
+  left = Set.of(batches.flat_map(days => days)).filter(day => not deleted.has(day))
+  at_once = survey_of(left.map(day => report(day, "Bomet", 40, "kg")))
+  for i, town in at_once.towns { expect survey.towns[i].market_days == town.market_days }
+}
+
 test "a road is used once it's complete, and goes both ways with the far town's cess" {
   var survey = survey_of([report(1, "Bomet", 40, "kg"), report(2, "Kisii", 50, "kg")])
   set_cess(edit survey, "Kisii", 30)

@@ -19,6 +19,7 @@ table Unit | retyped: Str {
   kg       | "Kilos"
 }
 
+// The dates are a Monday to a Thursday, so each is its own weekday.
 type Date = Int where 0 <= it <= 3
 
 data Heard { place: Place, date: Date, price: Price, unit: Unit, is_retyped: Bool }
@@ -38,6 +39,7 @@ data Ledger {
   quotes: Map<(Place, Date), (Price, Unit)> = Map(),
   cess: Map<Place, Charge> = Map(),
   market_days: Set<(Place, Weekday)> = Set(),
+  has_set_days: Set<Place> = Set(),
   roads: Map<(Place, Place), Road> = Map(),
   usual: Map<Unit, Kilos> = Map(),
   local: Map<(Place, Unit), Kilos> = Map(),
@@ -72,6 +74,7 @@ fn make(step: Edit, edit survey: Survey, edit ledger: Ledger) {
       ledger.roads.retain((ends, _) => ends.0 != place and ends.1 != place)
       ledger.local.retain((key, _) => key.0 != place)
       _ = ledger.cess.swap_remove(place)
+      _ = ledger.has_set_days.swap_remove(place)
     }
     :cess(place, cess) => {
       editing.set_cess(edit survey, place.title, cess)
@@ -79,9 +82,11 @@ fn make(step: Edit, edit survey: Survey, edit ledger: Ledger) {
     }
     :market_day(place, weekday, is_held) => {
       editing.set_market_day(edit survey, place.title, weekday, is_held)
-      if is_held and ledger.towns.has(place) { ledger.market_days.add((place, weekday)) }
-      if not is_held and ledger.market_days.count(key => key.0 == place) > 1 {
+      leaves_a_day = is_held or ledger.market_days.any(key => key.0 == place and key.1 != weekday)
+      if ledger.towns.has(place) and leaves_a_day {
+        ledger.has_set_days.add(place)
         _ = ledger.market_days.swap_remove((place, weekday))
+        if is_held { ledger.market_days.add((place, weekday)) }
       }
     }
     :road(a, b, road) => {
@@ -110,14 +115,10 @@ fn make(step: Edit, edit survey: Survey, edit ledger: Ledger) {
 }
 
 fn add(batch: [Heard], edit survey: Survey, edit ledger: Ledger) {
-  var reports = List<Report>(), new_towns = List<Place>()
+  var reports = List<Report>()
   for Heard { place, date, price, unit, is_retyped } in batch {
     is_new = not ledger.towns.has(place)
-    if is_new {
-      ledger.towns.push(place)
-      new_towns.push(place)
-    }
-
+    if is_new { ledger.towns.push(place) }
     ledger.quotes[(place, date)] = (price, unit)
 
     // A town is named as it was first written.
@@ -127,11 +128,16 @@ fn add(batch: [Heard], edit survey: Survey, edit ledger: Ledger) {
   }
 
   editing.add_reports(edit survey, reports)
+}
 
-  // A new town's market days are a guess, which has a test of its own.
-  for place in new_towns {
-    town = survey.towns.first_where(it => it.name == place.title) else panic("it's been added")
-    for weekday in town.market_days.weekdays { ledger.market_days.add((place, weekday)) }
+// Until the analyst sets them, a town's market days are those on which it has quotes now.
+fn Ledger.follow_quotes(edit self) {
+  for place in @towns {
+    if @has_set_days.has(place) or not @quotes.any((key, _) => key.0 == place) { continue }
+    @market_days.retain(key => key.0 != place)
+    for date in 0..=3 {
+      if @quotes.has((place, date)) { @market_days.add((place, date)) }
+    }
   }
 }
 
@@ -160,6 +166,7 @@ test "each edit changes what it names, and nothing else" (first: List<Heard>, st
   var survey = Survey {}, ledger = Ledger {}
   for step in [Edit.add(first)] + steps {
     make(step, edit survey, edit ledger)
+    ledger.follow_quotes()
     expect survey.towns.map(town => town.name) == ledger.towns.map(place => "{place.title}")
     for i, place in ledger.towns { expect_town(survey, survey.towns[i], ledger, place) }
 
