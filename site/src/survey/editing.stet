@@ -9,8 +9,7 @@ import ./survey { Entry, Measure, QuoteDate, Road, Survey, Town, is_same_name, k
 // A quote as it arrives, from a file or from the form.
 pub data Report { date: QuoteDate, town: Text, price: Price, measure: Text }
 
-// A report replaces any earlier quote for its town and day. New towns and measures are added, and
-// a new town's market days are guessed from its reports.
+// A report replaces any earlier quote for its town and day. New towns and measures are added.
 pub fn add_reports(edit survey: Survey, reports: [Report]) {
   var by_town = Map<Text, List<Report>>()
   for report in reports {
@@ -22,7 +21,8 @@ pub fn add_reports(edit survey: Survey, reports: [Report]) {
     if place == survey.towns.size {
       survey.towns.push(Town {
         name: unicode.trim(group[0].town),
-        market_days: busiest_days(group),
+        market_days: MarketDays { weekdays: [weekday_of(group[0].date.day_number())] },
+        has_guessed_days: true,
       })
     }
 
@@ -30,22 +30,27 @@ pub fn add_reports(edit survey: Survey, reports: [Report]) {
       measure = adopt_measure(edit survey.measures, report.measure)
       survey.towns[place].entries[report.date] = Entry { price: report.price, measure }
     }
+
+    guess_market_days(edit survey.towns[place])
   }
 
   drop_idle_measures(edit survey)
 }
 
-// The weekdays with at least a quarter as many reports as the busiest, so that a stray date doesn't
-// make a market day.
-fn busiest_days(reports: [Report]) -> MarketDays {
-  var counts = Map<Weekday, Int>()
-  for report in reports {
-    counts.get_or_insert(weekday_of(report.date.day_number()), 0) += 1
-  }
+// The guess is the weekdays with at least a quarter as many quotes as the busiest, so that a stray
+// date doesn't make a market day. A town with no quotes left keeps the last guess.
+fn guess_market_days(edit town: Town) {
+  // Days that the analyst has set are never guessed over.
+  claim identical(town, Town { ..old town, market_days: town.market_days })
+  claim town.has_guessed_days or town.market_days == old town.market_days
 
-  most = counts.values().max() else panic("a new town has a report")
+  if not town.has_guessed_days { return }
+  var counts = Map<Weekday, Int>()
+  for date, _ in town.entries { counts.get_or_insert(weekday_of(date.day_number()), 0) += 1 }
+
+  most = counts.values().max() else return
   counts.retain((_, count) => 4 * count >= most)
-  MarketDays { weekdays: counts.keys().sorted() }
+  town.market_days = MarketDays { weekdays: counts.keys().sorted() }
 }
 
 // Returns the survey's own spelling of a measure, which is added if it's new.
@@ -72,6 +77,7 @@ fn drop_idle_measures(edit survey: Survey) {
 pub fn remove_quote(edit survey: Survey, town: Str, date: QuoteDate) {
   place = survey.find_town(town) else return
   _ = survey.towns[place].entries.swap_remove(date)
+  guess_market_days(edit survey.towns[place])
   drop_idle_measures(edit survey)
 }
 
@@ -90,7 +96,8 @@ pub fn remove_town(edit survey: Survey, name: Str) {
 
 pub fn set_market_day(edit survey: Survey, town: Str, weekday: Weekday, is_held: Bool) {
   place = survey.find_town(town) else return
-  survey.towns[place].market_days.set(weekday, is_held)
+  edit found = survey.towns[place]
+  if found.market_days.set(weekday, is_held) { found.has_guessed_days = false }
 }
 
 pub fn set_cess(edit survey: Survey, town: Str, cess: Charge) {

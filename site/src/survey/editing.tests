@@ -1,3 +1,4 @@
+import json
 import time
 
 import ../rules/calendar { Period }
@@ -65,6 +66,12 @@ test "the market days depend on a town's quotes, and not on how they came" (
   left = Set.of(batches.flat_map(days => days)).filter(day => not deleted.has(day))
   at_once = survey_of(left.map(day => report(day, "Bomet", 40, "kg")))
   for i, town in at_once.towns { expect survey.towns[i].market_days == town.market_days }
+}
+
+test "a town that was saved with just its market days keeps them" {
+  var survey = json.decode<Survey>(`{"towns":[{"name":"Bomet","market_days":{"weekdays":[4]}}]}`)
+  add_reports(edit survey, [report(1, "Bomet", 40, "kg")])
+  expect survey.towns[0].market_days.weekdays == [4]
 }
 
 test "a road is used once it's complete, and goes both ways with the far town's cess" {

@@ -17,9 +17,12 @@ pub type QuoteDate = time.Date where 1970 <= it.year <= 2099, "Enter a date from
 // A quote as it was written down, before its measure is turned into kilograms.
 pub data Entry is Json { price: Price, measure: Text }
 
+// While `has_guessed_days`, the market days follow the quotes. A town that was saved without that
+// field keeps its days, since the analyst may have set them.
 pub data Town is Json {
   key name: Text,
   market_days: MarketDays,
+  has_guessed_days: Bool = false,
   cess_per_bag: Charge = 0,
   local_weights: Map<Text, Kilos> = Map(),
   entries: Map<QuoteDate, Entry> = Map(),

@@ -46,7 +46,8 @@ pub view Towns() {
     <header><h2>"Markets"</h2></header>
     <p class="note">
       "A load is sold on the first market day after it arrives, and pays that market’s cess. A quote "
-      "from any other day is news, but never judges a trip. A new town appears here with its first quote."
+      "from any other day is news, but never judges a trip. A new town appears here with its first quote, "
+      "and its market days follow its quotes until you change them."
     </p>
     <data_table.Table table={@table} label="Markets">
       view cell(row, field) {
