@@ -3,6 +3,7 @@ import json
 import test_tabs { BrowserTab }
 
 import ../june { enter, open_june }
+import ../rules/trip { Days }
 import ../survey/editing
 import ../survey/survey { Road }
 
@@ -18,10 +19,14 @@ fn stored_survey(tab: BrowserTab) -> Survey {
   json.decode<Survey>(tab.stored(:local, "survey") else panic("it's saved"))
 }
 
-fn change_elsewhere(tab: BrowserTab, make_change: fn(edit Survey)) {
+fn stored_farmer(tab: BrowserTab) -> Farmer {
+  json.decode<Choices>(tab.stored(:local, "choices") else "\{}").farmer
+}
+
+fn change_elsewhere(tab: BrowserTab, make_change: fn(edit Survey), is_heard: Bool = false) {
   var theirs = stored_survey(tab)
   make_change(edit theirs)
-  tab.store(:local, "survey", json.encode(theirs), is_heard: false)
+  tab.store(:local, "survey", json.encode(theirs), is_heard: is_heard)
 }
 
 test "Undo doesn't erase what another tab saved just before an edit" {
@@ -47,4 +52,65 @@ test "one of a road's figures doesn't bring back the old values of the others" {
   change_elsewhere(tab, it => editing.set_road(edit it, "Bomet", "Narok", slower))
   enter(tab, "Fare to Narok", "20")
   expect stored_survey(tab).road("Bomet", "Narok") == Road { ..slower, fare: 20 }
+}
+
+// Each field is in the same record as one that the other tab changes.
+table Field | screen: Str          | label: Str {
+  haul      | "Roads and measures" | "Hauling to Narok"
+  fare      | "Roads and measures" | "Fare to Narok"
+  cess      | "Roads and measures" | "Cess in Narok"
+  weight    | "Roads and measures" | "Kg per bag in Narok"
+  load      | "Chart"              | "Load, in 90 kg bags"
+  delay     | "Chart"              | "Days for news to arrive"
+}
+
+type Step = enter(Field) | undo | redo | other_tab(is_heard: Bool)
+type Steps = List<Step> where it.size <= 12
+
+fn enter_elsewhere(tab: BrowserTab, days: Days, is_heard: Bool) {
+  change_elsewhere(tab, is_heard: is_heard, it => {
+    road = Road { ..it.road("Bomet", "Narok"), travel_days: days }
+    editing.set_road(edit it, "Bomet", "Narok", road)
+  })
+
+  theirs = Choices { farmer: Farmer { ..stored_farmer(tab), shelf_life: days } }
+  tab.store(:local, "choices", json.encode(theirs), is_heard: is_heard)
+}
+
+fn is_stored(tab: BrowserTab, field: Field, number: Int) -> Bool {
+  now = stored_survey(tab)
+  match field {
+    :haul => now.road("Bomet", "Narok").haul_per_bag == number
+    :fare => now.road("Bomet", "Narok").fare == number
+    :cess => now.towns[2].cess_per_bag == number
+    :weight => now.weight(now.towns[2], "bag")?.units == 100 * number
+    :load => stored_farmer(tab).bags == number
+    :delay => stored_farmer(tab).news_delay == number
+  }
+}
+
+test "whatever a tab does, it saves what's entered and keeps what the other saved" (steps: Steps) {
+  set_time_limit(120s)
+  tab = open_setup()
+  var their_days: Days = 20
+  enter_elsewhere(tab, their_days, true)
+
+  for i, step in steps {
+    match step {
+      :enter(field) => {
+        tab.click(field.screen)
+        enter(tab, field.label, "{40 + i}")
+        expect is_stored(tab, field, 40 + i)
+      }
+      :undo => if tab.is_enabled("Undo") { tab.click("Undo") }
+      :redo => if tab.is_enabled("Redo") { tab.click("Redo") }
+      :other_tab(is_heard) => {
+        their_days += 1
+        enter_elsewhere(tab, their_days, is_heard)
+      }
+    }
+
+    expect stored_survey(tab).road("Bomet", "Narok").travel_days == their_days
+    expect stored_farmer(tab).shelf_life == their_days
+  }
 }
