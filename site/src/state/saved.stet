@@ -1,4 +1,5 @@
-// What the browser keeps between visits.
+// What the browser keeps between visits. A tab that was frozen may not have heard of another's
+// save, so every change is made to the newest saved value, and not to the one on the screen.
 import json { Json }
 import storage
 import extra/undo
@@ -22,11 +23,17 @@ pub live home_name = @choices.value.home
 
 pub fn set_home(name: Str) { @choices.change(it => it.home = name) }
 
-pub fn set_farmer(chosen: Farmer) { @choices.change(it => it.farmer = chosen) }
+pub fn change_farmer(make_change: pure fn(edit Farmer)) {
+  @choices.change(it => make_change(edit it.farmer))
+}
 
 pub fn change(make_change: pure fn(edit Survey)) {
-  before = @survey
-  @survey_slot.change(make_change)
+  before = @survey_slot.change(it => {
+    newest = copy it
+    make_change(edit it)
+    newest
+  })
+
   if @survey != before { @history.record(before) }
 }
 
@@ -35,10 +42,16 @@ pub live can_redo = @history.can_redo()
 
 pub fn undo_change() {
   var restored = copy @survey
-  if @history.undo(edit restored) { @survey_slot.set(restored) }
+  if @history.undo(edit restored) { restore(restored) }
 }
 
 pub fn redo_change() {
   var restored = copy @survey
-  if @history.redo(edit restored) { @survey_slot.set(restored) }
+  if @history.redo(edit restored) { restore(restored) }
+}
+
+// The history leads from the survey that's shown, so it's of no use if another has been saved.
+fn restore(version: Survey) {
+  shown = @survey
+  @survey_slot.change(it => if it == shown { it = copy version })
 }

@@ -1,5 +1,6 @@
 // Two tabs share one survey, and a busy tab may act before it hears what the other has saved.
 import json
+import random
 import test_tabs { BrowserTab }
 
 import ../june { enter, open_june }
@@ -31,11 +32,12 @@ fn change_elsewhere(tab: BrowserTab, make_change: fn(edit Survey), is_heard: Boo
 
 test "Undo doesn't erase what another tab saved just before an edit" {
   tab = open_setup()
+  enter(tab, "Fare to Kisii", "10")
   change_elsewhere(tab, it => editing.set_cess(edit it, "Narok", 77))
   enter(tab, "Fare to Narok", "20")
   tab.click("Undo")
   expect tab.value("Fare to Narok") == "1000"
-  expect tab.value("Cess in Narok") == "77"
+  expect tab.value("Cess in Narok") == "77" and tab.is_disabled("Undo")
 }
 
 test "Undo doesn't erase what another tab has only just saved" {
@@ -54,6 +56,17 @@ test "one of a road's figures doesn't bring back the old values of the others" {
   expect stored_survey(tab).road("Bomet", "Narok") == Road { ..slower, fare: 20 }
 }
 
+test "changes that couldn't be saved can still be undone, one at a time" {
+  tab = open_setup()
+  tab.set_storage_full(true)
+  enter(tab, "Fare to Narok", "20")
+  enter(tab, "Fare to Narok", "30")
+  for fare in ["20", "1000"] {
+    tab.click("Undo")
+    expect tab.value("Fare to Narok") == fare
+  }
+}
+
 // Each field is in the same record as one that the other tab changes.
 table Field | screen: Str          | label: Str {
   haul      | "Roads and measures" | "Hauling to Narok"
@@ -65,7 +78,16 @@ table Field | screen: Str          | label: Str {
 }
 
 type Step = enter(Field) | undo | redo | other_tab(is_heard: Bool)
-type Steps = List<Step> where it.size <= 12
+
+// One long run is drawn, since opening a tab for each of many short ones takes minutes.
+fn draw_steps() -> List<Step> {
+  kinds: List<Step> = [:undo, :undo, :redo, :other_tab(true), :other_tab(false), :other_tab(false)]
+  possible = kinds + Field.all.map(field => Step.enter(field))
+  var rng = random.new(2026), steps = List<Step>()
+  for _ in 0..240 { steps.push(possible[rng.below(possible.size)]) }
+
+  steps
+}
 
 fn enter_elsewhere(tab: BrowserTab, days: Days, is_heard: Bool) {
   change_elsewhere(tab, is_heard: is_heard, it => {
@@ -89,23 +111,24 @@ fn is_stored(tab: BrowserTab, field: Field, number: Int) -> Bool {
   }
 }
 
-test "whatever a tab does, it saves what's entered and keeps what the other saved" (steps: Steps) {
-  set_time_limit(120s)
+test "whatever a tab does, it saves what's entered and keeps what the other saved" {
+  set_time_limit(5m)
   tab = open_setup()
   var their_days: Days = 20
   enter_elsewhere(tab, their_days, true)
 
-  for i, step in steps {
+  for i, step in draw_steps() {
     match step {
       :enter(field) => {
         tab.click(field.screen)
-        enter(tab, field.label, "{40 + i}")
-        expect is_stored(tab, field, 40 + i)
+        number = 1 + i % 89
+        enter(tab, field.label, "{number}")
+        expect is_stored(tab, field, number)
       }
       :undo => if tab.is_enabled("Undo") { tab.click("Undo") }
       :redo => if tab.is_enabled("Redo") { tab.click("Redo") }
       :other_tab(is_heard) => {
-        their_days += 1
+        their_days = (their_days + 1) % 90
         enter_elsewhere(tab, their_days, is_heard)
       }
     }

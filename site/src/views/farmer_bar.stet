@@ -1,5 +1,4 @@
 // Who is asking: the home market, the load, and how news reaches the farmer.
-import ../rules/trip { Farmer }
 import ../state/saved
 import ../state/study
 
@@ -16,7 +15,7 @@ pub view FarmerBar() {
         min="1"
         max="1000"
         value={saved.farmer.bags}
-        on.change={saved.set_farmer(Farmer { ..saved.farmer, bags: value })}
+        on.change={saved.change_farmer(it => it.bags = value)}
       />
     </label>
     <label>
@@ -26,7 +25,7 @@ pub view FarmerBar() {
         min="0"
         max="90"
         value={saved.farmer.news_delay}
-        on.change={saved.set_farmer(Farmer { ..saved.farmer, news_delay: value })}
+        on.change={saved.change_farmer(it => it.news_delay = value)}
       />
     </label>
     <label>
@@ -36,7 +35,7 @@ pub view FarmerBar() {
         min="0"
         max="90"
         value={saved.farmer.shelf_life}
-        on.change={saved.set_farmer(Farmer { ..saved.farmer, shelf_life: value })}
+        on.change={saved.change_farmer(it => it.shelf_life = value)}
       />
     </label>
   </div>
