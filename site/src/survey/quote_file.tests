@@ -10,6 +10,8 @@ test "a row that could be misread is skipped, with its number" {
   (row, mistake) = each(
     ("2026-06-02,Kisii,3,500,bag", Mistake.cell_count),
     ("2026-06-02,Kisii,\"42,50\",kg", Mistake.price),
+    ("2026-06-02,Kisii,3.500,bag", Mistake.price),
+    ("2026-06-02,Kisii,3e00,bag", Mistake.price),
     ("2026-06-02,Kisii,0,kg", Mistake.price),
     ("2026-06-02,Kisii,42.505,kg", Mistake.price),
     ("2/6/2026,Kisii,42,kg", Mistake.date),
