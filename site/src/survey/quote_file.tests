@@ -1,3 +1,5 @@
+import ../words
+
 test "columns are found by name, in any order and among others" {
   contents = read("Measure;Notes; TOWN ;Date;Price\r\ntin;wet;Kisii;2026-06-02;1,080.5\r\n;;;;\r\n")
   [report] = contents.reports else panic("there's one")
@@ -71,4 +73,30 @@ test "what's written reads back the same" (quotes: List<(u8, u8, Price, u8)>) {
   editing.add_reports(edit again, read(write(survey)).reports)
   expect again.towns.map(it => (it.name, it.entries))
     == survey.towns.map(it => (it.name, it.entries))
+}
+
+// The digits are drawn apart from their size, since the round figures are the ones that get
+// misread.
+type Digits = Int where 1 <= it <= 9999
+type Zeros = Int where 0 <= it <= 4
+
+test "a price is read as it was meant or not at all, whoever wrote it" (
+  digits: Digits,
+  zeros: Zeros,
+) {
+  price = Price.units(digits * 10.pow(zeros))
+  (plain, short) = ("{price}", words.decimal(price))
+  for written in [plain, "{plain}00", plain.with_commas(), short, short.replace(",", "")] {
+    expect read_price(written) == price
+  }
+
+  (thousands, point) = each((".", ","), (" ", ","), ("", ","), (" ", "."), ("'", "."))
+  foreign = short.split(',').list().map(part => part.replace(".", point)).join(thousands)
+  expect (read_price(foreign) else price) == price
+}
+
+test "a price with a letter for one of its digits is refused" (digits: Digits, at: u8) {
+  text = "{digits}"
+  (slip, letter) = (Int(at) % text.size, each("e", "E", "o", "l", "x"))
+  expect read_price("{text[..slip]}{letter}{text[slip + 1..]}") is none
 }
