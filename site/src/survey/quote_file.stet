@@ -70,11 +70,19 @@ pub fn read_report(date: Str, town: Str, price: Str, measure: Str) -> Report fai
 // Only this form is read, since 3/4/2026 is two different days in Nairobi and New York.
 fn read_date(text: Str) -> QuoteDate? { QuoteDate.of(try time.Date.parse(text)) }
 
-// A comma may only separate thousands, so that 42,50 isn't read as 4,250, nor 0,500 as 500.
+// A price that could mean something else is refused.
 fn read_price(text: Str) -> Price? {
   plain = text.replace(",", "")
   price = try Price.of(try Hundredths.read(plain))
+
+  // A comma may only separate thousands, so that 42,50 isn't read as 4,250, nor 0,500 as 500.
   if text != plain and (text != plain.with_commas() or price < 1000) { return none }
+
+  // Some write 3.500 for 3,500.
+  if 1 <= price < 1000 and text.cut('.').1?.size == 3 { return none }
+
+  // An exponent is a slip of the keys, as in 3e00, or a figure that a spreadsheet has rounded.
+  if text.has('e') or text.has('E') { return none }
   price
 }
 

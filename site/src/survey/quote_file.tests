@@ -30,7 +30,10 @@ test "a price and a date are read exactly, up to their limits and no further" {
     ("1970-01-01", "0.01", "1970-01-01 0.01"),
     ("2099-12-31", "1,000,000", "2099-12-31 1000000.00"),
     (" 2028-02-29 ", " 42.5 ", "2028-02-29 42.50"),
-    ("2026-06-02", "1e3", "2026-06-02 1000.00"),
+    ("2026-06-02", "0.500", "2026-06-02 0.50"),
+    ("2026-06-02", "1000.500", "2026-06-02 1000.50"),
+    ("2026-06-02", "1e3", "price"),
+    ("2026-06-02", "999.500", "price"),
     ("1969-12-31", "42", "date"),
     ("2100-01-01", "42", "date"),
     ("2026-06-02", "1,000,000.01", "price"),
