@@ -47,6 +47,16 @@ test "a new survey has just the file's quotes, until that's undone" {
   expect tab.count(css("tbody tr")) == 14
 }
 
+test "a saved file starts with the mark that tells a spreadsheet it's UTF-8" {
+  tab = open_june()
+  drop_file(tab, "date,town,price,measure\n2026-07-01,Murang’a,50,kg")
+  tab.click("Start a new survey")
+  tab.click("Quotes")
+  tab.click("Save quotes")
+  expect tab.downloads()[0].body
+    == "\u{feff}date,town,price,measure\r\n2026-07-01,Murang’a,50.00,kg\r\n".bytes
+}
+
 test "of a file's two quotes for a day the later is kept, and the preview says so" {
   tab = open_june()
   drop_file(tab, "date,town,price,measure\n2026-07-01,Narok,50,kg\n2026-07-01,NAROK,45,kg")
