@@ -100,5 +100,6 @@ pub fn write(survey: Survey) -> Text {
     }
   }
 
-  writer.take_text()
+  // Without the byte order mark, Excel garbles a name such as Murang’a.
+  "\u{feff}{writer.take_text()}"
 }
