@@ -50,6 +50,16 @@ test "a chance that runs to the last quote hasn't closed" {
     == "Kisii | 17 Jun 2026 | 13 | +6,500 | Unjudged | Still open"
 }
 
+test "a chance that's still open isn't among the half that were gone" {
+  tab = open_june()
+
+  // One chance closes in seven days and one in fourteen, and the third is still open after
+  // thirteen.
+  enter(tab, "Days a quote stays fresh", "13")
+  expect tab.has_text(css(".closing .note"), "3 chances opened between the cursors.")
+  expect tab.has_text(css(".closing .note"), "gone within 14 days.")
+}
+
 test "one town's chances can be looked at alone, until it becomes home" {
   tab = open_june()
   tab.type("Chances in", "Narok")
