@@ -85,6 +85,9 @@ pub fn half_life(chances: [Chance]) -> Int? {
     2 * closed_within(chances, days) >= over and 2 * closed_within(chances, days - 1) < over
   }
 
+  // Nobody is told that half were gone by a day that most of them outlasted.
+  claim if result is some(days) { 2 * outlasting(chances, days) <= chances.size }
+
   closed = chances.filter(chance => chance.ending != :still_open)
   if closed.is_empty() { return none }
   lengths = closed.map(chance => chance.period.length()).sorted()
@@ -108,6 +111,10 @@ proof fn place_counts_the_shorter(lengths: [Int], place: Int) {
 
 spec fn closed_within(chances: [Chance], days: Int) -> Int {
   chances.count(it => it.ending != :still_open and it.period.last - it.period.first + 1 <= days)
+}
+
+spec fn outlasting(chances: [Chance], days: Int) -> Int {
+  chances.count(it => it.ending == :still_open or it.period.first + days <= it.period.last)
 }
 
 // How things stood for a farmer who left `days` after a chance opened, whatever the news was by
