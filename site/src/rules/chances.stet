@@ -76,22 +76,23 @@ fn ending_before(next_day: Reading?) -> Ending {
   if reading.promised is none { :went_stale } else { :gap_closed }
 }
 
-// The fewest days within which half of the chances had closed. One that's still open has no length
-// yet, and is left out.
+// The fewest days within which half of the chances had closed. There's no such number while most
+// of them are still open.
 pub fn half_life(chances: [Chance]) -> Int? {
   spec over = chances.count(chance => chance.ending != :still_open)
-  claim (result is none) == (over == 0)
+  claim (result is none) == (chances.is_empty() or 2 * over < chances.size)
   claim if result is some(days) {
-    2 * closed_within(chances, days) >= over and 2 * closed_within(chances, days - 1) < over
+    2 * closed_within(chances, days) >= chances.size
+      and 2 * closed_within(chances, days - 1) < chances.size
   }
 
   // Nobody is told that half were gone by a day that most of them outlasted.
   claim if result is some(days) { 2 * outlasting(chances, days) <= chances.size }
 
   closed = chances.filter(chance => chance.ending != :still_open)
-  if closed.is_empty() { return none }
+  if closed.is_empty() or 2 * closed.size < chances.size { return none }
   lengths = closed.map(chance => chance.period.length()).sorted()
-  middle = (closed.size - 1) / 2
+  middle = (chances.size - 1) / 2
   proof place_counts_the_shorter(lengths, middle)
   prove closed_within(chances, lengths[middle]) == lengths.count(it => it <= lengths[middle])
   prove closed_within(chances, lengths[middle] - 1) == lengths.count(it => it < lengths[middle])

@@ -14,8 +14,10 @@ test "a chance says how it ended" {
   expect chances.map(chance => chance.tally.gained) == [2, 0, 1]
 }
 
-test "a chance that's still open has no part in the half life" {
-  expect half_life(three_chances()) == 1
+test "a chance that's still open counts as one that hasn't gone" {
+  expect half_life(three_chances()) == 3
+  expect half_life(three_chances()[1..]) == 1
+  expect half_life(three_chances() + three_chances()[2..] + three_chances()[2..]) is none
   expect half_life(three_chances()[..1]) == 3
   expect half_life(three_chances()[2..]) is none
 }

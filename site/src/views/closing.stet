@@ -31,8 +31,8 @@ pub view Closing() {
 fn summary(counted: [Chance]) -> Text {
   if counted.is_empty() { return "No chance opened between the cursors." }
   opened = "{words.counted(counted.size, "chance")} opened between the cursors."
-  days = half_life(counted) else return "{opened} None has closed yet."
-  "{opened} At least half of those that have closed were gone within {words.counted(days, "day")}."
+  days = half_life(counted) else return "{opened} Fewer than half have closed yet."
+  "{opened} At least half were gone within {words.counted(days, "day")}."
 }
 
 view Waits(waits: [Wait]) {

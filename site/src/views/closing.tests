@@ -45,7 +45,7 @@ test "a chance that runs to the last quote hasn't closed" {
   tab.type("Chances in", "Kisii")
   for _ in 1..10 { tab.press_in("First cursor", "right") }
   expect tab.texts(css(".closing .note"))
-    == ["1 chance opened between the cursors. None has closed yet."]
+    == ["1 chance opened between the cursors. Fewer than half have closed yet."]
   expect tab.texts(css(".chances tbody td"))[..6].join(" | ")
     == "Kisii | 17 Jun 2026 | 13 | +6,500 | Unjudged | Still open"
 }
