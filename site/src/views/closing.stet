@@ -21,7 +21,14 @@ pub view Closing() {
         for to in study.destinations { <option value={to.name}>{to.name}</option> }
       </select>
     </header>
-    <p class="note">{summary(@counted)}</p>
+    <p class="note">
+      {summary(@counted)}
+      // Their gaps may well have lasted, so these can make the chances look short.
+      stale = @counted.count(chance => chance.ending == :went_stale)
+      if stale > 0 {
+        " {words.counted(stale, "chance")} ended only because the news went stale."
+      }
+    </p>
     if not @counted.is_empty() {
       <Waits waits={List.filled_by(longest_wait + 1, days => Wait.of(@counted, days))}/>
     }

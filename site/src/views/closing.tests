@@ -60,6 +60,17 @@ test "a chance that's still open isn't among the half that were gone" {
   expect tab.has_text(css(".closing .note"), "gone within 14 days.")
 }
 
+test "the chances that ended for want of news are owned up to" {
+  tab = open_june()
+  expect tab.texts(css(".closing .note")) == [
+    "3 chances opened between the cursors. At least half were gone within 7 days. "
+      + "1 chance ended only because the news went stale.",
+  ]
+  tab.type("Chances in", "Narok")
+  expect tab.texts(css(".closing .note"))
+    == ["1 chance opened between the cursors. At least half were gone within 14 days."]
+}
+
 test "one town's chances can be looked at alone, until it becomes home" {
   tab = open_june()
   tab.type("Chances in", "Narok")
