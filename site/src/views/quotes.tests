@@ -79,3 +79,14 @@ test "a town that's typed in a quote at a time sells on both of its market days"
   tab.click("Chart")
   expect figures(tab) == ["5", "13", "10", "+2,806", "−294"]
 }
+
+test "a quote that's been typed but not added is still there after a look at the measures" {
+  tab = open_june()
+  tab.click("Quotes")
+  fill_in(tab, "2026-06-30", "Kisii", "85.5", "tin")
+  tab.click("Roads and measures")
+  tab.click("Quotes")
+  expect tab.value("Price, KSh") == "85.5"
+  tab.click("Add quote")
+  expect newest_row(tab) == "30 Jun 2026 | Kisii | 85.50 | tin | 2 | 3,848"
+}
