@@ -61,6 +61,30 @@ test "a load that makes no sense changes nothing" {
   expect tab.value("Load, in 90 kg bags") == "10"
 }
 
+test "whatever is typed on one screen outlasts a visit to any other" {
+  set_time_limit(120s)
+  (here, fields): (Screen, List<Text>) = each(
+    (
+      Screen.findings,
+      ["Load, in 90 kg bags", "Days for news to arrive", "Days a quote stays fresh"],
+    ),
+    (Screen.setup, ["Days to Kisii", "Hauling to Kisii", "Fare to Kisii", "Cess in Kisii"]),
+    (Screen.setup, ["Usual kg per tin", "Kg per tin in Kisii"]),
+    (Screen.quotes, ["Date", "Market town", "Price, KSh", "Per"]),
+  )
+  tab = open_june()
+  for field in fields {
+    text = if field == "Date" { "2026-06-30" } else { "12" }
+    for away in Screen.all {
+      tab.click(here.label)
+      tab.type(field, text)
+      tab.click(away.label)
+      tab.click(here.label)
+      expect tab.value(field).starts_with(text)
+    }
+  }
+}
+
 test "every screen fits a phone" {
   tab = open_june()
   tab.resize(360, 800)
