@@ -9,11 +9,13 @@ import ../survey/quote_file
 import ../survey/survey { kilogram }
 import ../words
 
+// These are outside the view, so that they outlast a visit to another screen.
+var date = ""
+var town = ""
+var price = ""
+var measure = ""
+
 pub view QuoteForm() {
-  var date = ""
-  var town = ""
-  var price = ""
-  var measure = ""
   var problem = ""
 
   // All but the price are kept, since the next quote is likely to share them.
