@@ -115,6 +115,14 @@ test "cess is paid where the load is sold" {
   expect tab.texts(css(".line-cess td"))[0] == "550"
 }
 
+test "hauling and cess are asked for by the 90 kg, as they're charged, whatever a bag holds" {
+  tab = open_setup()
+  enter(tab, "Kg per bag in Kisii", "50")
+  expect tab.is_visible("Hauling, KSh per 90 kg") and tab.is_visible("Cess, KSh per 90 kg")
+  tab.click("Chart")
+  expect tab.texts(css(".line-haul td, .line-cess td")) == ["2,000", "—", "400", "—"]
+}
+
 test "when home is removed, the next town takes its place" {
   tab = open_setup()
   tab.click("Remove Bomet")
