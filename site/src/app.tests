@@ -1,6 +1,6 @@
 import test_tabs { css, open_tab }
 
-import ./june { enter, figures, open_june }
+import ./june { enter, figures, june_survey, open_june }
 
 with test_tabs
 
@@ -82,6 +82,16 @@ test "whatever is typed on one screen outlasts a visit to any other" {
       tab.click(here.label)
       expect tab.value(field).starts_with(text)
     }
+  }
+}
+
+test "no amount is labeled by a measure that each town weighs for itself" {
+  tab = open_june()
+  tab.click(each(Screen.all).label)
+  amounts = tab.texts(css("th, dt, label, header p")).filter(label => label.contains("KSh"))
+  expect not amounts.is_empty()
+  for label in amounts {
+    expect not june_survey().measures.any(measure => label.contains(measure.name))
   }
 }
 
