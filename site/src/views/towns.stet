@@ -32,7 +32,7 @@ fn row_for(town: Town) -> Row {
 const columns = [
   data_table.column("town", "Town"),
   data_table.column("market_days", "Market days", width: 360, has_data: false),
-  data_table.column("cess", "Cess, KSh a bag", sortable: false),
+  data_table.column("cess", "Cess, KSh per 90 kg", sortable: false),
   data_table.column("quotes", "Quotes collected"),
   data_table.column("off_days", "Not on a market day"),
   data_table.actions_column("Remove"),
