@@ -23,7 +23,8 @@ pub fn load_value(bags: Bags, price: Price, weight: Kilos) -> Int {
   (2 * bags * kilos_in_bag * price.units + weight.units) / (2 * weight.units)
 }
 
-// What it costs to take maize to a town and sell it there, by the standard bag. Cess is the market's levy.
+// What it costs to take maize to a town and sell it there, by the standard bag. Cess is the
+// market's levy.
 pub data Tariff { haul_per_bag: Charge, cess_per_bag: Charge, fare: Charge }
 
 // One trip's books, in whole shillings. `home_value` is what the load would have fetched at home,

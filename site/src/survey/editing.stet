@@ -95,6 +95,23 @@ pub fn remove_town(edit survey: Survey, name: Str) {
 }
 
 pub fn set_market_day(edit survey: Survey, town: Str, weekday: Weekday, is_held: Bool) {
+  // No other town changes, and nor does any other day of this one's week.
+  claim survey.towns.size == (old survey.towns).size
+  claim every place, before in old survey.towns {
+    if (old survey).find_town(town) == place {
+      every other: Weekday {
+        survey.towns[place].market_days.weekdays.has(other)
+          == if other == weekday {
+            is_held or every day in before.market_days.weekdays { day == weekday }
+          } else {
+            before.market_days.weekdays.has(other)
+          }
+      }
+    } else {
+      survey.towns[place] == before
+    }
+  }
+
   place = survey.find_town(town) else return
   edit found = survey.towns[place]
   if found.market_days.set(weekday, is_held) { found.has_guessed_days = false }

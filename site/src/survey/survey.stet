@@ -47,6 +47,12 @@ pub data Survey is Json {
 pub fn is_same_name(a: Str, b: Str) -> Bool { a == b or unicode.name_key(a) == unicode.name_key(b) }
 
 pub fn Survey.find_town(self, name: Str) -> Size? {
+  claim if result is some(place) {
+    place < @towns.size and is_same_name(@towns[place].name, name)
+  } else {
+    every town in @towns { not is_same_name(town.name, name) }
+  }
+
   @towns.find_where(town => is_same_name(town.name, name))
 }
 
