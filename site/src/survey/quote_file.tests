@@ -51,6 +51,12 @@ test "a price and a date are read exactly, up to their limits and no further" {
   expect "{report.date} {report.price}" == wanted
 }
 
+test "what's inside a quoted cell doesn't hide the header" {
+  cell = each("\"a\t\n\t\n\ta\"", "\"Seen:\nwet; weevils\nlate; rain\nfew; dear\"")
+  expect read("date,town,price,measure\n2026-06-02,Kisii,42,{cell}").reports.size == 1
+  expect read("date,town,price,measure,notes\n2026-06-02,Kisii,42,kg,{cell}").reports.size == 1
+}
+
 test "a file that isn't quotes is refused" {
   expect read("") fails Mistake.no_header
   expect read("date,town,price\n") fails Mistake.no_header
