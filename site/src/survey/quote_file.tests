@@ -1,3 +1,5 @@
+import json
+
 import ../words
 
 test "columns are found by name, in any order and among others" {
@@ -82,6 +84,44 @@ test "what's written reads back the same" (quotes: List<(u8, u8, Price, u8)>) {
   editing.add_reports(edit again, read(write(survey)).reports)
   expect again.towns.map(it => (it.name, it.entries))
     == survey.towns.map(it => (it.name, it.entries))
+}
+
+type Piece = Int where 0 <= it <= 15
+
+fn odd_name(pieces: [Piece]) -> Text {
+  parts = [
+    "a",
+    "É",
+    "ß",
+    "1",
+    " ",
+    "\u{a0}",
+    "\u{feff}",
+    "\t",
+    "\n",
+    ",",
+    ";",
+    "\"",
+    "'",
+    "=",
+    "-",
+    "\\",
+  ]
+  pieces.map(piece => parts[piece]).join("")
+}
+
+test "any names that are taken come back the same from storage and from a file" (
+  names: List<(List<Piece>, List<Piece>)>,
+) {
+  var survey = Survey {}, again = Survey {}
+  for (town, measure) in names {
+    report = read_report("2026-06-02", odd_name(town), "42", odd_name(measure)) catch _ { continue }
+    editing.add_reports(edit survey, [report])
+  }
+
+  expect json.try_decode<Survey>(json.encode(survey)) == survey
+  editing.add_reports(edit again, read(write(survey)).reports)
+  expect again.towns == survey.towns
 }
 
 // The digits are drawn apart from their size, since the round figures are the ones that get
