@@ -8,6 +8,7 @@ import ./editing { Report }
 import ./survey { QuoteDate, Survey }
 
 const column_names: List<Text> = ["date", "town", "price", "measure"]
+const separators: List<csv.Separator> = [',', ';', '\t', '|']
 
 pub table Mistake | message: Str {
   no_header       | "The first row has to name the columns date, town, price and measure."
@@ -31,7 +32,7 @@ pub fn read(text: Str) -> Contents fails Mistake {
 }
 
 fn read_rows(text: Str) -> Contents {
-  var reader = csv.reader(text, csv.guess_separator(text))
+  var reader = csv.reader(text, separator_in(text))
   if not reader.next() { fail Mistake.no_header }
   header = reader.row.map(name => unicode.name_key(name))
   places = column_names.map(name => header.find(name) else fail Mistake.no_header)
@@ -50,6 +51,18 @@ fn read_rows(text: Str) -> Contents {
   distinct = Set.of(contents.reports.map(report => (unicode.name_key(report.town), report.date)))
   contents.repeats = contents.reports.size - distinct.size
   contents
+}
+
+// The header decides, since a guess can be misled by the lines inside a quoted cell. Without a
+// header, the guess only picks the reason for refusing the file.
+fn separator_in(text: Str) -> csv.Separator {
+  separators.first_where(it => has_header(text, it)) else csv.guess_separator(text)
+}
+
+fn has_header(text: Str, separator: csv.Separator) -> Bool {
+  var reader = csv.reader(text, separator)
+  has_row = reader.next() catch csv.ParseError(_) { false }
+  has_row and column_names.all(name => reader.row.any(cell => unicode.name_key(cell) == name))
 }
 
 // A row with a cell too many is refused, since an unquoted 3,500 would otherwise be read as 3.

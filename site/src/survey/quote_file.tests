@@ -10,6 +10,12 @@ test "columns are found by name, in any order and among others" {
   expect contents.skipped.is_empty()
 }
 
+test "the cells may be separated by commas, semicolons, tabs or bars" {
+  text =
+    "\"date\",town,price,measure\n2026-06-02,Kisii,42,kg".replace(",", each(",", ";", "\t", "|"))
+  expect read(text).reports.size == 1
+}
+
 test "a row that could be misread is skipped, with its number" {
   (row, mistake) = each(
     ("2026-06-02,Kisii,3,500,bag", Mistake.cell_count),
