@@ -1,4 +1,4 @@
-// The two cursors. Every count on the page is of the trips that leave between them.
+// The two cursors. The page counts the trips that leave between them, and the chances that open.
 import ../rules/calendar { Day, Period }
 import ./focus
 
