@@ -13,7 +13,7 @@ data Row is fields.Fields { town: Text }
 const columns = [
   data_table.column("town", "To", sortable: false),
   data_table.column("days", "Days on the road", has_data: false),
-  data_table.column("haul", "Hauling, KSh per 90 kg", has_data: false),
+  data_table.column("haul", "Hauling, KSh per 90 kg", width: 165, has_data: false),
   data_table.column("fare", "Fare, KSh a trip", has_data: false),
 ]
 
