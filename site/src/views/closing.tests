@@ -1,6 +1,9 @@
-import test_tabs { css }
+import test_tabs { BrowserTab, css }
 
-import ../june { enter, open_june }
+import ../june { enter, figures, open_june, open_with }
+import ../rules/money { Price }
+import ../survey/editing { Report }
+import ../survey/survey { Road, Survey }
 
 with test_tabs
 
@@ -78,4 +81,52 @@ test "one town's chances can be looked at alone, until it becomes home" {
   tab.type("Home market", "Narok")
   expect tab.value("Chances in") == ""
   expect tab.is_visible("No chance opened between the cursors.")
+}
+
+// Bomet is home, and Kisii sells on Mondays and costs 2,500 to reach. Prices are by the kilogram,
+// and the days count from 1 January 2026, so the 5th is a Monday.
+fn open_2026(bomet: [(Int, Price)], kisii: [(Int, Price)]) -> BrowserTab {
+  var survey = Survey {}
+  for (town, prices) in [("Bomet", bomet), ("Kisii", kisii)] {
+    editing.add_reports(edit survey, prices.map(((day, price)) => Report {
+      date: words.date_of(20_453 + day),
+      town,
+      price,
+      measure: "kg",
+    }))
+  }
+
+  for weekday in 0..7 {
+    editing.set_market_day(edit survey, "Kisii", weekday, weekday == 0)
+  }
+
+  road = Road { travel_days: 1, haul_per_bag: 200, fare: 500 }
+  editing.set_road(edit survey, "Bomet", "Kisii", road)
+  open_with(survey)
+}
+
+fn fortnightly(price: Price) -> List<(Int, Price)> { List.filled_by(26, i => (5 + 14 * i, price)) }
+
+fn rows(tab: BrowserTab) -> List<Text> {
+  tab.texts(css(".chances tbody td")).chunks(6).map(row => row.join(" | "))
+}
+
+fn still_open_after(tab: BrowserTab, days: Int) -> Text {
+  tab.type("Days waited before leaving", "{days}")
+  tab.texts(css(".readout b"))[1]
+}
+
+test "a gap that's quoted fortnightly all year is one chance, and is never said to be gone" {
+  tab = open_2026(fortnightly(30), fortnightly(50))
+  expect tab.texts(css(".closing .note")) == [
+    "1 chance opened between the cursors. Fewer than half were seen to close. "
+      + "1 chance ended only because the news went stale.",
+  ]
+  expect rows(tab) == ["Kisii | 6 Jan 2026 | 343 | +15,500 | 50 of 50 | News went stale"]
+  expect still_open_after(tab, 7) == "100%" and still_open_after(tab, 21) == "100%"
+  expect figures(tab)[..3] == ["50", "0", "125"]
+
+  // The chart starts on 5 January, so that's gold from the 6th to the 12th, and from the 20th.
+  shading = tab.attribute(css(".stretches"), "d") else panic("a path has a shape")
+  expect shading.starts_with("M1 0H8V100H1ZM15 0H22V100H15Z")
 }
