@@ -99,6 +99,21 @@ pub fn half_life(chances: [Chance]) -> Int? {
   lengths[middle]
 }
 
+// Whichever of a route's chances are counted, half are said to be gone only if fresh news showed
+// that their trips no longer paid.
+pub proof fn silence_closes_nothing(history: History, counted: [Chance]) {
+  require every chance in counted { chances_in(history).has(chance) }
+  claim if half_life(counted) is some(days) {
+    2 * counted.count(it => was_seen_not_to_pay(history, it.period.first, days)) >= counted.size
+  }
+}
+
+spec fn was_seen_not_to_pay(history: History, opened: Int, within: Int) -> Bool {
+  any i, reading in history.readings {
+    opened < history.first + i <= opened + within and reading.promised is some(gain) and gain <= 0
+  }
+}
+
 // In a sorted list, an item's place says how many are no longer than it, and how many are shorter.
 proof fn place_counts_the_shorter(lengths: [Int], place: Int) {
   require 0 <= place < lengths.size

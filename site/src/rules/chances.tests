@@ -36,3 +36,37 @@ test "a chance is followed for 21 days after the day that it opened" {
   [chance] = chances_in(history_of(gains)) else panic("there's one")
   expect chance.aftermath.first()?.actual == 2 and chance.aftermath.last()?.actual == 23
 }
+
+// The news comes in runs, some of them about as long as the 30 stale days that a chance outlasts.
+table Run | days: Int {
+  one     | 1
+  week    | 7
+  under   | 29
+  month   | 30
+  over    | 31
+}
+
+type Gain = Int where -1 <= it <= 2
+
+fn history_from(runs: [(Run, Gain?, Gain?)]) -> History {
+  history_of(
+    runs.flat_map(
+      ((run, promised, actual)) => List.filled_by(
+        run.days,
+        _ => (promised.map(it => Int(it)), actual.map(it => Int(it))),
+      )
+    )
+  )
+}
+
+test "while all the fresh news says to go, no figure says that a chance has gone" (
+  runs: List<(Run, Bool)>,
+) {
+  chances = chances_in(
+    history_from(
+      runs.map(((run, is_fresh)) => (run, if is_fresh { some(Gain(1)) } else { none }, none))
+    )
+  )
+  expect half_life(chances) is none
+  for days in 0..=21 { expect (Wait.of(chances, days).percent_open else 100) == 100 }
+}
