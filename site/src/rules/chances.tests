@@ -1,10 +1,11 @@
 import ./fixtures { history_of }
 
-// They last three days, one day and two days.
+// They last three days, one day and two days, and 31 stale days follow the second.
 fn three_chances() -> List<Chance> {
-  chances_in(history_of([
-    (10, 5), (30, 5), (20, -5), (-1, 5), (40, -5), (none, 0), (50, 5), (60, none),
-  ]))
+  stale: List<(Int?, Int?)> = List.filled(31, (none, 0))
+  chances_in(
+    history_of([(10, 5), (30, 5), (20, -5), (-1, 5), (40, -5)] + stale + [(50, 5), (60, none)])
+  )
 }
 
 test "a chance says how it ended" {
@@ -14,21 +15,22 @@ test "a chance says how it ended" {
   expect chances.map(chance => chance.tally.gained) == [2, 0, 1]
 }
 
-test "a chance that's still open counts as one that hasn't gone" {
-  expect half_life(three_chances()) == 3
-  expect half_life(three_chances()[1..]) == 1
+test "a chance that's still open, or went stale, counts as one that hasn't gone" {
+  expect half_life(three_chances()) is none
+  expect half_life(three_chances()[1..]) is none
   expect half_life(three_chances() + three_chances()[2..] + three_chances()[2..]) is none
   expect half_life(three_chances()[..1]) == 3
+  expect half_life(three_chances()[..2]) == 3
   expect half_life(three_chances()[2..]) is none
 }
 
 test "a wait counts just the chances that the history follows that far" {
   chances = three_chances()
   expect Wait.of(chances, 0) == Wait { days: 0, percent_open: 100, percent_gained: 67 }
-  expect Wait.of(chances, 1) == Wait { days: 1, percent_open: 67, percent_gained: 50 }
-  expect Wait.of(chances, 2) == Wait { days: 2, percent_open: 50, percent_gained: 50 }
-  expect Wait.of(chances, 3) == Wait { days: 3, percent_open: 0, percent_gained: 100 }
-  expect Wait.of(chances, 8) == Wait { days: 8, percent_open: none, percent_gained: none }
+  expect Wait.of(chances, 1) == Wait { days: 1, percent_open: 100, percent_gained: 50 }
+  expect Wait.of(chances, 2) == Wait { days: 2, percent_open: 100, percent_gained: 0 }
+  expect Wait.of(chances, 3) == Wait { days: 3, percent_open: 0, percent_gained: 50 }
+  expect Wait.of(chances, 22) == Wait { days: 22, percent_open: none, percent_gained: none }
 }
 
 test "a chance is followed for 21 days after the day that it opened" {
@@ -69,4 +71,39 @@ test "while all the fresh news says to go, no figure says that a chance has gone
   )
   expect half_life(chances) is none
   for days in 0..=21 { expect (Wait.of(chances, days).percent_open else 100) == 100 }
+}
+
+// The model spells a history with a letter for each day, g for gold, n for no gain and s for stale,
+// and gives each chance's first place, days and ending.
+fn plain_chances(letters: Str) -> List<(Int, Int, Ending)> {
+  var found = List<(Int, Int, Ending)>(), at = 0
+  while letters[at..].find('g') is some(skipped) {
+    at += skipped
+    rest = letters[at..]
+    (heard, after_silence) = rest.cut_text("s".repeat(31))
+    (days, ending) = if heard.find('n') is some(closed) {
+      (closed, Ending.gap_closed)
+    } else {
+      is_open = after_silence is none and heard.ends_with("g")
+      ((heard.find_last('g') else 0) + 1, if is_open { Ending.still_open } else { :went_stale })
+    }
+
+    found.push((at, days, ending))
+    at += days
+  }
+
+  found
+}
+
+test "the chances match a plain model" (runs: List<(Run, Gain?, Gain?)>) {
+  history = history_from(runs)
+  letters = history.readings
+    .map(it => if it.promised is some(gain) {
+      if gain > 0 { "g" } else { "n" }
+    } else {
+      "s"
+    })
+    .join("")
+  expect chances_in(history).map(it => (it.period.first - 100, it.period.length(), it.ending))
+    == plain_chances(letters)
 }

@@ -56,7 +56,7 @@ pub fn History.stretches(self) -> List<Period> {
     @first <= stretch.first and stretch.last < @first + @readings.size
   }
 
-  // They're in order and never touch, so one chance is never counted as two.
+  // They're in order and never touch, so one stretch is never drawn as two.
   claim every i in 1..result.size { result[i - 1].last + 1 < result[i].first }
 
   var found = List<Period>()

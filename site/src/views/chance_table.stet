@@ -4,7 +4,7 @@ import extra/data_table { Query }
 
 import ../drawing/viewport { Viewport }
 import ../rules/calendar { Day, Period }
-import ../rules/chances { Chance }
+import ../rules/chances { Chance, longest_stale_run }
 import ../state/cursors
 import ../state/focus
 import ../state/pick
@@ -58,7 +58,9 @@ pub view ChanceTable() {
 
   <section class="panel chances">
     <header><h2>"Every chance"</h2></header>
-    <p class="note">"Choose one to see it on the chart."</p>
+    <p class="note">
+      "A chance carries on through up to {longest_stale_run} days of stale news. Choose one to see it on the chart."
+    </p>
     <data_table.Table
       table={@table}
       label="Chances"

@@ -23,7 +23,7 @@ pub view Closing() {
     </header>
     <p class="note">
       {summary(@counted)}
-      // Their gaps may well have lasted, so these can make the chances look short.
+      // Their gaps may well have lasted, so these don't count as gone.
       stale = @counted.count(chance => chance.ending == :went_stale)
       if stale > 0 {
         " {words.counted(stale, "chance")} ended only because the news went stale."
@@ -38,7 +38,7 @@ pub view Closing() {
 fn summary(counted: [Chance]) -> Text {
   if counted.is_empty() { return "No chance opened between the cursors." }
   opened = "{words.counted(counted.size, "chance")} opened between the cursors."
-  days = half_life(counted) else return "{opened} Fewer than half have closed yet."
+  days = half_life(counted) else return "{opened} Fewer than half were seen to close."
   "{opened} At least half were gone within {words.counted(days, "day")}."
 }
 

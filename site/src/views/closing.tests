@@ -7,18 +7,19 @@ import ../survey/survey { Road, Survey }
 
 with test_tabs
 
-// The chances open on the 3rd and the 17th for seven days each, and on the 11th for fourteen.
+// The chance of the 3rd closes in seven days, and that of the 11th in fourteen. That of the 17th
+// goes stale after seven.
 test "each day of waiting has its share of chances still open, and of trips that gained" {
   tab = open_june()
   expect tab.has_text(css(".closing .note"), "3 chances opened between the cursors.")
-  expect tab.has_text(css(".closing .note"), "gone within 7 days.")
+  expect tab.has_text(css(".closing .note"), "gone within 14 days.")
   expect tab.texts(css(".readout b")) == ["3 days late", "100%", "50%"]
 
   tab.type("Days waited before leaving", "0")
   expect tab.texts(css(".readout b")) == ["at once", "100%", "100%"]
   tab.type("Days waited before leaving", "8")
-  expect tab.texts(css(".readout b")) == ["8 days late", "33%", "50%"]
-  expect tab.count(css(".chosen .still-open[style*='33%']")) == 1
+  expect tab.texts(css(".readout b")) == ["8 days late", "50%", "50%"]
+  expect tab.count(css(".chosen .still-open[style*='50%']")) == 1
   expect tab.count(css(".chosen .still-gained[style*='50%']")) == 1
 }
 
@@ -27,10 +28,10 @@ test "every day of waiting is read out, up to the 21st" {
   expect tab.count(css(".wait")) == 22
   expect tab.attribute("Days waited before leaving", "max") == "21"
 
-  // The quotes end 12 days after the chance of the 17th, and 18 after that of the 11th.
+  // The chance of the 17th is left out from the 7th day, and the quotes end 18 days after the 11th.
   for (first, last, open, gained) in [
-    (0, 0, "100%", "100%"), (1, 3, "100%", "50%"), (4, 6, "100%", "0%"), (7, 7, "33%", "0%"),
-    (8, 10, "33%", "50%"), (11, 11, "33%", "100%"), (12, 12, "33%", "—"), (13, 13, "50%", "—"),
+    (0, 0, "100%", "100%"), (1, 3, "100%", "50%"), (4, 6, "100%", "0%"), (7, 7, "50%", "0%"),
+    (8, 10, "50%", "50%"), (11, 11, "50%", "100%"), (12, 13, "50%", "—"),
     (14, 21, "0%", "—"),
   ] {
     for days in first..=last {
@@ -48,7 +49,7 @@ test "a chance that runs to the last quote hasn't closed" {
   tab.type("Chances in", "Kisii")
   for _ in 1..10 { tab.press_in("First cursor", "right") }
   expect tab.texts(css(".closing .note"))
-    == ["1 chance opened between the cursors. Fewer than half have closed yet."]
+    == ["1 chance opened between the cursors. Fewer than half were seen to close."]
   expect tab.texts(css(".chances tbody td"))[..6].join(" | ")
     == "Kisii | 17 Jun 2026 | 13 | +6,500 | Unjudged | Still open"
 }
@@ -66,7 +67,7 @@ test "a chance that's still open isn't among the half that were gone" {
 test "the chances that ended for want of news are owned up to" {
   tab = open_june()
   expect tab.texts(css(".closing .note")) == [
-    "3 chances opened between the cursors. At least half were gone within 7 days. "
+    "3 chances opened between the cursors. At least half were gone within 14 days. "
       + "1 chance ended only because the news went stale.",
   ]
   tab.type("Chances in", "Narok")
@@ -129,4 +130,28 @@ test "a gap that's quoted fortnightly all year is one chance, and is never said 
   // The chart starts on 5 January, so that's gold from the 6th to the 12th, and from the 20th.
   shading = tab.attribute(css(".stretches"), "d") else panic("a path has a shape")
   expect shading.starts_with("M1 0H8V100H1ZM15 0H22V100H15Z")
+}
+
+test "a chance that closes after stale days has those among its days, but no trips on them" {
+  tab = open_2026([(5, 30), (19, 30), (33, 30), (40, 30)], [(5, 50), (19, 50), (33, 30)])
+  expect rows(tab) == ["Kisii | 6 Jan 2026 | 28 | +15,500 | 2 of 4 | Gap closed"]
+  expect tab.texts(css(".closing .note"))
+    == ["1 chance opened between the cursors. At least half were gone within 28 days."]
+}
+
+// That's every day from 5 January to 14 February.
+fn daily(price: Price) -> List<(Int, Price)> { List.filled_by(41, i => (5 + i, price)) }
+
+test "a chance carries on through 30 stale days" {
+  tab = open_2026(daily(30), [(5, 50), (42, 50)])
+  expect rows(tab) == ["Kisii | 6 Jan 2026 | 40 | +15,500 | Unjudged | Still open"]
+}
+
+test "31 stale days end a chance, which is then left out of those that were still open" {
+  tab = open_2026(daily(30), [(5, 50), (43, 50)])
+  expect rows(tab) == [
+    "Kisii | 6 Jan 2026 | 7 | +15,500 | Unjudged | News went stale",
+    "Kisii | 13 Feb 2026 | 2 | +15,500 | Unjudged | Still open",
+  ]
+  expect still_open_after(tab, 6) == "100%" and still_open_after(tab, 7) == "—"
 }

@@ -90,11 +90,12 @@ pub view GapLane(to: Destination) {
 
 view Gap(to: Destination, readings: [Reading]) {
   live scale = shapes.gap_scale(readings, focus.is_close_up)
+  live stretches = to.history.stretches()
 
   <div class="plot">
     <Plot>
       <path class="stale" d={shapes.bands(readings, reading => reading.promised is none)}/>
-      <path class="stretches" d={shapes.shading(to.chances.map(it => it.period), focus.visible)}/>
+      <path class="stretches" d={shapes.shading(@stretches, focus.visible)}/>
       <path class="gap-area" d={shapes.gap_area(readings, @scale)}/>
       <path class="gap-line" d={shapes.gap_line(readings, @scale)}/>
       if focus.is_close_up {
