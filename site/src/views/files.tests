@@ -13,6 +13,10 @@ fn drop_file(tab: BrowserTab, text: Str) {
   tab.drop_files(css(".files"), ["prices.csv"])
 }
 
+fn quotes_listed(tab: BrowserTab) -> List<Text> {
+  tab.texts(css("tbody td")).chunks(7).map(row => row[..3].join(" | "))
+}
+
 test "a file is described before anything changes" {
   tab = open_june()
   drop_file(tab, july)
@@ -99,4 +103,22 @@ test "the survey can be cleared, and the sample brought back" {
   tab.click("Go ahead")
   tab.click("Save quotes")
   expect tab.downloads()[0].name == "invented-quotes.csv"
+}
+
+test "a town is one town however its apostrophe is typed" {
+  tab = open_june()
+  drop_file(tab, "date,town,price,measure\n2026-06-02,Murang'a,40,kg\n2026-06-09,Murang’a,41,kg")
+  tab.click("Start a new survey")
+  tab.click("Quotes")
+  expect quotes_listed(tab) == ["9 Jun 2026 | Murang'a | 41", "2 Jun 2026 | Murang'a | 40"]
+
+  for (field, text) in [
+    ("Date", "2026-06-09"), ("Market town", "Murang‘a"), ("Per", "kg"), ("Price, KSh", "42"),
+  ] {
+    tab.type(field, text)
+  }
+
+  tab.click("Add quote")
+  expect tab.is_visible("Replaced the quote for Murang‘a on 9 Jun 2026.")
+  expect quotes_listed(tab) == ["9 Jun 2026 | Murang'a | 42", "2 Jun 2026 | Murang'a | 40"]
 }
