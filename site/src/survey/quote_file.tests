@@ -1,6 +1,8 @@
 import json
 
+import ../rules/calendar { MarketDays }
 import ../words
+import ./survey { Town }
 
 test "columns are found by name, in any order and among others" {
   contents = read("Measure;Notes; TOWN ;Date;Price\r\ntin;wet;Kisii;2026-06-02;1,080.5\r\n;;;;\r\n")
@@ -154,4 +156,65 @@ test "a price with a letter for one of its digits is refused" (digits: Digits, a
   text = "{digits}"
   (slip, letter) = (Int(at) % text.size, each("e", "E", "o", "l", "x"))
   expect read_price("{text[..slip]}{letter}{text[slip + 1..]}") is none
+}
+
+table Mark | text: Str {
+  straight | "'"
+  closing  | "’"
+  opening  | "‘"
+  left_out | ""
+}
+
+data Spelling { first: Mark, second: Mark, is_shouted: Bool }
+
+fn Spelling.text(self) -> Text {
+  name = "Ng{@first.text}ong{@second.text}a"
+  if @is_shouted { name.upper_ascii() } else { name }
+}
+
+fn Spelling.is_same_town(self, other: Spelling) -> Bool {
+  (@first == :left_out) == (other.first == :left_out)
+    and (@second == :left_out) == (other.second == :left_out)
+}
+
+fn Spelling.has_same_marks(self, other: Spelling) -> Bool {
+  @first == other.first and @second == other.second
+}
+
+type DayInJune = Int where 1 <= it <= 3
+
+test "a quote goes to the town with its spelling, or else the first that differs by apostrophes" (
+  saved_before: List<Spelling>,
+  files: List<List<(Spelling, DayInJune, Price)>>,
+) {
+  // The model's towns are spellings, and its quotes are under a town's place and a day.
+  var towns = List<Spelling>(), quotes = Map<(Int, Int), Price>(), survey = Survey {}
+  for spelling in saved_before {
+    if towns.any(it => it.has_same_marks(spelling)) { continue }
+    towns.push(spelling)
+    survey.towns.push(Town { name: spelling.text(), market_days: MarketDays { weekdays: [0] } })
+  }
+
+  for rows in files {
+    var text = "date,town,price,measure", replaces = List<Bool>()
+    quotes_before = copy quotes
+    for (spelling, day, price) in rows {
+      text.add("\n2026-06-0{day},{spelling.text()},{price},kg")
+      if not towns.any(it => it.is_same_town(spelling)) { towns.push(spelling) }
+      place = towns.find_where(it => it.has_same_marks(spelling))
+        else towns.find_where(it => it.is_same_town(spelling))
+        else panic("it was added")
+      replaces.push(quotes_before.has((place, day)))
+      quotes[(place, day)] = price
+    }
+
+    reports = read(text).reports
+    expect reports.map(it => survey.has_quote(it.town, it.date)) == replaces
+    editing.add_reports(edit survey, reports)
+    expect survey.towns.map(town => town.name) == towns.map(it => it.text())
+    expect survey.towns.sum(town => town.entries.size) == quotes.size
+    for place, town in survey.towns {
+      for date, entry in town.entries { expect quotes.get((place, date.day)) == entry.price }
+    }
+  }
 }
