@@ -4,28 +4,20 @@ import unicode
 
 import ../rules/calendar { MarketDays, Weekday, weekday_of }
 import ../rules/money { Charge, Kilos, Price }
-import ./survey { Entry, Measure, QuoteDate, Road, Survey, Town, is_same_name, kilogram, road_key }
+import ./survey { Entry, Measure, QuoteDate, Road, Survey, Town, kilogram, road_key, town_key }
 
 // A quote as it arrives, from a file or from the form.
 pub data Report { date: QuoteDate, town: Text, price: Price, measure: Text }
 
 // A report replaces any earlier quote for its town and day. New towns and measures are added.
 pub fn add_reports(edit survey: Survey, reports: [Report]) {
-  var by_town = Map<Text, List<Report>>()
+  var places = Map<Text, Size>(), by_town = Map<Size, List<Report>>()
   for report in reports {
-    by_town.get_or_insert(unicode.name_key(report.town), []).push(report)
+    if not places.has(report.town) { places[report.town] = adopt_town(edit survey, report) }
+    by_town.get_or_insert(places[report.town], []).push(report)
   }
 
-  for _, group in by_town {
-    place = survey.find_town(group[0].town) else survey.towns.size
-    if place == survey.towns.size {
-      survey.towns.push(Town {
-        name: unicode.trim(group[0].town),
-        market_days: MarketDays { weekdays: [weekday_of(group[0].date.day_number())] },
-        has_guessed_days: true,
-      })
-    }
-
+  for place, group in by_town {
     for report in group {
       measure = adopt_measure(edit survey.measures, report.measure)
       survey.towns[place].entries[report.date] = Entry { price: report.price, measure }
@@ -35,6 +27,25 @@ pub fn add_reports(edit survey: Survey, reports: [Report]) {
   }
 
   drop_idle_measures(edit survey)
+}
+
+// Returns the place of a report's town, which is added if it's new.
+fn adopt_town(edit survey: Survey, report: Report) -> Size {
+  if survey.town_meant_by(report.town) is some(place) { return place }
+  survey.towns.push(Town {
+    name: unicode.trim(report.town),
+    market_days: MarketDays { weekdays: [weekday_of(report.date.day_number())] },
+    has_guessed_days: true,
+  })
+
+  survey.towns.size - 1
+}
+
+// How many of the reports would give way to a later one, if they were added to the survey.
+pub fn count_repeats(survey: Survey, reports: [Report]) -> Int {
+  names = Set.of(reports.map(report => report.town))
+  towns = Map.of(names.keys(), name => (name, (survey.town_meant_by(name), town_key(name))))
+  reports.size - Set.of(reports.map(report => (towns[report.town], report.date))).size
 }
 
 // The guess is the weekdays with at least a quarter as many quotes as the busiest, so that a stray

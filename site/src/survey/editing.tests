@@ -113,3 +113,11 @@ test "a measure that has no quotes left is dropped, unless it has a weight" {
   for day in 1..=2 { remove_quote(edit survey, "Bomet", june(day)) }
   expect survey.measures.map(it => it.name) == ["tin"]
 }
+
+test "an edit to a town that has gone doesn't land on one with another apostrophe" {
+  before = survey_of([report(1, "Murang'a", 40, "kg")])
+  var survey = copy before
+  remove_quote(edit survey, "Murang’a", june(1))
+  set_cess(edit survey, "Murang’a", 30)
+  expect survey == before
+}

@@ -48,8 +48,7 @@ fn read_rows(text: Str) -> Contents {
     contents.reports.push(report)
   }
 
-  distinct = Set.of(contents.reports.map(report => (unicode.name_key(report.town), report.date)))
-  contents.repeats = contents.reports.size - distinct.size
+  contents.repeats = editing.count_repeats(Survey {}, contents.reports)
   contents
 }
 

@@ -196,7 +196,7 @@ test "a quote goes to the town with its spelling, or else the first that differs
   }
 
   for rows in files {
-    var text = "date,town,price,measure", replaces = List<Bool>()
+    var text = "date,town,price,measure", replaces = List<Bool>(), filled = Set<(Int, Int)>()
     quotes_before = copy quotes
     for (spelling, day, price) in rows {
       text.add("\n2026-06-0{day},{spelling.text()},{price},kg")
@@ -205,11 +205,13 @@ test "a quote goes to the town with its spelling, or else the first that differs
         else towns.find_where(it => it.is_same_town(spelling))
         else panic("it was added")
       replaces.push(quotes_before.has((place, day)))
+      filled.add((place, day))
       quotes[(place, day)] = price
     }
 
     reports = read(text).reports
     expect reports.map(it => survey.has_quote(it.town, it.date)) == replaces
+    expect editing.count_repeats(survey, reports) == rows.size - filled.size
     editing.add_reports(edit survey, reports)
     expect survey.towns.map(town => town.name) == towns.map(it => it.text())
     expect survey.towns.sum(town => town.entries.size) == quotes.size

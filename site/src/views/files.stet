@@ -62,6 +62,7 @@ pub view FilePanel() {
 
 view Preview(contents: Contents, on.close) {
   live replaced = contents.reports.count(it => saved.survey.has_quote(it.town, it.date))
+  live repeats_if_added = editing.count_repeats(saved.survey, contents.reports)
 
   fn add() {
     reports = contents.reports
@@ -91,6 +92,9 @@ view Preview(contents: Contents, on.close) {
       if contents.repeats > 0 {
         <p>
           "A town has one quote a day, so {words.counted(contents.repeats, "row")} will give way to a later one."
+          if @repeats_if_added != contents.repeats {
+            " The survey that’s here keeps two spellings apart, so adding to it makes that {@repeats_if_added.with_commas()}."
+          }
         </p>
       }
       if @replaced > 0 {

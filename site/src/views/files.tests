@@ -1,6 +1,8 @@
 import test_tabs { BrowserTab, css, open_tab }
 
-import ../june { figures, open_june }
+import ../june { figures, open_june, open_with }
+import ../rules/calendar { MarketDays }
+import ../survey/survey { Town }
 
 with test_tabs
 
@@ -121,4 +123,41 @@ test "a town is one town however its apostrophe is typed" {
   tab.click("Add quote")
   expect tab.is_visible("Replaced the quote for Murang‘a on 9 Jun 2026.")
   expect quotes_listed(tab) == ["9 Jun 2026 | Murang'a | 42", "2 Jun 2026 | Murang'a | 40"]
+}
+
+const both_spellings =
+  "date,town,price,measure\n2026-06-09,Murang’a,41,kg\n2026-06-09,Murang'a,40,kg"
+
+fn open_with_both_spellings() -> BrowserTab {
+  towns = ["Bomet", "Murang'a", "Murang’a"].map(name => Town {
+    name,
+    market_days: MarketDays { weekdays: [1] },
+  })
+
+  open_with(Survey { towns })
+}
+
+test "a survey that was saved with both spellings keeps both, and each takes its own" {
+  tab = open_with_both_spellings()
+  drop_file(tab, both_spellings)
+  expect tab.is_visible(
+    "A town has one quote a day, so 1 row will give way to a later one. "
+      + "The survey that’s here keeps two spellings apart, so adding to it makes that 0."
+  )
+  tab.click("Add to this one")
+  tab.type("Home market", "Murang’a")
+  tab.reload()
+  expect tab.value("Home market") == "Murang’a"
+  tab.click("Quotes")
+  expect quotes_listed(tab).sorted() == ["9 Jun 2026 | Murang'a | 40", "9 Jun 2026 | Murang’a | 41"]
+}
+
+test "home is still home in a new survey that spells it with another apostrophe" {
+  tab = open_with_both_spellings()
+  drop_file(tab, both_spellings)
+  tab.click("Add to this one")
+  tab.type("Home market", "Murang’a")
+  drop_file(tab, "{july}\n2026-06-09,Murang'a,40,kg")
+  tab.click("Start a new survey")
+  expect tab.value("Home market") == "Murang'a"
 }
