@@ -20,6 +20,13 @@ pub table Mistake | message: Str {
   measure         | "The measure is missing."
 }
 
+// The header has this column twice, and either could be the one that was meant.
+pub data RepeatedColumn { name: Text }
+
+pub fn RepeatedColumn.message(self) -> Text {
+  "That file has more than one {@name} column. Rename or remove all but one."
+}
+
 // `repeats` counts the reports that have the town and the date of an earlier one.
 pub data Contents {
   reports: List<Report> = [],
@@ -27,7 +34,7 @@ pub data Contents {
   repeats: Int = 0,
 }
 
-pub fn read(text: Str) -> Contents fails Mistake {
+pub fn read(text: Str) -> Contents fails Mistake | RepeatedColumn {
   read_rows(text) catch csv.ParseError(_) { fail Mistake.not_csv }
 }
 
@@ -36,6 +43,9 @@ fn read_rows(text: Str) -> Contents {
   if not reader.next() { fail Mistake.no_header }
   header = reader.row.map(name => unicode.name_key(name))
   places = column_names.map(name => header.find(name) else fail Mistake.no_header)
+  for name in column_names {
+    if header.count(it => it == name) > 1 { fail RepeatedColumn { name } }
+  }
 
   var contents = Contents {}
   while reader.next() {

@@ -73,6 +73,15 @@ test "a file that isn't quotes is refused" {
   expect read("date,town,price,measure\n\"2026") fails Mistake.not_csv
 }
 
+test "a file with two of a column that's read is refused, but other columns may repeat" {
+  name = each("date", "town", "price", "measure")
+  again = each("{name}", " {name.upper_ascii()} ")
+  header = each("date,town,price,measure,{again}", "{again},date,town,price,measure")
+  separator = each(",", ";")
+  expect read(header.replace(",", separator)) fails RepeatedColumn { name }
+  expect read("date,town,price,measure,note,note,,\n2026-06-02,Kisii,42,kg,a,b,,").reports.size == 1
+}
+
 test "a town's second quote for a day is counted as a repeat" {
   expect read("date,town,price,measure\n2026-06-02,Kisii,42,kg\n2026-06-02,KISII,43,kg").repeats
     == 1

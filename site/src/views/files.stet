@@ -6,7 +6,7 @@ import widgets/dialog
 import ../state/saved
 import ../state/screen
 import ../survey/editing
-import ../survey/quote_file { Contents }
+import ../survey/quote_file { Contents, Mistake, RepeatedColumn }
 import ../survey/sample
 import ../survey/survey { Survey }
 import ../words
@@ -23,7 +23,12 @@ pub view FilePanel() {
     @problem = ""
     [file] = files else return refuse("Open one file at a time.")
     text = await Files.read_text(file) else return refuse("That file isn’t UTF-8 text.")
-    @pending = quote_file.read(text) catch mistake { return refuse(mistake.message) }
+    @pending = quote_file.read(text) catch refusal {
+      return refuse(match refusal {
+        Mistake(mistake) => mistake.message
+        RepeatedColumn(column) => column.message()
+      })
+    }
   }
 
   fn refuse(reason: Str) { @problem = reason }

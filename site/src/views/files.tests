@@ -89,6 +89,15 @@ test "a file that isn't quotes is refused with a reason" {
   expect tab.is_visible("The first row has to name the columns date, town, price and measure.")
 }
 
+test "a file with two price columns is refused, and one with two notes is read" {
+  tab = open_june()
+  drop_file(tab, "date,town,price,measure,Price\n2026-07-01,Narok,50,kg,45")
+  expect tab.is_visible("That file has more than one price column. Rename or remove all but one.")
+  expect not tab.is_visible("1 quote found")
+  drop_file(tab, "date,town,price,measure,note,note\n2026-07-01,Narok,50,kg,wet,late")
+  expect tab.is_visible("1 quote found")
+}
+
 test "a file with no usable row can't wipe the survey" {
   tab = open_june()
   drop_file(tab, "date,town,price,measure")
