@@ -3,8 +3,10 @@ import time
 
 import ../rules/calendar { Weekday }
 import ../rules/money { Charge, Kilos, Price }
+import ../rules/trip { Farmer }
 import ./editing { Report }
 import ./survey { Entry, QuoteDate, Road, Survey, Town }
+import ./survey_file { SurveyFile }
 
 // With so few towns, measures and days, the edits often meet.
 table Place | title: Str | retyped: Str {
@@ -169,6 +171,10 @@ test "each edit changes what it names, and nothing else" (first: List<Heard>, st
     ledger.follow_quotes()
     expect survey.towns.map(town => town.name) == ledger.towns.map(place => "{place.title}")
     for i, place in ledger.towns { expect_town(survey, survey.towns[i], ledger, place) }
+
+    // A saved survey opens as it was, so it takes the next edit the same way.
+    file = SurveyFile { survey, home: "Kisii", farmer: Farmer {} }
+    expect survey_file.read(survey_file.write(file)) == file
 
     // Whatever was set aside is counted in the notice, and its measure is there to be weighed.
     expect survey.count_unweighed()

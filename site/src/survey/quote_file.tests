@@ -1,8 +1,10 @@
 import json
 
 import ../rules/calendar { MarketDays }
+import ../rules/trip { Farmer }
 import ../words
 import ./survey { Town }
+import ./survey_file { SurveyFile }
 
 test "columns are found by name, in any order and among others" {
   contents = read("Measure;Notes; TOWN ;Date;Price\r\ntin;wet;Kisii;2026-06-02;1,080.5\r\n;;;;\r\n")
@@ -137,6 +139,8 @@ test "any names that are taken come back the same from storage and from a file" 
   }
 
   expect json.try_decode<Survey>(json.encode(survey)) == survey
+  file = SurveyFile { survey, home: "", farmer: Farmer {} }
+  expect survey_file.read(survey_file.write(file)) == file
   editing.add_reports(edit again, read(write(survey)).reports)
   expect again.towns == survey.towns
 }

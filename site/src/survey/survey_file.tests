@@ -1,0 +1,117 @@
+import time
+
+import ../rules/calendar { MarketDays }
+import ./survey { Entry, Measure, Road, Town }
+
+// People keep these files, so this one has to go on opening. A field that's added later will be
+// missing from it, and `read` then has to allow for that.
+const first_format = `{"survey":{"towns":[`
+  + `{"name":"Bomet","market_days":{"weekdays":[0]},"has_guessed_days":true,"cess_per_bag":0,`
+  + `"local_weights":{},"entries":{"2026-06-01":{"price":42.50,"measure":"kg"}}},`
+  + `{"name":"Kisii","market_days":{"weekdays":[1,4]},"has_guessed_days":false,"cess_per_bag":40,`
+  + `"local_weights":{"tin":2.00},"entries":{"2026-06-02":{"price":80.00,"measure":"tin"}}}],`
+  + `"measures":[{"name":"tin","usual_weight":2.25},{"name":"debe"}],`
+  + `"roads":[[["Bomet","Kisii"],{"travel_days":1,"haul_per_bag":200}]],`
+  + `"has_invented_quotes":true},`
+  + `"home":"Kisii","farmer":{"bags":7,"news_delay":2,"shelf_life":9}}`
+
+fn two_towns() -> SurveyFile {
+  var bomet = Town {
+    name: "Bomet",
+    market_days: MarketDays { weekdays: [0] },
+    has_guessed_days: true,
+  }
+
+  var kisii = Town { name: "Kisii", market_days: MarketDays { weekdays: [1, 4] }, cess_per_bag: 40 }
+  bomet.entries[time.Date.from_day_number(20_605)] = Entry { price: 42.5, measure: "kg" }
+  kisii.entries[time.Date.from_day_number(20_606)] = Entry { price: 80, measure: "tin" }
+  kisii.local_weights["tin"] = 2
+
+  var survey = Survey {
+    towns: [bomet, kisii],
+    measures: [Measure { name: "tin", usual_weight: 2.25 }, Measure { name: "debe" }],
+    has_invented_quotes: true,
+  }
+
+  survey.roads[("Bomet", "Kisii")] = Road { travel_days: 1, haul_per_bag: 200 }
+  SurveyFile { survey, home: "Kisii", farmer: Farmer { bags: 7, news_delay: 2, shelf_life: 9 } }
+}
+
+fn reason_for(text: Str) -> Text {
+  _ = read(text) catch damage { return damage.reason }
+  "It was read."
+}
+
+test "a file has every part of the survey, however it's been laid out since" {
+  expect write(two_towns()) == first_format
+  expect read(each(first_format, json.pretty(first_format), first_format.replace("42.50", "42.5")))
+    == two_towns()
+}
+
+test "a file that's cut off anywhere is refused" {
+  for size in 1..first_format.size {
+    expect could_be(first_format[..size])
+    expect reason_for(first_format[..size]) == "It’s cut short or garbled."
+  }
+}
+
+test "a figure outside the page's limits is refused, and the reason says where it is" {
+  (good, bad, place) = each(
+    ("42.50", "0", "price"),
+    ("42.50", "1000000.01", "price"),
+    ("42.50", "42.505", "price"),
+    ("2026-06-01", "2100-01-01", "entries"),
+    ("2026-06-01", "2026-02-30", "entries"),
+    ("2.00", "0.09", "local_weights"),
+    ("2.25", "1000.01", "usual_weight"),
+    ("[1,4]", "[1,7]", "weekdays"),
+    ("[1,4]", "[]", "market_days"),
+    (":40", ":-1", "cess_per_bag"),
+    (":200", ":1000001", "haul_per_bag"),
+    (`days":1`, `days":91`, "travel_days"),
+    (":7", ":0", "bags"),
+    (":7", ":1001", "bags"),
+    (`delay":2`, `delay":91`, "news_delay"),
+    (":9", ":-1", "shelf_life"),
+  )
+  expect reason_for(first_format.replace(good, bad)).contains(place)
+}
+
+test "a part that's missing, misspelled or repeated isn't made up for" {
+  (good, bad, reason) = each(
+    (`"bags":7,`, "", "missing"),
+    (`"cess_per_bag":40,`, "", "missing"),
+    (`"has_guessed_days":true,`, "", "missing"),
+    (`,"has_invented_quotes":true`, "", "missing"),
+    (`,"entries":{"2026-06-02":{"price":80.00,"measure":"tin"}}`, "", "missing"),
+    (`"home":"Kisii",`, "", "home"),
+    ("haul_per_bag", "haul_per_bog", "haul_per_bog"),
+    (`"roads":[`, `"roads":[[["Bomet","Kisii"],{}],`, "appears twice"),
+    (`{"2026-06-02"`, `{"2026-06-02":{"price":9,"measure":"kg"},"2026-06-02"`, "2026-06-02"),
+    (`"name":"Kisii"`, `"name":"BOMET"`, "A town"),
+    (`"name":"Kisii"`, `"name":" "`, "A town"),
+    (`"debe"`, `"tin"`, "A measure"),
+    (`"debe"`, `"kg"`, "A measure"),
+    (`"name":"Kisii"`, `"name":"Kisij"`, "A road"),
+    (`["Bomet","Kisii"]`, `["Kisii","Bomet"]`, "A road"),
+    (`"measure":"tin"`, `"measure":"tim"`, "A quote for Kisii"),
+  )
+  expect reason_for(first_format.replace(good, bad)).contains(reason)
+}
+
+test "other JSON isn't taken for an empty survey" {
+  expect read(
+    each("\{}", `{"survey":{},"home":"","farmer":{}}`, json.encode(Survey {}))
+  ) fails Damage { .. }
+}
+
+test "what an older page saved still gives a file that opens" {
+  var file = two_towns()
+  for name in ["Murang'a", "Murang’a"] {
+    file.survey.towns.push(Town { ..file.survey.towns[0], name })
+  }
+
+  var with_stray_road = copy file
+  with_stray_road.survey.roads[("Bomet", "Narok")] = Road { fare: 500 }
+  expect read(write(with_stray_road)) == file
+}
