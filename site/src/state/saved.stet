@@ -7,6 +7,7 @@ import extra/undo
 import ../rules/trip { Farmer }
 import ../survey/sample
 import ../survey/survey { Survey }
+import ../survey/survey_file { SurveyFile }
 
 data Choices is Json { home: Text = "", farmer: Farmer = Farmer {} }
 
@@ -35,6 +36,16 @@ pub fn change(make_change: pure fn(edit Survey)) {
   })
 
   if @survey != before { @history.record(before) }
+}
+
+pub fn as_file() -> SurveyFile {
+  SurveyFile { survey: @survey, home: @home_name, farmer: @farmer }
+}
+
+// Undo brings back the survey, but not the home market or the farmer.
+pub fn replace_with(file: SurveyFile) {
+  change(it => it = copy file.survey)
+  @choices.set(Choices { home: file.home, farmer: file.farmer })
 }
 
 pub live can_undo = @history.can_undo()

@@ -220,6 +220,8 @@ spec fn Survey.has_quote_on(self, day: Int) -> Bool {
   }
 }
 
+pub fn Survey.count_quotes(self) -> Int { @towns.sum(town => town.entries.size) }
+
 pub fn Survey.count_unweighed(self) -> Int {
   // The chart has its notice just when some quote has been set aside.
   claim (result == 0) == every town in @towns {

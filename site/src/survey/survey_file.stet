@@ -17,8 +17,10 @@ pub fn write(take file: SurveyFile) -> Text {
   json.encode(file)
 }
 
-// This tells a survey file from a CSV file, even if it's damaged further on.
-pub fn could_be(text: Str) -> Bool { text.trim().starts_with("\{") }
+// Whether a file was meant for a survey, even if it has been damaged or renamed.
+pub fn could_be(file_name: Str, text: Str) -> Bool {
+  file_name.ends_with(".json") or text.trim().starts_with("\{")
+}
 
 pub fn read(text: Str) -> SurveyFile fails Damage {
   read_whole(text) catch json.Error(error) {

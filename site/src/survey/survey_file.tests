@@ -50,7 +50,7 @@ test "a file has every part of the survey, however it's been laid out since" {
 
 test "a file that's cut off anywhere is refused" {
   for size in 1..first_format.size {
-    expect could_be(first_format[..size])
+    expect could_be("renamed.txt", first_format[..size])
     expect reason_for(first_format[..size]) == "It’s cut short or garbled."
   }
 }

@@ -1,4 +1,4 @@
-// Bringing quotes in from a file, taking them out again, and starting over.
+// Bringing quotes or a whole survey in from a file, taking them out again, and starting over.
 import icons { Icon }
 import uploads
 import widgets/dialog
@@ -9,6 +9,7 @@ import ../survey/editing
 import ../survey/quote_file { Contents, Mistake, RepeatedColumn }
 import ../survey/sample
 import ../survey/survey { Survey }
+import ../survey/survey_file { SurveyFile }
 import ../words
 
 const most_rows_explained = 5
@@ -24,31 +25,43 @@ pub view FilePanel() {
     [file] = files else return refuse("Open one file at a time.")
     text = await Files.read_text(file) else return refuse("That file isn’t UTF-8 text.")
     @pending = quote_file.read(text) catch refusal {
-      return refuse(match refusal {
-        Mistake(mistake) => mistake.message
-        RepeatedColumn(column) => column.message()
-      })
+      return match refusal {
+        Mistake(_) if survey_file.could_be(Files.name(file), text) => open_survey(text)
+        Mistake(mistake) => refuse(mistake.message)
+        RepeatedColumn(column) => refuse(column.message())
+      }
     }
+  }
+
+  fn open_survey(text: Str) {
+    file = survey_file.read(text) catch damage {
+      return refuse("That survey file can’t be opened. {damage.reason}")
+    }
+
+    offer_to_replace(file)
   }
 
   fn refuse(reason: Str) { @problem = reason }
 
   <uploads.DropZone class="panel files" on.files={open_file(value)}>
     <h2>"Bring your own quotes"</h2>
-    <p class="note">"Open or drop a CSV file like this one. It stays in your browser."</p>
+    <p class="note">
+      "Open or drop a saved survey, or a CSV file like this one. It stays in your browser."
+    </p>
     <pre>
       "date,town,price,measure\n2026-06-01,Bomet,3000,bag\n2026-06-02,Kisii,80,tin\n2026-06-03,Narok,38.50,kg"
     </pre>
     <div class="row">
       <uploads.FileButton
         class="primary"
-        accept=".csv,.tsv,.txt"
+        accept=".csv,.tsv,.txt,.json"
         multiple={false}
         on.files={open_file(value)}
       >
         <Icon name={icons.upload}/>"Open a file"
       </uploads.FileButton>
-      <button on.click={download()}><Icon name={icons.download}/>"Save quotes"</button>
+      <button on.click={save_survey()}><Icon name={icons.download}/>"Save survey"</button>
+      <button on.click={save_quotes()}><Icon name={icons.download}/>"Save quotes"</button>
     </div>
     if @problem != "" { <p class="lost" role="alert">{@problem}</p> }
     <div class="row">
@@ -127,9 +140,30 @@ view Preview(contents: Contents, on.close) {
   </dialog.Dialog>
 }
 
-fn download() {
-  name = if saved.survey.has_invented_quotes { "invented-quotes.csv" } else { "quotes.csv" }
-  Files.download(Files.from_bytes(name, "text/csv", quote_file.write(saved.survey)))
+fn save_survey() {
+  download("survey.json", "application/json", survey_file.write(saved.as_file()))
+}
+
+fn save_quotes() {
+  download("quotes.csv", "text/csv", quote_file.write(saved.survey))
+}
+
+fn download(name: Str, content_type: Str, text: Str) {
+  prefix = if saved.survey.has_invented_quotes { "invented-" } else { "" }
+  Files.download(Files.from_bytes("{prefix}{name}", content_type, text))
+}
+
+action offer_to_replace(file: SurveyFile) {
+  skip if running
+
+  towns = words.counted(file.survey.towns.size, "town")
+  detail = "It holds {towns} and {words.counted(file.survey.count_quotes(), "quote")}. "
+    + "It replaces the quotes, measures and roads that are here now, and the home market, the load "
+    + "and the days for news."
+  if await dialog.confirm("Open this survey?", detail, accept: "Go ahead", is_destructive: true) {
+    saved.replace_with(file)
+    screen.open_whole_chart()
+  }
 }
 
 action start_over(question: Text, replacement: Survey) {

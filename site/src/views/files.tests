@@ -1,6 +1,6 @@
 import test_tabs { BrowserTab, css, open_tab }
 
-import ../june { figures, open_june, open_with }
+import ../june { enter, figures, june_survey, open_june, open_with }
 import ../rules/calendar { MarketDays }
 import ../survey/survey { Town }
 
@@ -169,4 +169,128 @@ test "home is still home in a new survey that spells it with another apostrophe"
   drop_file(tab, "{july}\n2026-06-09,Murang'a,40,kg")
   tab.click("Start a new survey")
   expect tab.value("Home market") == "Murang'a"
+}
+
+fn saved_survey(tab: BrowserTab) -> Text {
+  tab.click("Quotes")
+  tab.click("Save survey")
+  (tab.downloads().last() else panic("it was saved")).text()
+}
+
+fn drop_survey(tab: BrowserTab, text: Str) {
+  tab.click("Quotes")
+  tab.add_file("survey.json", "application/json", text.bytes)
+  tab.drop_files(css(".files"), ["survey.json"])
+}
+
+// June's survey with no fare to Narok, a Saturday market in Kisii and a load of 7 bags.
+fn open_changed_june() -> BrowserTab {
+  tab = open_june()
+  tab.click("Roads and measures")
+  enter(tab, "Fare to Narok", "")
+  tab.click("Sat in Kisii")
+  tab.click("Chart")
+  enter(tab, "Load, in 90 kg bags", "7")
+  tab
+}
+
+fn findings(tab: BrowserTab) -> List<Text> {
+  tab.click("Chart")
+  tab.texts(css(".alert span, .headline p, .headline dd, .closing p, .chances td"))
+}
+
+test "a saved survey gives the same figures in another browser, until that's undone" {
+  set_time_limit(120s)
+  first = open_changed_june()
+  text = saved_survey(first)
+  other = open_tab("/", browser: "other")
+  drop_survey(other, text)
+  expect other.has_text(css("dialog"), "It holds 3 towns and 14 quotes.")
+  other.click("Cancel")
+  expect other.is_visible("Invented sample prices") and other.is_disabled("Undo")
+  expect other.stored(:local, "survey") is none and other.stored(:local, "choices") is none
+
+  drop_survey(other, text)
+  other.click("Go ahead")
+
+  // Leaving on the 3rd gains 660. The 4th sells on a Saturday, which has no quote, and the 5th to
+  // the 7th lose 600 each. The 8th and the 9th now promise -40, and the 17th to the 23rd are
+  // unjudged.
+  expect figures(other)[..3] == ["1", "3", "8"]
+  expect findings(other) == findings(first) and not other.is_visible("Invented sample prices")
+  expect other.value("Load, in 90 kg bags") == "7"
+  other.click("Roads and measures")
+  expect other.value("Fare to Narok") == "" and other.value("Hauling to Narok") == "400"
+
+  other.click("Undo")
+  expect other.texts(css(".towns tbody b")) == ["Kitale", "Kisumu", "Nairobi", "Kitui", "Lodwar"]
+  expect other.is_visible("Invented sample prices")
+}
+
+test "an opened survey has its home and farmer, and takes further edits the same way" {
+  set_time_limit(120s)
+  first = open_changed_june()
+  first.type("Home market", "Kisii")
+  enter(first, "Days for news to arrive", "2")
+  enter(first, "Days a quote stays fresh", "9")
+
+  other = open_tab("/", browser: "other")
+  drop_survey(other, saved_survey(first))
+  other.click("Go ahead")
+  other.reload()
+  expect ["Home market", "Days for news to arrive", "Days a quote stays fresh"].map(
+    field => other.value(field)
+  ) == ["Kisii", "2", "9"]
+
+  // Narok's days are still guessed, so they follow a Thursday's quote. Kisii's were set.
+  for tab in [first, other] {
+    drop_file(tab, "date,town,price,measure\n2026-06-25,Narok,40,kg\n2026-06-25,Kisii,80,tin")
+    tab.click("Add to this one")
+    tab.click("Roads and measures")
+    expect tab.attribute("Thu in Narok", "aria-pressed") == "true"
+    expect tab.attribute("Thu in Kisii", "aria-pressed") == "false"
+  }
+
+  expect findings(other) == findings(first) and saved_survey(other) == saved_survey(first)
+}
+
+test "the sample is still marked as invented when its file is opened" {
+  set_time_limit(120s)
+  first = open_tab("/", browser: "other")
+  text = saved_survey(first)
+  expect first.downloads()[0].name == "invented-survey.json"
+  tab = open_june()
+  drop_survey(tab, text)
+  tab.click("Go ahead")
+  expect tab.is_visible("Invented sample prices") and findings(tab) == findings(first)
+}
+
+test "a damaged survey file is refused with a reason, and changes nothing" {
+  text = saved_survey(open_changed_june())
+  tab = open_tab("/", browser: "other")
+  for (damaged, reason) in [
+    (text[..text.size / 2], "It’s cut short or garbled."),
+    (text.replace(`"bags":7`, `"bags":1001`), "Enter 1 to 1,000 bags."),
+    ("", "It’s cut short or garbled."),
+    (text.replace(`"cess_per_bag":40,`, ""), "A part of it is missing."),
+    (text.replace(`"name":"Narok"`, `"name":"Kisii"`), "A town has no name, or is there twice."),
+  ] {
+    drop_survey(tab, damaged)
+    expect tab.has_text(css(".files [role='alert']"), reason) and not tab.is_visible("Go ahead")
+    expect tab.stored(:local, "survey") is none and tab.stored(:local, "choices") is none
+  }
+}
+
+test "names that mean something to a browser's JSON come back from a survey file" {
+  var survey = june_survey()
+  for name in ["__proto__", "2", "\"é\\"] {
+    editing.add_reports(edit survey, [quote_file.read_report("2026-06-02", name, "42.05", name)])
+    editing.set_local_weight(edit survey, "Kisii", name, 0.29)
+  }
+
+  text = saved_survey(open_with(survey))
+  tab = open_tab("/", browser: "other")
+  drop_survey(tab, text)
+  tab.click("Go ahead")
+  expect survey_file.read(saved_survey(tab)).survey == survey
 }
