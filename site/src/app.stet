@@ -8,7 +8,7 @@ import ./state/saved
 import ./state/screen { Screen }
 import ./state/study
 import ./views/findings { Findings }
-import ./views/notices { NoQuotes, SampleBadge }
+import ./views/notices { NoQuotes, SampleBadge, UnreadSurveys }
 import ./views/quotes { Quotes }
 import ./views/setup { Setup }
 
@@ -16,6 +16,7 @@ view Page() {
   <div class="page">
     <Masthead/>
     <main>
+      <UnreadSurveys/>
       <tabs.Panel id="screens">
         match (screen.current, study.home?.name) {
           (:quotes, _) => <Quotes/>

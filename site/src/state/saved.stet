@@ -22,6 +22,19 @@ pub live is_unreadable = @survey_slot.is_unreadable
 pub live farmer = @choices.value.farmer
 pub live home_name = @choices.value.home
 
+// The text of each survey in storage that couldn't be read.
+pub var unread_texts = List<Text>()
+
+// The slot leaves such a text in place until the next save, and then copies it to "survey.unread",
+// or to "survey.unread.2" and so on if that's taken.
+task find_unread_texts {
+  restart on @survey, @is_unreadable
+
+  var keys = Storage.keys(:local).filter(key => key.starts_with("survey.unread"))
+  if @is_unreadable { keys.push("survey") }
+  @unread_texts = Set.of(keys.filter_map(key => Storage.get(:local, key))).keys()
+}
+
 pub fn set_home(name: Str) { @choices.change(it => it.home = name) }
 
 pub fn change_farmer(make_change: pure fn(edit Farmer)) {

@@ -9,11 +9,6 @@ pub view Notices(home: Str) {
   live roadless =
     study.other_towns.filter(name => not study.destinations.any(to => to.name == name))
 
-  if saved.is_unreadable {
-    <p class="alert danger">
-      <span>"The saved survey couldn’t be read, so this is the sample."</span>
-    </p>
-  }
   if @unweighed > 0 {
     <p class="alert warning">
       <span>
@@ -37,6 +32,27 @@ pub view Notices(home: Str) {
   if saved.farmer.news_delay > saved.farmer.shelf_life {
     <p class="alert warning">
       <span>"News this slow is always stale by the time it arrives."</span>
+    </p>
+  }
+}
+
+// This is on every screen, since the survey that took its place may have no chart.
+pub view UnreadSurveys() {
+  if not saved.unread_texts.is_empty() {
+    <p class="alert" class.danger={saved.is_unreadable}>
+      <span>
+        if saved.is_unreadable {
+          "The saved survey couldn’t be read, so this is the sample."
+        } else {
+          "An earlier survey couldn’t be read, and its text has been kept."
+        }
+      </span>
+      for i, text in saved.unread_texts key i {
+        name = if i == 0 { "unread-survey.txt" } else { "unread-survey-{i + 1}.txt" }
+        <button class="link" on.click={Files.download(Files.from_bytes(name, "text/plain", text))}>
+          if saved.unread_texts.size == 1 { "Save its text" } else { "Save text {i + 1}" }
+        </button>
+      }
     </p>
   }
 }

@@ -1,4 +1,4 @@
-import test_tabs { css, open_tab }
+import test_tabs { BrowserTab, css, open_tab }
 
 import ../june { enter, figures, june_survey, open_june, open_with }
 import ../survey/editing
@@ -61,6 +61,57 @@ test "a damaged survey isn't quietly swapped for the sample" {
   tab.store(:local, "survey", "not JSON")
   tab.reload()
   expect tab.is_visible("The saved survey couldn’t be read, so this is the sample.")
+}
+
+fn text_saved_by(tab: BrowserTab, button: Str) -> Text {
+  tab.click(button)
+  (tab.downloads().last() else panic("it was saved")).text()
+}
+
+fn clear_everything(tab: BrowserTab) {
+  for button in ["Quotes", "Clear everything", "Go ahead"] { tab.click(button) }
+}
+
+const cut_short = `{"towns":[{"name":"Murang’a",`
+
+test "a damaged survey's text can be saved, even after edits and a reload" {
+  set_time_limit(120s)
+  tab = open_june()
+  expect not tab.is_visible("Save its text")
+  tab.store(:local, "survey", cut_short)
+  tab.reload()
+  expect text_saved_by(tab, "Save its text") == cut_short
+
+  tab.click("Roads and measures")
+  enter(tab, "Fare to Kisumu", "20")
+  expect tab.is_visible("An earlier survey couldn’t be read, and its text has been kept.")
+  expect text_saved_by(tab, "Save its text") == cut_short
+
+  clear_everything(tab)
+  tab.reload()
+  expect text_saved_by(tab, "Save its text") == cut_short and tab.downloads().size == 3
+}
+
+test "a second damaged survey is offered beside the first" {
+  set_time_limit(120s)
+  tab = open_june()
+  tab.store(:local, "survey", cut_short)
+  clear_everything(tab)
+  tab.store(:local, "survey", "not JSON")
+  expect text_saved_by(tab, "Save text 2") == "not JSON"
+  clear_everything(tab)
+  tab.reload()
+  expect ["Save text 1", "Save text 2"].map(it => text_saved_by(tab, it)) == [cut_short, "not JSON"]
+}
+
+test "a damaged survey's text is offered by a tab that edits before it hears, or can't save" {
+  set_time_limit(120s)
+  tab = open_june()
+  tab.click("Quotes")
+  tab.store(:local, "survey", cut_short, is_heard: false)
+  tab.set_storage_full(each(false, true))
+  clear_everything(tab)
+  expect text_saved_by(tab, "Save its text") == cut_short
 }
 
 test "a change that can't be saved is reported" {
