@@ -114,6 +114,26 @@ test "a damaged survey's text is offered by a tab that edits before it hears, or
   expect text_saved_by(tab, "Save its text") == cut_short
 }
 
+test "the notice says that it's showing the sample just when it is" {
+  set_time_limit(120s)
+  tab = open_june()
+  tab.store(:local, "survey", cut_short)
+  if each(false, true) { tab.reload() }
+  expect tab.has_text(css(".alert.danger"), "sample") == tab.is_visible("Invented sample prices")
+}
+
+test "opening a survey file mends the storage, even if it's the survey that's showing" {
+  tab = open_june()
+  tab.click("Quotes")
+  tab.add_file("survey.json", "application/json", text_saved_by(tab, "Save survey").bytes)
+  tab.store(:local, "survey", cut_short)
+  tab.drop_files(css(".files"), ["survey.json"])
+  tab.click("Go ahead")
+  tab.reload()
+  expect figures(tab) == ["5", "13", "10", "+2,806", "−294"]
+  expect text_saved_by(tab, "Save its text") == cut_short
+}
+
 test "a change that can't be saved is reported" {
   tab = open_june()
   tab.click("Roads and measures")
