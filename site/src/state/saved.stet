@@ -19,6 +19,7 @@ live choices = storage.slot("choices", Choices {})
 
 pub live survey = @survey_slot.value
 pub live is_unreadable = @survey_slot.is_unreadable
+pub live has_read_survey = @survey_slot.found is not none
 pub live farmer = @choices.value.farmer
 pub live home_name = @choices.value.home
 
@@ -58,6 +59,13 @@ pub fn as_file() -> SurveyFile {
 // Undo brings back the survey, but not the home market or the farmer.
 pub fn replace_with(file: SurveyFile) {
   change(it => it = copy file.survey)
+
+  // The slot doesn't save the value that it already has, even over text that it can't read.
+  if @is_unreadable {
+    @survey_slot.set(Survey {})
+    @survey_slot.set(file.survey)
+  }
+
   @choices.set(Choices { home: file.home, farmer: file.farmer })
 }
 

@@ -41,7 +41,9 @@ pub view UnreadSurveys() {
   if not saved.unread_texts.is_empty() {
     <p class="alert" class.danger={saved.is_unreadable}>
       <span>
-        if saved.is_unreadable {
+        if saved.is_unreadable and saved.has_read_survey {
+          "The saved survey can no longer be read, so this one will be lost unless it’s saved again."
+        } else if saved.is_unreadable {
           "The saved survey couldn’t be read, so this is the sample."
         } else {
           "An earlier survey couldn’t be read, and its text has been kept."
