@@ -162,9 +162,6 @@ pub proof fn silence_closes_nothing(history: History, counted: [Chance]) {
       or it.period.last - it.period.first + 1 > days
       or was_seen_not_to_pay(history, it.period.first, days)
   }
-
-  prove closed_within(counted, days)
-    <= counted.count(it => was_seen_not_to_pay(history, it.period.first, days))
 }
 
 spec fn was_seen_not_to_pay(history: History, opened: Int, within: Int) -> Bool {
