@@ -1,7 +1,8 @@
 import ./calendar { Day, MarketDays, Weekday }
 import ./history { History, Reading }
 import ./market { Market, Quote }
-import ./money { Price, Tariff }
+import ./money { Price }
+import ./timeline { Timeline }
 import ./trip { Farmer, Route }
 
 pub fn by_the_bag(day: Day, price: Price) -> Quote {
@@ -18,8 +19,10 @@ pub fn route_with(home_prices: [(Day, Price)], away_prices: [(Day, Price)]) -> R
   Route {
     home: market_of([0], home_prices),
     away: market_of([1, 4], away_prices),
-    travel_days: 1,
-    tariff: Tariff { haul_per_bag: 300, cess_per_bag: 50, fare: 300 },
+    travel_days: Timeline(1, []),
+    haul_per_bag: Timeline(300, []),
+    fare: Timeline(300, []),
+    cess_per_bag: 50,
   }
 }
 

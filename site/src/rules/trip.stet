@@ -3,7 +3,8 @@ import json { Json }
 
 import ./calendar { Day }
 import ./market { Market, News, Quote }
-import ./money { Account, Bags, Tariff }
+import ./money { Account, Bags, Charge, Tariff }
+import ./timeline { Timeline }
 
 pub type Days = Int where 0 <= it <= 90, "Enter 0 to 90 whole days."
 
@@ -11,7 +12,21 @@ pub type Days = Int where 0 <= it <= 90, "Enter 0 to 90 whole days."
 // A quote that's older than `shelf_life` is stale.
 pub data Farmer is Json { bags: Bags = 10, news_delay: Days = 1, shelf_life: Days = 7 }
 
-pub data Route { home: Market, away: Market, travel_days: Days, tariff: Tariff }
+pub data Route {
+  home: Market,
+  away: Market,
+  travel_days: Timeline<Days>,
+  haul_per_bag: Timeline<Charge>,
+  fare: Timeline<Charge>,
+  cess_per_bag: Charge,
+}
+
+pub fn Route.tariff_on(self, day: Day) -> Tariff {
+  claim result.haul_per_bag == @haul_per_bag.on(day) and result.fare == @fare.on(day)
+  claim result.cess_per_bag == @cess_per_bag
+
+  Tariff { haul_per_bag: @haul_per_bag.on(day), cess_per_bag: @cess_per_bag, fare: @fare.on(day) }
+}
 
 pub data Trip {
   leaves: Day,
@@ -32,7 +47,7 @@ pub fn Trip.is_opportunity(self) -> Bool {
 }
 
 pub fn Route.trip(self, farmer: Farmer, leaves: Day) -> Trip {
-  claim result.leaves == leaves and result.arrives == leaves + @travel_days
+  claim result.leaves == leaves and result.arrives == leaves + @travel_days.on(leaves)
 
   // The load is sold on the first market day after arrival, and no other day's price stands in.
   claim result.sells > result.arrives and @away.days.has(result.sells)
@@ -41,25 +56,28 @@ pub fn Route.trip(self, farmer: Farmer, leaves: Day) -> Trip {
   claim if result.sale is some(sale) { @away.quotes.has(sale) and sale.day == result.sells }
   claim (result.actual is not none) == (result.home_news is :fresh(_) and result.sale is not none)
   claim if result.home_news is :fresh(here) and result.sale is some(sale) {
-    result.actual is some(actual) and is_account_of(actual, here, sale, farmer.bags, @tariff)
+    result.actual is some(actual)
+      and is_account_of(actual, here, sale, farmer.bags, @tariff_on(leaves))
   }
 
   // The promise is made of the two towns' fresh news, and of nothing else.
   claim result.home_news == @home.news(leaves, 0, farmer.shelf_life)
   claim result.away_news == @away.news(leaves, farmer.news_delay, farmer.shelf_life)
   claim if result.home_news is :fresh(here) and result.away_news is :fresh(there) {
-    result.promised is some(promised) and is_account_of(promised, here, there, farmer.bags, @tariff)
+    result.promised is some(promised)
+      and is_account_of(promised, here, there, farmer.bags, @tariff_on(leaves))
   } else {
     result.promised is none
   }
 
-  arrives = leaves + @travel_days
+  tariff = @tariff_on(leaves)
+  arrives = leaves + @travel_days.on(leaves)
   sells = @away.days.first_after(arrives)
   home_news = @home.news(leaves, 0, farmer.shelf_life)
   away_news = @away.news(leaves, farmer.news_delay, farmer.shelf_life)
   sale = @away.quote_on(sells)
-  promised = compare(if_fresh(home_news), if_fresh(away_news), farmer.bags, @tariff)
-  actual = compare(if_fresh(home_news), sale, farmer.bags, @tariff)
+  promised = compare(if_fresh(home_news), if_fresh(away_news), farmer.bags, tariff)
+  actual = compare(if_fresh(home_news), sale, farmer.bags, tariff)
   Trip { leaves, arrives, sells, home_news, away_news, sale, promised, actual }
 }
 
@@ -97,7 +115,7 @@ pub proof fn stale_quotes_open_nothing(route: Route, farmer: Farmer, day: Day) {
 
 // Whatever is done to the quotes that the farmer hasn't yet heard, the promise stays the same.
 pub proof fn no_hindsight(a: Route, b: Route, farmer: Farmer, day: Day) {
-  require a.tariff == b.tariff
+  require a.tariff_on(day) == b.tariff_on(day)
   require market.agree_until(a.home, b.home, day)
   require market.agree_until(a.away, b.away, day - farmer.news_delay)
   claim a.trip(farmer, day).promised == b.trip(farmer, day).promised

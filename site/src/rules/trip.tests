@@ -1,4 +1,5 @@
 import ./fixtures { route_with, two_bags }
+import ./timeline { Step }
 
 test "a promise can turn into a loss" {
   trip = route_with([(4, 3000)], [(5, 4000), (8, 3400)]).trip(two_bags, 6)
@@ -42,4 +43,18 @@ test "breaking even is no opportunity" {
 test "towns with no quotes promise nothing" {
   trip = route_with([], []).trip(two_bags, 40_000)
   expect trip.promised is none and trip.actual is none
+}
+
+test "a change on the way alters neither the promise nor the result" {
+  steady = route_with([(4, 3000)], [(5, 4000), (8, 3400), (12, 3800)])
+  route = Route {
+    ..steady,
+    travel_days: Timeline(1, [Step { day: 7, value: 0 }]),
+    haul_per_bag: Timeline(300, [Step { day: 7, value: 400 }]),
+  }
+
+  expect route.trip(two_bags, 6) == steady.trip(two_bags, 6)
+  trip = route.trip(two_bags, 7)
+  expect (trip.arrives, trip.sells) == (7, 8)
+  expect trip.promised?.gain == 800 and trip.actual?.gain == -400
 }

@@ -81,9 +81,9 @@ test "a road is used once it's complete, and goes both ways with the far town's 
   expect survey.route(survey.towns[0], survey.towns[1]) is none
 
   set_road(edit survey, "Kisii", "Bomet", Road { travel_days: 1, haul_per_bag: 200, fare: 500 })
-  expect survey.route(survey.towns[0], survey.towns[1])?.tariff
+  expect survey.route(survey.towns[0], survey.towns[1])?.tariff_on(0)
     == Tariff { haul_per_bag: 200, cess_per_bag: 30, fare: 500 }
-  expect survey.route(survey.towns[1], survey.towns[0])?.tariff
+  expect survey.route(survey.towns[1], survey.towns[0])?.tariff_on(0)
     == Tariff { haul_per_bag: 200, cess_per_bag: 0, fare: 500 }
 
   remove_town(edit survey, "Kisii")

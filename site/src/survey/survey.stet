@@ -5,7 +5,8 @@ import unicode
 
 import ../rules/calendar { Day, MarketDays, Period }
 import ../rules/market { Market, Quote }
-import ../rules/money { Charge, Kilos, Price, Tariff }
+import ../rules/money { Charge, Kilos, Price }
+import ../rules/timeline { Step, Timeline }
 import ../rules/trip { Days, Farmer, Route }
 
 // The one measure that weighs the same everywhere, and so isn't among a survey's `measures`.
@@ -30,11 +31,20 @@ pub data Town is Json {
 
 pub data Measure is Json { key name: Text, usual_weight: Kilos? = none }
 
-// A blank isn't taken for zero, so a road is used only once all of it has been filled in.
+// New figures for a road. One that's blank stays as it was before.
+pub data Change is Json {
+  travel_days: Days? = none,
+  haul_per_bag: Charge? = none,
+  fare: Charge? = none,
+} where travel_days is not none or haul_per_bag is not none or fare is not none
+
+// Each figure holds until one of the `changes` gives another. A blank isn't taken for zero, so a
+// road is used only once all three have been filled in.
 pub data Road is Json {
   travel_days: Days? = none,
   haul_per_bag: Charge? = none,
   fare: Charge? = none,
+  changes: Map<QuoteDate, Change> = Map(),
 }
 
 pub data Survey is Json {
@@ -90,7 +100,10 @@ pub fn Survey.road(self, a: Str, b: Str) -> Road {
   claim if @roads.get(road_key(a, b)) is some(entered) {
     result == entered
   } else {
-    result.travel_days is none and result.haul_per_bag is none and result.fare is none
+    result.travel_days is none
+      and result.haul_per_bag is none
+      and result.fare is none
+      and result.changes.is_empty()
   }
 
   @roads.get(road_key(a, b)) else Road {}
@@ -176,27 +189,67 @@ pub fn Survey.route(self, home: Town, away: Town) -> Route? {
   claim (result is none)
     == (entered.travel_days is none or entered.haul_per_bag is none or entered.fare is none)
   claim if result is some(route) {
-    entered.travel_days == route.travel_days
-      and entered.haul_per_bag == route.tariff.haul_per_bag
-      and entered.fare == route.tariff.fare
+    every day: Day {
+      entered.is_in_force(route.travel_days.on(day), day, entered.travel_days, it => it.travel_days)
+        and entered.is_in_force(
+          route.haul_per_bag.on(day),
+          day,
+          entered.haul_per_bag,
+          it => it.haul_per_bag,
+        )
+        and entered.is_in_force(route.fare.on(day), day, entered.fare, it => it.fare)
+    }
   }
 
   // Each end has its own town's quotes, and cess is paid where the load is sold.
   claim if result is some(route) {
     route.home == @market(home)
       and route.away == @market(away)
-      and route.tariff.cess_per_bag == away.cess_per_bag
+      and route.cess_per_bag == away.cess_per_bag
   }
 
   road = @road(home.name, away.name)
-  travel_days = try road.travel_days
-  tariff = Tariff {
-    haul_per_bag: try road.haul_per_bag,
+  Route {
+    travel_days: road.timeline(try road.travel_days, change => change.travel_days),
+    haul_per_bag: road.timeline(try road.haul_per_bag, change => change.haul_per_bag),
+    fare: road.timeline(try road.fare, change => change.fare),
     cess_per_bag: away.cess_per_bag,
-    fare: try road.fare,
+    home: @market(home),
+    away: @market(away),
+  }
+}
+
+fn Road.timeline<T: Copy + Equal + Owned>(
+  self,
+  initial: T,
+  figure: pure fn(Change) -> T?,
+) -> Timeline<T> {
+  var steps = List<Step<T>>()
+  for date, change in @changes {
+    if figure(change) is some(value) { steps.push(Step { day: date.day_number(), value }) }
   }
 
-  Route { home: @market(home), away: @market(away), travel_days, tariff }
+  Timeline(initial, steps)
+}
+
+// Whether `value` is from the latest change by `day` that gives the figure, or is the initial one
+// if there's no such change.
+spec fn Road.is_in_force<T: Copy + Equal>(
+  self,
+  value: T,
+  day: Day,
+  initial: T?,
+  figure: fn(Change) -> T?,
+) -> Bool {
+  if every date, change in @changes { date.day_number() > day or figure(change) is none } {
+    initial == value
+  } else {
+    any since, latest in @changes {
+      since.day_number() <= day and figure(latest) == value and every date, change in @changes {
+        date.day_number() <= since.day_number() or date.day_number() > day or figure(change) is none
+      }
+    }
+  }
 }
 
 // The days from the first quote to the last.

@@ -9,6 +9,7 @@ table measures_in_five_bags(town: Str) -> Int {
   "Kitale"  => 5
   "Kisumu"  => 225
   "Nairobi" => 450
+  "Narok"   => 450
   "Kitui"   => 200
   else      => 9
 }
@@ -26,9 +27,25 @@ fn value_heard(town: Town, day: Int, delay: Int, farmer: Farmer) -> Int? {
   none
 }
 
+// The model goes back a day at a time, until it has found each figure.
+fn figures_on(road: Road, day: Int) -> (Int, Int, Int) {
+  var days: Days? = none, haul: Charge? = none, fare: Charge? = none
+  for earlier in reverse (road.changes.keys().min()?.day_number() else day)..=day {
+    change = road.changes.get(time.Date.from_day_number(earlier)) else continue
+    days = days else change.travel_days
+    haul = haul else change.haul_per_bag
+    fare = fare else change.fare
+  }
+
+  (
+    days else road.travel_days else panic("it's complete"),
+    haul else road.haul_per_bag else panic("it's complete"),
+    fare else road.fare else panic("it's complete"),
+  )
+}
+
 fn plain_reading(home: Town, away: Town, road: Road, farmer: Farmer, day: Int) -> Reading {
-  Road { travel_days: some(days), haul_per_bag: some(haul), fare: some(fare) } =
-    road else panic("it's complete")
+  (days, haul, fare) = figures_on(road, day)
   given_up = value_heard(home, day, 0, farmer) else return Reading {}
   costs = given_up + farmer.bags * (haul + away.cess_per_bag) + fare
 
@@ -55,4 +72,52 @@ test "every day of the sample matches a plain model" {
   for day in span.first..=span.last {
     expect history.on(day) == plain_reading(home, away, road, farmer, day)
   }
+}
+
+// A day in June 2026, or in the week before or after it.
+type DayOfJune = Int where -6 <= it <= 37
+
+fn date_in_june(day: DayOfJune) -> QuoteDate { time.Date.from_day_number(20_604 + day) }
+
+// The towns are quoted daily, at prices that show which day's quote was used.
+fn quoted_all_june(name: Str, base: Int) -> Town {
+  var town = Town { name, market_days: MarketDays { weekdays: [1, 4] }, cess_per_bag: 40 }
+  for day in 1..=30 {
+    town.entries[date_in_june(day)] = Entry { price: Price.units(base + 10 * day), measure: "kg" }
+  }
+
+  town
+}
+
+type FewDays = Int where 0 <= it <= 5
+
+test "a road that changes matches the plain model, from either end" (
+  changes: List<(DayOfJune, FewDays?, Charge?, Charge?)>,
+) {
+  var road = Road { travel_days: 2, haul_per_bag: 400, fare: 1000 }
+  for (day, days, haul_per_bag, fare) in changes {
+    if days is none and haul_per_bag is none and fare is none { continue }
+    travel_days = days.map(it => Days(it))
+    road.changes[date_in_june(day)] = Change { travel_days, haul_per_bag, fare }
+  }
+
+  towns = [quoted_all_june("Nairobi", 3000), quoted_all_june("Narok", 4000)]
+  var survey = Survey { towns }
+  survey.roads[("Nairobi", "Narok")] = road
+  for (home, away) in [(towns[0], towns[1]), (towns[1], towns[0])] {
+    (some(route), some(span)) =
+      (survey.route(home, away), survey.span()) else panic("it's complete")
+    history = History.of(route, Farmer {}, span)
+    for day in span.first..=span.last {
+      expect history.on(day) == plain_reading(home, away, road, Farmer {}, day)
+    }
+  }
+}
+
+test "a road needs all three of its own figures, whatever its changes give" {
+  var road = Road { travel_days: 2, haul_per_bag: 400 }
+  road.changes[date_in_june(-6)] = Change { travel_days: 1, haul_per_bag: 300, fare: 500 }
+  var survey = Survey { towns: [quoted_all_june("Nairobi", 3000), quoted_all_june("Narok", 4000)] }
+  survey.roads[("Nairobi", "Narok")] = road
+  expect survey.route(survey.towns[0], survey.towns[1]) is none
 }

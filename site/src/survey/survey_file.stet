@@ -33,13 +33,22 @@ fn read_whole(text: Str) -> SurveyFile {
   file = json.decode_strict<SurveyFile>(text)
 
   // A field that's missing would otherwise take its default, as if the analyst had entered that.
-  complete = json.encode(file)
-  if text != complete and json.normalize(text) != json.normalize(complete) {
+  if not has_every_field(text, json.encode(file)) {
     fail Damage { reason: "A part of it is missing." }
   }
 
   if flaw_in(file.survey) is some(reason) { fail Damage { reason } }
   file
+}
+
+// A file from before roads could change has none of the fields for that. A quotation mark in a
+// name is escaped, so only those fields can match here.
+fn has_every_field(text: Str, complete: Str) -> Bool {
+  if text == complete { return true }
+  first_format = complete.replace(`,"changes":{}`, "").replace(`"changes":{}`, "")
+  if text == first_format { return true }
+  given = json.normalize(text)
+  given == json.normalize(complete) or given == json.normalize(first_format)
 }
 
 // The types hold each figure to its limits. These are the rules that editing keeps between parts.

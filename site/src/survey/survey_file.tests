@@ -1,10 +1,10 @@
 import time
 
 import ../rules/calendar { MarketDays }
-import ./survey { Entry, Measure, Road, Town }
+import ./survey { Change, Entry, Measure, QuoteDate, Road, Town }
 
-// People keep these files, so this one has to go on opening. A field that's added later will be
-// missing from it, and `read` then has to allow for that.
+// People keep these files, so both of these have to go on opening. A field that's added later will
+// be missing from them, and `read` then has to allow for that.
 const first_format = `{"survey":{"towns":[`
   + `{"name":"Bomet","market_days":{"weekdays":[0]},"has_guessed_days":true,"cess_per_bag":0,`
   + `"local_weights":{},"entries":{"2026-06-01":{"price":42.50,"measure":"kg"}}},`
@@ -14,6 +14,13 @@ const first_format = `{"survey":{"towns":[`
   + `"roads":[[["Bomet","Kisii"],{"travel_days":1,"haul_per_bag":200}]],`
   + `"has_invented_quotes":true},`
   + `"home":"Kisii","farmer":{"bags":7,"news_delay":2,"shelf_life":9}}`
+
+const second_format = first_format.replace(
+  `"haul_per_bag":200}`,
+  `"haul_per_bag":200,"changes":{"2026-06-14":{"travel_days":3,"fare":850}}}`,
+)
+
+fn june(day: Int) -> QuoteDate { time.Date.from_day_number(20_604 + day) }
 
 fn two_towns() -> SurveyFile {
   var bomet = Town {
@@ -37,21 +44,49 @@ fn two_towns() -> SurveyFile {
   SurveyFile { survey, home: "Kisii", farmer: Farmer { bags: 7, news_delay: 2, shelf_life: 9 } }
 }
 
+fn two_changing_towns() -> SurveyFile {
+  var file = two_towns()
+  edit road = file.survey.roads[("Bomet", "Kisii")]
+  road.changes[june(14)] = Change { travel_days: 3, fare: 850 }
+  file
+}
+
 fn reason_for(text: Str) -> Text {
   _ = read(text) catch damage { return damage.reason }
   "It was read."
 }
 
 test "a file has every part of the survey, however it's been laid out since" {
-  expect write(two_towns()) == first_format
+  expect write(two_changing_towns()) == second_format
+  expect read(each(second_format, json.pretty(second_format))) == two_changing_towns()
+}
+
+test "a file from before roads could change opens with the same figures" {
   expect read(each(first_format, json.pretty(first_format), first_format.replace("42.50", "42.5")))
     == two_towns()
 }
 
+test "an older file opens with a road that's all blanks" {
+  file = read(first_format.replace(`{"travel_days":1,"haul_per_bag":200}`, "\{}"))
+  expect file.survey.roads.values() == [Road {}]
+}
+
+test "a change that the page would refuse is refused in a file" {
+  (good, bad) = each(
+    ("2026-06-14", "2100-01-01"),
+    (`days":3`, `days":91`),
+    (":850", ":1000001"),
+    (`"travel_days":3,"fare":850`, ""),
+    (`{"2026-06-14"`, `{"2026-06-14":{"fare":1},"2026-06-14"`),
+  )
+  expect reason_for(second_format.replace(good, bad)).contains("changes")
+}
+
 test "a file that's cut off anywhere is refused" {
-  for size in 1..first_format.size {
-    expect could_be("renamed.txt", first_format[..size])
-    expect reason_for(first_format[..size]) == "It’s cut short or garbled."
+  text = each(first_format, second_format)
+  for size in 1..text.size {
+    expect could_be("renamed.txt", text[..size])
+    expect reason_for(text[..size]) == "It’s cut short or garbled."
   }
 }
 

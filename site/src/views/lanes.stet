@@ -1,8 +1,10 @@
 // The chart's lanes: one with every town's prices, and one with the gap to each destination.
 import ../drawing/axes { Scale }
 import ../drawing/shapes
+import ../rules/calendar { Period }
 import ../rules/history { Reading }
 import ../rules/tally { Tally, Verdict, verdict_of }
+import ../rules/trip { Route }
 import ../state/cursors
 import ../state/focus
 import ../state/pick
@@ -61,7 +63,7 @@ pub view GapLane(to: Destination) {
     <header>
       <p>
         <b class="name">"To {to.name}"</b> <span class="distance">
-          " {words.counted(to.route.travel_days, "day")} away · KSh on the load"
+          " {travel_time(to.route, focus.span)} away · KSh on the load"
         </span>
       </p>
       <p><Score tally={Tally.of(to.history.during(cursors.period))}/></p>
@@ -86,6 +88,18 @@ pub view GapLane(to: Destination) {
       if pick.town == to.name { <Journey/> }
     </div>
   </section>
+}
+
+// The heading is for the whole chart, so it stays as it is when that's zoomed.
+fn travel_time(route: Route, span: Period) -> Text {
+  var least = route.travel_days.on(span.first), most = least
+  for step in route.travel_days.steps {
+    if span.has(step.day) {
+      (least, most) = (min(least, step.value), max(most, step.value))
+    }
+  }
+
+  if least == most { words.counted(least, "day") } else { "{least} to {most} days" }
 }
 
 view Gap(to: Destination, readings: [Reading]) {
