@@ -1,4 +1,5 @@
 import json
+import time
 
 import ../rules/calendar { MarketDays }
 import ../rules/trip { Farmer }

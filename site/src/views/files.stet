@@ -6,8 +6,9 @@ import widgets/dialog
 import ../state/saved
 import ../state/screen
 import ../survey/editing
-import ../survey/quote_file { Contents, Mistake, RepeatedColumn }
+import ../survey/quote_file { Contents, Mistake }
 import ../survey/sample
+import ../survey/sheet { RepeatedColumn }
 import ../survey/survey { Survey }
 import ../survey/survey_file { SurveyFile }
 import ../words
