@@ -74,3 +74,15 @@ h2 { font-family: var(--font-heading) }
 .gained { color: var(--gained) }
 .lost { color: var(--lost) }
 .unjudged { color: var(--unjudged) }
+
+/* A form in a dialog, with its fields two to a row. */
+form.paired {
+  display: grid;
+  grid-template-columns: repeat(2, minmax(0, 1fr));
+  align-items: end;
+  gap: 0.75rem;
+  margin: 0;
+}
+
+.paired > :not(label) { grid-column: 1 / -1; margin: 0 }
+.paired :is(input, select) { width: 100%; min-width: 0 }

@@ -88,3 +88,45 @@ pub const surface = "Gaps by day"
 pub fn x_of(tab: BrowserTab, day: Int) -> F64 {
   tab.bounding_box(surface).width * (F64(day) - 0.5) / 29.0
 }
+
+// The headline's rate, and the trips that gained, didn't gain and are unjudged.
+pub fn headline(tab: BrowserTab) -> Text {
+  tab.click("Chart")
+  (tab.texts(test_tabs.css(".headline strong")) + figures(tab)[..3]).join(" ")
+}
+
+// Each row of a panel's table, as its first `width` cells.
+pub fn rows_of(tab: BrowserTab, panel: Str, width: Int) -> List<Text> {
+  List.filled_by(tab.count(test_tabs.css(".{panel} tbody tr:has(td + td)")), i => {
+    tab.texts(test_tabs.css(".{panel} tbody tr:nth-child({i + 1}) td"))[..width].join(" | ")
+  })
+}
+
+pub fn pick_trip(tab: BrowserTab, town: Str, day: Int) {
+  tab.click("Chart")
+  tab.type("Destination", town)
+  shown = tab.texts(test_tabs.css(".ticket h2"))[0].cut(' ').0.to_int() else panic("it's a date")
+  for _ in day..shown { tab.click("Leave a day earlier") }
+  for _ in shown..day { tab.click("Leave a day later") }
+}
+
+// The days on which a trip arrives and sells, and then what it was promised and what it made.
+pub fn trip_to(tab: BrowserTab, town: Str, day: Int) -> Text {
+  pick_trip(tab, town, day)
+  days = tab.texts(test_tabs.css(".story b"))[1..].map(step => Text(step.cut(':').0))
+  (days + tab.texts(test_tabs.css(".line-gain td"))).join(", ")
+}
+
+pub fn fill_in(tab: BrowserTab, entries: [(Str, Str)]) {
+  for (label, text) in entries { tab.type(label, text) }
+}
+
+// Adds a change to the road between Bomet and Narok.
+pub fn add_change(tab: BrowserTab, date: Str, days: Str, hauling: Str, fare: Str) {
+  tab.click("Roads and measures")
+  tab.click("Add a change")
+  fill_in(tab, [
+    ("And", "Narok"), ("From", date), ("Days", days), ("Hauling per 90 kg, KSh", hauling), ("Fare, KSh", fare),
+  ])
+  tab.click("Save change")
+}

@@ -24,6 +24,8 @@ pub fn with_year(day: Day) -> Text { "{day_and_month(day)} {date_of(day).year}" 
 
 pub fn period(days: Period) -> Text { "{with_year(days.first)} to {with_year(days.last)}" }
 
+pub fn road(ends: (Text, Text)) -> Text { "{ends.0} – {ends.1}" }
+
 pub fn counted(count: Int, noun: Str) -> Text {
   if count == 1 { "1 {noun}" } else { "{count.with_commas()} {noun}s" }
 }

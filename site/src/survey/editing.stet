@@ -4,7 +4,9 @@ import unicode
 
 import ../rules/calendar { MarketDays, Weekday, weekday_of }
 import ../rules/money { Charge, Kilos, Price }
-import ./survey { Entry, Measure, QuoteDate, Road, Survey, Town, kilogram, road_key, town_key }
+import ./survey {
+  Change, Entry, Measure, QuoteDate, Road, Survey, Town, kilogram, road_key, town_key,
+}
 
 // A quote as it arrives, from a file or from the form.
 pub data Report { date: QuoteDate, town: Text, price: Price, measure: Text }
@@ -144,8 +146,34 @@ pub fn set_road(edit survey: Survey, a: Str, b: Str, road: Road) {
     identical(survey, old survey)
   }
 
-  (some(from), some(to)) = (survey.find_town(a), survey.find_town(b)) else return
-  survey.roads[road_key(survey.towns[from].name, survey.towns[to].name)] = road
+  if survey.find_road(a, b) is some(ends) { survey.roads[ends] = road }
+}
+
+// A change as it arrives, from a file or from the form.
+pub data RoadChange { ends: (Text, Text), date: QuoteDate, change: Change }
+
+// A change replaces any earlier one for its road and date, blanks and all.
+pub fn add_changes(edit survey: Survey, changes: [RoadChange]) {
+  claim identical(survey, Survey { ..old survey, roads: survey.roads })
+
+  named = Set.of(changes.map(it => it.ends))
+  found = Map.of(named.keys(), ends => (ends, survey.find_road(ends.0, ends.1)))
+  for it in changes {
+    ends = found[it.ends] else continue
+    survey.roads.get_or_insert(ends, Road {}).changes[it.date] = it.change
+  }
+}
+
+pub fn remove_change(edit survey: Survey, a: Str, b: Str, date: QuoteDate) {
+  ends = survey.find_road(a, b) else return
+  if edit survey.roads.get(ends) is some(road) { _ = road.changes.swap_remove(date) }
+}
+
+// The mistaken change stays if its correction has no road to go to.
+pub fn correct_change(edit survey: Survey, mistaken: RoadChange, corrected: RoadChange) {
+  if survey.find_road(corrected.ends.0, corrected.ends.1) is none { return }
+  remove_change(edit survey, mistaken.ends.0, mistaken.ends.1, mistaken.date)
+  add_changes(edit survey, [corrected])
 }
 
 pub fn set_usual_weight(edit survey: Survey, name: Str, weight: Kilos?) {

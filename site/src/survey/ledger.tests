@@ -4,8 +4,8 @@ import time
 import ../rules/calendar { Weekday }
 import ../rules/money { Charge, Kilos, Price }
 import ../rules/trip { Farmer }
-import ./editing { Report }
-import ./survey { Entry, QuoteDate, Road, Survey, Town }
+import ./editing { Report, RoadChange }
+import ./survey { Change, Entry, QuoteDate, Road, Survey, Town }
 import ./survey_file { SurveyFile }
 
 // With so few towns, measures and days, the edits often meet.
@@ -26,6 +26,12 @@ type Date = Int where 0 <= it <= 3
 
 data Heard { place: Place, date: Date, price: Price, unit: Unit, is_retyped: Bool }
 
+data Changed { a: Place, b: Place, date: Date, change: Change }
+
+fn Changed.as_entered(self) -> RoadChange {
+  RoadChange { ends: (@a.title, @b.retyped), date: date_of(@date), change: @change }
+}
+
 type Edit =
   | add(List<Heard>)
   | remove_quote(Place, Date)
@@ -33,6 +39,9 @@ type Edit =
   | cess(Place, Charge)
   | market_day(Place, Weekday, Bool)
   | road(Place, Place, Road)
+  | add_changes(List<Changed>)
+  | remove_change(Place, Place, Date)
+  | correct_change(Changed, Changed)
   | usual_weight(Unit, Kilos?)
   | local_weight(Place, Unit, Kilos?)
 
@@ -59,6 +68,22 @@ fn Ledger.lists(self, unit: Unit) -> Bool {
 
 fn Ledger.weight(self, place: Place, unit: Unit) -> Kilos? {
   if unit == :kg { 1 } else { @local.get((place, unit)) else @usual.get(unit) }
+}
+
+fn Ledger.change_road(edit self, a: Place, b: Place, make_change: fn(edit Road)) {
+  if not @towns.has(a) or not @towns.has(b) { return }
+  var road = @roads.get((a, b)) else Road {}
+  make_change(edit road)
+  @roads[(a, b)] = road
+  @roads[(b, a)] = road
+}
+
+fn Ledger.add_change(edit self, changed: Changed) {
+  @change_road(changed.a, changed.b, road => road.changes[date_of(changed.date)] = changed.change)
+}
+
+fn Ledger.remove_change(edit self, a: Place, b: Place, date: Date) {
+  @change_road(a, b, road => road.changes.retain((since, _) => since != date_of(date)))
 }
 
 fn make(step: Edit, edit survey: Survey, edit ledger: Ledger) {
@@ -93,9 +118,21 @@ fn make(step: Edit, edit survey: Survey, edit ledger: Ledger) {
     }
     :road(a, b, road) => {
       editing.set_road(edit survey, a.title, b.title, road)
-      if ledger.towns.has(a) and ledger.towns.has(b) {
-        ledger.roads[(a, b)] = road
-        ledger.roads[(b, a)] = road
+      ledger.change_road(a, b, it => it = copy road)
+    }
+    :add_changes(batch) => {
+      editing.add_changes(edit survey, batch.map(it => it.as_entered()))
+      for changed in batch { ledger.add_change(changed) }
+    }
+    :remove_change(a, b, date) => {
+      editing.remove_change(edit survey, a.title, b.title, date_of(date))
+      ledger.remove_change(a, b, date)
+    }
+    :correct_change(before, after) => {
+      editing.correct_change(edit survey, before.as_entered(), after.as_entered())
+      if ledger.towns.has(after.a) and ledger.towns.has(after.b) {
+        ledger.remove_change(before.a, before.b, before.date)
+        ledger.add_change(after)
       }
     }
     // The page has fields only for the measures that it lists.

@@ -19,7 +19,8 @@ pub fn RepeatedColumn.message(self) -> Text {
 pub data Row { number: Int, cells: List<Text>? }
 
 // The rows that aren't blank, or none if the first row doesn't name all of the columns.
-pub fn read_rows(text: Str, column_names: [Text]) -> List<Row>? fails RepeatedColumn | csv.ParseError {
+pub fn read_rows(text: Str, column_names: [Text]) -> List<Row>?
+    fails RepeatedColumn | csv.ParseError {
   var reader = csv.reader(text, separator_in(text, column_names))
   if not reader.next() { return none }
   header = reader.row.map(name => unicode.name_key(name))
@@ -32,7 +33,12 @@ pub fn read_rows(text: Str, column_names: [Text]) -> List<Row>? fails RepeatedCo
   var rows = List<Row>()
   while reader.next() {
     if reader.row.all(cell => cell.is_blank()) { continue }
-    cells = if reader.row.size == header.size { some(places.map(at => reader.row[at])) } else { none }
+    cells = if reader.row.size == header.size {
+      some(places.map(at => reader.row[at]))
+    } else {
+      none
+    }
+
     rows.push(Row { number: reader.row_number, cells })
   }
 

@@ -96,6 +96,11 @@ pub fn road_key(a: Str, b: Str) -> (Text, Text) {
   if a < b { (a, b) } else { (b, a) }
 }
 
+// The key of the road between two towns, unless one of them has gone.
+pub fn Survey.find_road(self, a: Str, b: Str) -> (Text, Text)? {
+  road_key(@towns[try @find_town(a)].name, @towns[try @find_town(b)].name)
+}
+
 pub fn Survey.road(self, a: Str, b: Str) -> Road {
   claim if @roads.get(road_key(a, b)) is some(entered) {
     result == entered
@@ -107,6 +112,10 @@ pub fn Survey.road(self, a: Str, b: Str) -> Road {
   }
 
   @roads.get(road_key(a, b)) else Road {}
+}
+
+pub fn Survey.has_change(self, ends: (Text, Text), date: QuoteDate) -> Bool {
+  @roads.get(ends) is some(road) and road.changes.has(date)
 }
 
 // No other pair of towns shares a road's figures.

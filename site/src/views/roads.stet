@@ -25,7 +25,7 @@ pub view Roads(home: Str) {
     <header><h2>"Roads from home"</h2><HomeSelect aria-label="Home market"/></header>
     <p class="note">
       "A road is the same both ways, and is used once all three figures are filled in. The fare is "
-      "whatever the trip costs regardless of the load."
+      "whatever the trip costs regardless of the load. Each figure holds until it’s changed below."
     </p>
     <data_table.Table key={home} table={@table} label="Roads" empty="There’s no other town yet.">
       view cell(row, field) { <Cell home={home} town={row.town} field={field}/> }

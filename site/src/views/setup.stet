@@ -1,5 +1,6 @@
 // The screen where the analyst enters what the quotes themselves don't say.
 import ../state/study
+import ./changes { Changes }
 import ./measures { Measures }
 import ./roads { Roads }
 import ./towns { Towns }
@@ -9,5 +10,6 @@ pub view Setup(home: Str) {
     <Roads home={home}/>
     <Measures/>
     <Towns/>
+    <Changes home={home}/>
   </div>
 }

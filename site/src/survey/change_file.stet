@@ -1,0 +1,64 @@
+// Changes to roads as they're written, in the form or in a CSV file.
+import ./editing { RoadChange }
+import ../rules/money { Charge }
+import ../rules/trip { Days }
+import ./sheet { read_date }
+import ./survey { Change, road_key }
+
+pub type Mistake =
+  | date
+  | no_town
+  | unknown_town(Text)
+  | same_town
+  | days
+  | hauling
+  | fare
+  | no_figure
+
+pub fn Mistake.message(self) -> Text {
+  match self {
+    :date => "The date has to be from 1970 to 2099, and written like 2026-06-30."
+    :no_town => "A town is missing."
+    :unknown_town(name) => "{name} isn’t a town in this survey."
+    :same_town => "A road needs two different towns."
+    :days => "The days have to be a whole number from 0 to 90."
+    :hauling => "The hauling has to be from 0 to 1,000,000 whole shillings."
+    :fare => "The fare has to be from 0 to 1,000,000 whole shillings."
+    :no_figure => "A change needs at least one of days, hauling and fare."
+  }
+}
+
+pub data Written {
+  date: Text = "",
+  from: Text,
+  to: Text,
+  days: Text = "",
+  hauling: Text = "",
+  fare: Text = "",
+}
+
+// `towns` has the survey's own spelling of each name that stands for one of its towns.
+pub fn read_change(written: Written, towns: Map<Text, Text>) -> RoadChange fails Mistake {
+  date = read_date(written.date) else fail Mistake.date
+  (from, to) = (read_town(written.from, towns), read_town(written.to, towns))
+  if from == to { fail Mistake.same_town }
+  travel_days = read_figure(written.days, :days, number => Days.of(number))
+  haul_per_bag = read_figure(written.hauling, :hauling, number => Charge.of(number))
+  fare = read_figure(written.fare, :fare, number => Charge.of(number))
+  if travel_days is none and haul_per_bag is none and fare is none { fail Mistake.no_figure }
+  RoadChange { ends: road_key(from, to), date, change: Change { travel_days, haul_per_bag, fare } }
+}
+
+fn read_town(name: Str, towns: Map<Text, Text>) -> Text {
+  if name.is_empty() { fail Mistake.no_town }
+  towns.get(name) else fail Mistake.unknown_town(name)
+}
+
+// Only a blank means "as before". A comma may only separate thousands, so 4,50 isn't read as 450.
+fn read_figure<T>(written: Str, mistake: Mistake, within_limits: fn(Int) -> T?) -> T? {
+  text = written.trim()
+  if text.is_empty() { return none }
+  number = text.replace(",", "").parse_digits(10) else fail mistake
+  if text.has(',') and text != number.with_commas() { fail mistake }
+  some(within_limits(number) else fail mistake)
+}

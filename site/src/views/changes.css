@@ -1,0 +1,1 @@
+.changes { grid-column: 1 / -1 }
