@@ -1,11 +1,18 @@
 // Changes to roads as they're written, in the form or in a CSV file.
-import ./editing { RoadChange }
+import csv
+
 import ../rules/money { Charge }
 import ../rules/trip { Days }
-import ./sheet { read_date }
-import ./survey { Change, road_key }
+import ./editing { RoadChange }
+import ./sheet { RepeatedColumn, Row, read_date, read_name }
+import ./survey { Change, Survey, road_key }
+
+const column_names: List<Text> = ["date", "from", "to", "days", "hauling", "fare"]
 
 pub type Mistake =
+  | no_header
+  | not_csv
+  | cell_count
   | date
   | no_town
   | unknown_town(Text)
@@ -17,6 +24,9 @@ pub type Mistake =
 
 pub fn Mistake.message(self) -> Text {
   match self {
+    :no_header => "The first row has to name the columns date, from, to, days, hauling and fare."
+    :not_csv => "That isn’t a CSV file, or it has a quotation mark out of place."
+    :cell_count => "It doesn’t have one cell for each column."
     :date => "The date has to be from 1970 to 2099, and written like 2026-06-30."
     :no_town => "A town is missing."
     :unknown_town(name) => "{name} isn’t a town in this survey."
@@ -26,6 +36,44 @@ pub fn Mistake.message(self) -> Text {
     :fare => "The fare has to be from 0 to 1,000,000 whole shillings."
     :no_figure => "A change needs at least one of days, hauling and fare."
   }
+}
+
+pub data Contents { changes: List<RoadChange> = [], skipped: List<(Int, Mistake)> = [] }
+
+// How many of the changes will give way to a later one for their road and date.
+pub fn Contents.count_repeats(self) -> Int {
+  @changes.size - Set.of(@changes.map(it => (it.ends, it.date))).size
+}
+
+pub fn read(text: Str, survey: Survey) -> Contents fails Mistake | RepeatedColumn {
+  rows = sheet.read_rows(text, column_names) catch csv.ParseError(_) { fail Mistake.not_csv }
+  var contents = Contents {}, towns = Map<Text, Text>()
+  for row in rows else fail Mistake.no_header {
+    change = read_row(row, survey, edit towns) catch mistake {
+      contents.skipped.push((row.number, mistake))
+      continue
+    }
+
+    contents.changes.push(change)
+  }
+
+  contents
+}
+
+// Matching a name is slow, so `towns` keeps those that have been matched.
+fn read_row(row: Row, survey: Survey, edit towns: Map<Text, Text>) -> RoadChange {
+  cells = row.cells else fail Mistake.cell_count
+  (from, to) = (read_name(cells[1]) else "", read_name(cells[2]) else "")
+  for name in [from, to] {
+    if not towns.has(name) and survey.town_meant_by(name) is some(place) {
+      towns[name] = survey.towns[place].name
+    }
+  }
+
+  read_change(
+    Written { date: cells[0], from, to, days: cells[3], hauling: cells[4], fare: cells[5] },
+    towns,
+  )
 }
 
 pub data Written {

@@ -1,1 +1,2 @@
 .changes { grid-column: 1 / -1 }
+[role="alert"] { margin-bottom: 0.75rem }

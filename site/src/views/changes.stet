@@ -1,15 +1,19 @@
 // The dated changes to every road, whichever town is home.
 import fields
 import icons { Icon }
+import uploads
 import extra/data_table
 
 import ../rules/money { Charge }
 import ../rules/trip { Days }
 import ../state/saved
+import ../survey/change_file { Contents, Mistake }
 import ../survey/editing { RoadChange }
+import ../survey/sheet { RepeatedColumn }
 import ../survey/survey { Change, QuoteDate, Road }
 import ../words
 import ./change_form { ChangeForm }
+import ./change_preview { ChangePreview }
 
 data Row is fields.Fields {
   date: QuoteDate,
@@ -50,6 +54,57 @@ const columns = [
 pub view Changes(home: Str) {
   var is_adding = false
   var mistaken: RoadChange? = none
+  var pending: Contents? = none
+  var problem = ""
+
+  action open_file(files: List<File>) {
+    restart if running
+
+    @problem = ""
+    [file] = files else return refuse("Open one file at a time.")
+    text = await Files.read_text(file) else return refuse("That file isn’t UTF-8 text.")
+    @pending = change_file.read(text, saved.survey) catch refusal {
+      return match refusal {
+        Mistake(mistake) => refuse(mistake.message())
+        RepeatedColumn(column) => refuse(column.message())
+      }
+    }
+  }
+
+  fn refuse(reason: Str) { @problem = reason }
+
+  <uploads.DropZone class="panel changes" on.files={open_file(value)}>
+    <header>
+      <h2>"Changes to roads"</h2>
+      <div class="row">
+        <button disabled={saved.survey.towns.size < 2} on.click={@is_adding = true}>
+          <Icon name={icons.plus}/>"Add a change"
+        </button>
+        <uploads.FileButton accept=".csv,.tsv,.txt" multiple={false} on.files={open_file(value)}>
+          <Icon name={icons.upload}/>"Open a CSV file"
+        </uploads.FileButton>
+      </div>
+    </header>
+    <p class="note">
+      "A figure holds both ways, from its date until it’s next changed. A trip uses the figures of the "
+      "day it leaves. A file needs the columns date, from, to, days, hauling and fare."
+    </p>
+    if @problem != "" { <p class="lost" role="alert">{@problem}</p> }
+    <ChangeTable on.correct={@mistaken = value}/>
+  </uploads.DropZone>
+  if @is_adding or @mistaken is not none {
+    <ChangeForm
+      home={home}
+      mistaken={@mistaken}
+      on.close={(@is_adding, @mistaken) = (false, none)}
+    />
+  }
+  if @pending is some(contents) {
+    <ChangePreview contents={contents} on.close={@pending = none}/>
+  }
+}
+
+view ChangeTable(on.correct: RoadChange) {
   live rows = saved.survey.roads.map(rows_for).flat_map(rows => rows)
   live table = data_table.table(
     @rows,
@@ -58,59 +113,38 @@ pub view Changes(home: Str) {
     default_sort: "date",
   )
 
-  <section class="panel changes">
-    <header>
-      <h2>"Changes to roads"</h2>
-      <div class="row">
-        <button disabled={saved.survey.towns.size < 2} on.click={@is_adding = true}>
-          <Icon name={icons.plus}/>"Add a change"
-        </button>
-      </div>
-    </header>
-    <p class="note">
-      "A figure holds both ways, from its date until it’s next changed. A trip uses the figures of the "
-      "day it leaves."
-    </p>
-    <data_table.Table table={@table} label="Changes" empty="No road has changed.">
-      view cell(row, field) {
-        day = words.with_year(row.date.day_number())
-        match field {
-          "date" => "{day}"
-          "days" => <Figure value={row.days}/>
-          "hauling" => <Figure value={row.hauling}/>
-          "fare" => <Figure value={row.fare}/>
-          "actions" => {
-            <button
-              class="small icon ghost"
-              aria-label="Correct {row.road}, {day}"
-              on.click={@mistaken = row.as_change()}
-            >
-              <Icon name={icons.pencil}/>
-            </button>
-            <button
-              class="small icon ghost"
-              aria-label="Remove {row.road}, {day}"
-              on.click={saved.change(
-                it => editing.remove_change(edit it, row.from, row.to, row.date)
-              )}
-            >
-              <Icon name={icons.trash_2}/>
-            </button>
-          }
-          else => "{@table.cell_text(row, field)}"
+  <data_table.Table table={@table} label="Changes" empty="No road has changed.">
+    view cell(row, field) {
+      day = words.with_year(row.date.day_number())
+      match field {
+        "date" => "{day}"
+        "days" => <Figure value={row.days}/>
+        "hauling" => <Figure value={row.hauling}/>
+        "fare" => <Figure value={row.fare}/>
+        "actions" => {
+          <button
+            class="small icon ghost"
+            aria-label="Correct {row.road}, {day}"
+            on.click={on.correct(row.as_change())}
+          >
+            <Icon name={icons.pencil}/>
+          </button>
+          <button
+            class="small icon ghost"
+            aria-label="Remove {row.road}, {day}"
+            on.click={saved.change(
+              it => editing.remove_change(edit it, row.from, row.to, row.date)
+            )}
+          >
+            <Icon name={icons.trash_2}/>
+          </button>
         }
+        else => "{@table.cell_text(row, field)}"
       }
-    </data_table.Table>
-    if not @rows.is_empty() {
-      <data_table.Footer table={@table} label="Pages of changes" style.margin-top="0.6rem"/>
     }
-  </section>
-  if @is_adding or @mistaken is not none {
-    <ChangeForm
-      home={home}
-      mistaken={@mistaken}
-      on.close={(@is_adding, @mistaken) = (false, none)}
-    />
+  </data_table.Table>
+  if not @rows.is_empty() {
+    <data_table.Footer table={@table} label="Pages of changes" style.margin-top="0.6rem"/>
   }
 }
 

@@ -122,3 +122,61 @@ test "a change doesn't erase one that another tab has only just saved" {
   add_change(tab, "2026-06-14", "", "600", "")
   expect rows_of(tab, "changes", 1) == ["14 Jun 2026", "20 Jun 2026"]
 }
+
+fn drop_file(tab: BrowserTab, rows: [Str]) {
+  tab.click("Roads and measures")
+  tab.add_file("roads.csv", "text/csv", rows.join("\n").bytes)
+  tab.drop_files(css(".changes"), ["roads.csv"])
+}
+
+const header = "date,from,to,days,hauling,fare"
+
+test "a file of changes is previewed, and added as one step of Undo" {
+  set_time_limit(120s)
+  tab = open_june()
+  drop_file(tab, [
+    header, "2026-06-14,narok,Bomet,,600,", "2026-06-12,Bomet,Narok,5,,500",
+    "2026-06-12,Bomet,Voi,1,1,1", "2026-06-20,Bomet,Kisii,,,",
+  ])
+  expect tab.texts(css("dialog :is(h2, p, li)")) == [
+    "2 changes found",
+    "2 rows will be skipped.",
+    "Row 4: Voi isn’t a town in this survey.",
+    "Row 5: A change needs at least one of days, hauling and fare.",
+  ]
+  expect tab.stored(:local, "survey") == json.encode(june_survey())
+  tab.click("Add these changes")
+  expect trip_to(tab, "Narok", 14) == "Fri 19 Jun, Wed 24 Jun, +3,000, −2,400"
+  expect headline(tab) == "13% 2 13 13"
+  tab.click("Undo")
+  expect headline(tab) == "28% 5 13 10" and tab.is_disabled("Undo")
+}
+
+test "the preview says what gives way, and a road that isn't from home is listed too" {
+  tab = open_with_dearer_hauling()
+  drop_file(tab, [
+    header,
+    "2026-06-14,Bomet,Narok,3,,",
+    "2026-06-13,Kisii,Narok,1,,",
+    "2026-06-13,NAROK,Kisii,,2,",
+  ])
+  expect tab.texts(css("dialog p")) == [
+    "A road has one change for a date, so 1 row will give way to a later one.",
+    "Adding replaces what’s here for 1 row.",
+  ]
+  tab.click("Add these changes")
+  expect listed(tab) == [
+    "13 Jun 2026 | Kisii – Narok | As before | 2 | As before",
+    "14 Jun 2026 | Bomet – Narok | 3 | As before | As before",
+  ]
+}
+
+test "a file with no usable change adds nothing, and every row has its reason" {
+  tab = open_june()
+  drop_file(tab, ["date,town,price,measure"])
+  expect tab.has_text(css(".changes [role='alert']"), "date, from, to, days, hauling and fare.")
+  drop_file(tab, [header, "June,Bomet,Narok,1,,\n".repeat(8)])
+  expect tab.count(css("dialog li")) == 8 and tab.is_disabled("Add these changes")
+  tab.click("Cancel")
+  expect tab.is_disabled("Undo") and tab.count(css(".changes [role='alert']")) == 0
+}

@@ -1,0 +1,44 @@
+// What a CSV file of changes holds, before any of it is added.
+import widgets/dialog
+
+import ../state/saved
+import ../survey/change_file { Contents }
+import ../survey/editing
+import ../words
+
+pub view ChangePreview(contents: Contents, on.close) {
+  live repeats = contents.count_repeats()
+  live replaced = contents.changes.count(it => saved.survey.has_change(it.ends, it.date))
+
+  fn add() {
+    changes = contents.changes
+    saved.change(it => editing.add_changes(edit it, changes))
+    on.close()
+  }
+
+  <dialog.Dialog aria-label="The file’s changes" on.close={on.close()}>
+    <div class="stack">
+      <h2>"{words.counted(contents.changes.size, "change")} found"</h2>
+      if not contents.skipped.is_empty() {
+        <p class="lost">"{words.counted(contents.skipped.size, "row")} will be skipped."</p>
+        <ul aria-label="Skipped rows" tabindex="0">
+          for (row, mistake) in contents.skipped key row { <li>"Row {row}: {mistake.message()}"</li> }
+        </ul>
+      }
+      if @repeats > 0 {
+        <p>
+          "A road has one change for a date, so {words.counted(@repeats, "row")} will give way to a later one."
+        </p>
+      }
+      if @replaced > 0 {
+        <p>"Adding replaces what’s here for {words.counted(@replaced, "row")}."</p>
+      }
+      <div class="row">
+        <button class="primary" disabled={contents.changes.is_empty()} on.click={add()}>
+          "Add these changes"
+        </button>
+        <button class="ghost" autofocus on.click={on.close()}>"Cancel"</button>
+      </div>
+    </div>
+  </dialog.Dialog>
+}
