@@ -24,7 +24,7 @@ import test_tabs { BrowserTab, open_blank_tab }
 
 import ./rules/calendar { Day }
 import ./survey/editing { Report }
-import ./survey/survey { Road, Survey }
+import ./survey/survey { Closure, Road, Survey }
 import ./rules/money { Price }
 import ./words
 
@@ -62,6 +62,16 @@ pub fn june_survey() -> Survey {
     fare: 1000,
   })
 
+  survey
+}
+
+pub fn closure(first: Int, last: Int) -> Closure {
+  Closure { first: words.date_of(june(first)), last: words.date_of(june(last)) }
+}
+
+pub fn with_narok_road_shut(first: Int, last: Int) -> Survey {
+  var survey = june_survey()
+  survey.roads[("Bomet", "Narok")].closures.add(closure(first, last))
   survey
 }
 
@@ -126,7 +136,11 @@ pub fn add_change(tab: BrowserTab, date: Str, days: Str, hauling: Str, fare: Str
   tab.click("Roads and measures")
   tab.click("Add a change")
   fill_in(tab, [
-    ("And", "Narok"), ("From", date), ("Days", days), ("Hauling per 90 kg, KSh", hauling), ("Fare, KSh", fare),
+    ("And", "Narok"),
+    ("From", date),
+    ("Days", days),
+    ("Hauling per 90 kg, KSh", hauling),
+    ("Fare, KSh", fare),
   ])
   tab.click("Save change")
 }

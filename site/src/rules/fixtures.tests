@@ -1,4 +1,5 @@
 import ./calendar { Day, MarketDays, Weekday }
+import ./closures { Closures }
 import ./history { History, Reading }
 import ./market { Market, Quote }
 import ./money { Price }
@@ -23,6 +24,7 @@ pub fn route_with(home_prices: [(Day, Price)], away_prices: [(Day, Price)]) -> R
     haul_per_bag: Timeline(300, []),
     fare: Timeline(300, []),
     cess_per_bag: 50,
+    closures: Closures([]),
   }
 }
 

@@ -3,9 +3,12 @@ import ./calendar { Day, Period }
 import ./trip { Farmer, Route }
 
 // The gain that was promised to a farmer who left on some day, and the gain that was really made.
-pub data Reading { promised: Int? = none, actual: Int? = none }
+// A day when the road is shut has neither.
+pub data Reading { promised: Int? = none, actual: Int? = none, is_shut: Bool = false }
 
 pub fn Reading.is_open(self) -> Bool { @promised is some(gain) and gain > 0 }
+
+pub fn Reading.is_stale(self) -> Bool { @promised is none and not @is_shut }
 
 pub data History { first: Day, readings: List<Reading> }
 
@@ -20,11 +23,12 @@ pub fn History.of(route: Route, farmer: Farmer, span: Period) -> History {
 }
 
 fn reading_of(route: Route, farmer: Farmer, day: Day) -> Reading {
-  claim result.is_open() == route.trip(farmer, day).is_opportunity()
-  claim result.promised == route.trip(farmer, day).promised?.gain
-  claim result.actual == route.trip(farmer, day).actual?.gain
+  claim result.is_shut == route.closures.has(day)
+  claim result.is_open() == (route.trip(farmer, day) is some(trip) and trip.is_opportunity())
+  claim result.promised == route.trip(farmer, day)?.promised?.gain
+  claim result.actual == route.trip(farmer, day)?.actual?.gain
 
-  trip = route.trip(farmer, day)
+  trip = route.trip(farmer, day) else return Reading { is_shut: true }
   Reading { promised: trip.promised?.gain, actual: trip.actual?.gain }
 }
 
@@ -33,7 +37,7 @@ pub fn History.on(self, day: Day) -> Reading {
   claim if @first <= day < @first + @readings.size {
     result == @readings[day - @first]
   } else {
-    result.promised is none and result.actual is none
+    result.promised is none and result.actual is none and not result.is_shut
   }
 
   @readings.get(day - @first) else Reading {}

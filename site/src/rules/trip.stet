@@ -2,6 +2,7 @@
 import json { Json }
 
 import ./calendar { Day }
+import ./closures { Closures }
 import ./market { Market, News, Quote }
 import ./money { Account, Bags, Charge, Tariff }
 import ./timeline { Timeline }
@@ -19,6 +20,7 @@ pub data Route {
   haul_per_bag: Timeline<Charge>,
   fare: Timeline<Charge>,
   cess_per_bag: Charge,
+  closures: Closures,
 }
 
 pub fn Route.tariff_on(self, day: Day) -> Tariff {
@@ -30,6 +32,7 @@ pub fn Route.tariff_on(self, day: Day) -> Tariff {
 
 pub data Trip {
   leaves: Day,
+  days_held_up: Int,
   arrives: Day,
   sells: Day,
   home_news: News,
@@ -46,8 +49,22 @@ pub fn Trip.is_opportunity(self) -> Bool {
   @promised is some(account) and account.gain > 0
 }
 
-pub fn Route.trip(self, farmer: Farmer, leaves: Day) -> Trip {
-  claim result.leaves == leaves and result.arrives == leaves + @travel_days.on(leaves)
+pub fn Route.trip(self, farmer: Farmer, leaves: Day) -> Trip? {
+  // Nobody leaves on a shut day, and any other has its trip.
+  claim (result is none) == @closures.has(leaves)
+  claim result is none or result == @open_trip(farmer, leaves)
+
+  if @closures.has(leaves) { none } else { @open_trip(farmer, leaves) }
+}
+
+fn Route.open_trip(self, farmer: Farmer, leaves: Day) -> Trip {
+  proved require not @closures.has(leaves)
+
+  // The farmer arrives on the open day that completes the days on the road.
+  claim result.leaves == leaves and not @closures.has(result.arrives)
+  claim @closures.open_days(leaves, result.arrives) == @travel_days.on(leaves)
+  claim result.arrives == leaves + @travel_days.on(leaves) + result.days_held_up
+  claim result.days_held_up >= 0
 
   // The load is sold on the first market day after arrival, and no other day's price stands in.
   claim result.sells > result.arrives and @away.days.has(result.sells)
@@ -71,14 +88,16 @@ pub fn Route.trip(self, farmer: Farmer, leaves: Day) -> Trip {
   }
 
   tariff = @tariff_on(leaves)
-  arrives = leaves + @travel_days.on(leaves)
+  travel_days = @travel_days.on(leaves)
+  arrives = @closures.after_open_days(leaves, travel_days)
+  days_held_up = arrives - leaves - travel_days
   sells = @away.days.first_after(arrives)
   home_news = @home.news(leaves, 0, farmer.shelf_life)
   away_news = @away.news(leaves, farmer.news_delay, farmer.shelf_life)
   sale = @away.quote_on(sells)
   promised = compare(if_fresh(home_news), if_fresh(away_news), farmer.bags, tariff)
   actual = compare(if_fresh(home_news), sale, farmer.bags, tariff)
-  Trip { leaves, arrives, sells, home_news, away_news, sale, promised, actual }
+  Trip { leaves, days_held_up, arrives, sells, home_news, away_news, sale, promised, actual }
 }
 
 fn if_fresh(news: News) -> Quote? {
@@ -104,7 +123,7 @@ spec fn is_account_of(
 
 // No farmer is sent out by old news, or by a price that isn't better than home's.
 pub proof fn stale_quotes_open_nothing(route: Route, farmer: Farmer, day: Day) {
-  require route.trip(farmer, day).is_opportunity()
+  require route.trip(farmer, day) is some(trip) and trip.is_opportunity()
   claim any here in route.home.quotes {
     day - farmer.shelf_life <= here.day <= day and any there in route.away.quotes {
       day - farmer.shelf_life <= there.day <= day - farmer.news_delay
@@ -115,8 +134,8 @@ pub proof fn stale_quotes_open_nothing(route: Route, farmer: Farmer, day: Day) {
 
 // Whatever is done to the quotes that the farmer hasn't yet heard, the promise stays the same.
 pub proof fn no_hindsight(a: Route, b: Route, farmer: Farmer, day: Day) {
-  require a.tariff_on(day) == b.tariff_on(day)
+  require a.tariff_on(day) == b.tariff_on(day) and a.closures.has(day) == b.closures.has(day)
   require market.agree_until(a.home, b.home, day)
   require market.agree_until(a.away, b.away, day - farmer.news_delay)
-  claim a.trip(farmer, day).promised == b.trip(farmer, day).promised
+  claim a.trip(farmer, day)?.promised == b.trip(farmer, day)?.promised
 }

@@ -1,8 +1,13 @@
+import ./calendar { Period }
 import ./fixtures { route_with, two_bags }
 import ./timeline { Step }
 
+fn trip_on(route: Route, day: Day) -> Trip {
+  route.trip(two_bags, day) else panic("the road is open")
+}
+
 test "a promise can turn into a loss" {
-  trip = route_with([(4, 3000)], [(5, 4000), (8, 3400)]).trip(two_bags, 6)
+  trip = trip_on(route_with([(4, 3000)], [(5, 4000), (8, 3400)]), 6)
   expect (trip.arrives, trip.sells) == (7, 8)
   expect trip.is_opportunity()
   expect trip.promised?.gain == 1000
@@ -10,38 +15,38 @@ test "a promise can turn into a loss" {
 }
 
 test "a farmer who arrives on a market day sells at the next one" {
-  trip = route_with([(4, 3000)], [(5, 4000), (8, 3400), (12, 3800)]).trip(two_bags, 7)
+  trip = trip_on(route_with([(4, 3000)], [(5, 4000), (8, 3400), (12, 3800)]), 7)
   expect (trip.arrives, trip.sells) == (8, 12)
   expect trip.actual?.gain == 600
 }
 
 test "a market day with no quote leaves the trip unjudged" {
-  trip = route_with([(4, 3000)], [(5, 4000), (7, 4000), (9, 4000), (12, 4000)]).trip(two_bags, 6)
+  trip = trip_on(route_with([(4, 3000)], [(5, 4000), (7, 4000), (9, 4000), (12, 4000)]), 6)
   expect trip.is_opportunity() and trip.actual is none
 }
 
 test "what the home market does after departure doesn't count" {
-  trip = route_with([(4, 3000), (7, 9000)], [(5, 4000), (8, 4000)]).trip(two_bags, 6)
+  trip = trip_on(route_with([(4, 3000), (7, 9000)], [(5, 4000), (8, 4000)]), 6)
   expect trip.actual?.home_value == 6000
 }
 
 test "a stale quote at either end opens nothing" {
   stale_away = route_with([(11, 3000)], [(5, 9000)])
-  expect stale_away.trip(two_bags, 12).is_opportunity()
-  expect stale_away.trip(two_bags, 13).promised is none
+  expect trip_on(stale_away, 12).is_opportunity()
+  expect trip_on(stale_away, 13).promised is none
 
   stale_home = route_with([(4, 3000)], [(8, 9000)])
-  expect stale_home.trip(two_bags, 11).is_opportunity()
-  expect stale_home.trip(two_bags, 12).promised is none
+  expect trip_on(stale_home, 11).is_opportunity()
+  expect trip_on(stale_home, 12).promised is none
 }
 
 test "breaking even is no opportunity" {
-  trip = route_with([(4, 3000)], [(5, 3500)]).trip(two_bags, 6)
+  trip = trip_on(route_with([(4, 3000)], [(5, 3500)]), 6)
   expect trip.promised?.gain == 0 and not trip.is_opportunity()
 }
 
 test "towns with no quotes promise nothing" {
-  trip = route_with([], []).trip(two_bags, 40_000)
+  trip = trip_on(route_with([], []), 40_000)
   expect trip.promised is none and trip.actual is none
 }
 
@@ -53,8 +58,19 @@ test "a change on the way alters neither the promise nor the result" {
     haul_per_bag: Timeline(300, [Step { day: 7, value: 400 }]),
   }
 
-  expect route.trip(two_bags, 6) == steady.trip(two_bags, 6)
-  trip = route.trip(two_bags, 7)
+  expect trip_on(route, 6) == trip_on(steady, 6)
+  trip = trip_on(route, 7)
   expect (trip.arrives, trip.sells) == (7, 8)
   expect trip.promised?.gain == 800 and trip.actual?.gain == -400
+}
+
+test "nobody leaves on a shut day, and a farmer who has left is held up at no extra cost" {
+  open = route_with([(4, 3000)], [(5, 4000), (8, 3400), (12, 3800)])
+  route = Route { ..open, closures: Closures([Period.between(7, 8)]) }
+  expect route.trip(two_bags, 7) is none and route.trip(two_bags, 8) is none
+  expect trip_on(route, 5) == trip_on(open, 5) and trip_on(route, 9) == trip_on(open, 9)
+
+  trip = trip_on(route, 6)
+  expect (trip.days_held_up, trip.arrives, trip.sells) == (2, 9, 12)
+  expect trip.promised == trip_on(open, 6).promised and trip.actual?.gain == 600
 }

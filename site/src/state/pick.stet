@@ -26,6 +26,9 @@ pub live day = focus.span.nearest(@wanted.day)
 // The place of the trip's town among the destinations.
 pub live lane = study.destinations.find_where(to => to.name == @wanted.town) else 0
 pub live town = study.destinations.get(@lane)?.name else ""
+pub live has_lane = not study.destinations.is_empty()
+
+// There's no trip on a day when the road is shut.
 pub live trip = study.destinations.get(@lane)?.route.trip(saved.farmer, @day)
 
 pub fn keep(to: Str, leaves: Day) {

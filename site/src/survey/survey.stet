@@ -4,6 +4,7 @@ import time
 import unicode
 
 import ../rules/calendar { Day, MarketDays, Period }
+import ../rules/closures { Closures }
 import ../rules/market { Market, Quote }
 import ../rules/money { Charge, Kilos, Price }
 import ../rules/timeline { Step, Timeline }
@@ -14,6 +15,25 @@ pub const kilogram = "kg"
 
 // The chart has every day from the first quote to the last, so a mistyped century is refused.
 pub type QuoteDate = time.Date where 1970 <= it.year <= 2099, "Enter a date from 1970 to 2099."
+
+// The days from `first` to `last`, both included, when a road or a market is shut.
+pub data Closure is Json { first: QuoteDate, last: QuoteDate } where first <= last
+
+pub fn Closure.period(self) -> Period {
+  Period { first: @first.day_number(), last: @last.day_number() }
+}
+
+fn merged(entered: Set<Closure>) -> Closures {
+  claim every day: Day { result.has(day) == is_shut(entered, day) }
+
+  Closures(entered.keys().map(closure => closure.period()))
+}
+
+spec fn is_shut(entered: Set<Closure>, day: Int) -> Bool {
+  any closure in entered {
+    closure.first.day_number() <= day <= closure.last.day_number()
+  }
+}
 
 // A quote as it was written down, before its measure is turned into kilograms.
 pub data Entry is Json { price: Price, measure: Text }
@@ -45,6 +65,7 @@ pub data Road is Json {
   haul_per_bag: Charge? = none,
   fare: Charge? = none,
   changes: Map<QuoteDate, Change> = Map(),
+  closures: Set<Closure> = Set(),
 }
 
 pub data Survey is Json {
@@ -109,6 +130,7 @@ pub fn Survey.road(self, a: Str, b: Str) -> Road {
       and result.haul_per_bag is none
       and result.fare is none
       and result.changes.is_empty()
+      and result.closures.is_empty()
   }
 
   @roads.get(road_key(a, b)) else Road {}
@@ -210,6 +232,10 @@ pub fn Survey.route(self, home: Town, away: Town) -> Route? {
     }
   }
 
+  claim if result is some(route) {
+    every day: Day { route.closures.has(day) == is_shut(entered.closures, day) }
+  }
+
   // Each end has its own town's quotes, and cess is paid where the load is sold.
   claim if result is some(route) {
     route.home == @market(home)
@@ -223,6 +249,7 @@ pub fn Survey.route(self, home: Town, away: Town) -> Route? {
     haul_per_bag: road.timeline(try road.haul_per_bag, change => change.haul_per_bag),
     fare: road.timeline(try road.fare, change => change.fare),
     cess_per_bag: away.cess_per_bag,
+    closures: merged(road.closures),
     home: @market(home),
     away: @market(away),
   }
@@ -309,7 +336,8 @@ pub proof fn a_chance_is_never_invented(
   day: Day,
 ) {
   claim if survey.route(home, away) returns some(route)
-      and route.trip(farmer, day).is_opportunity() {
+      and route.trip(farmer, day) is some(trip)
+      and trip.is_opportunity() {
     any at_home, here in home.entries {
       any when_away, there in away.entries {
         day - farmer.shelf_life <= at_home.day_number() <= day
@@ -322,7 +350,7 @@ pub proof fn a_chance_is_never_invented(
   }
 
   route = survey.route(home, away) else return
-  trip = route.trip(farmer, day)
+  trip = route.trip(farmer, day) else return
   (:fresh(low), :fresh(high)) = (trip.home_news, trip.away_news) else return
   if not trip.is_opportunity() { return }
 

@@ -44,12 +44,23 @@ fn figures_on(road: Road, day: Int) -> (Int, Int, Int) {
   )
 }
 
+fn is_in(closures: Set<Closure>, day: Int) -> Bool {
+  closures.any(it => it.first <= time.Date.from_day_number(day) <= it.last)
+}
+
 fn plain_reading(home: Town, away: Town, road: Road, farmer: Farmer, day: Int) -> Reading {
+  if is_in(road.closures, day) { return Reading { is_shut: true } }
   (days, haul, fare) = figures_on(road, day)
   given_up = value_heard(home, day, 0, farmer) else return Reading {}
   costs = given_up + farmer.bags * (haul + away.cess_per_bag) + fare
 
-  var sells = day + days + 1
+  var arrives = day
+  for _ in 0..days {
+    arrives += 1
+    while is_in(road.closures, arrives) { arrives += 1 }
+  }
+
+  var sells = arrives + 1
   while not away.market_days.weekdays.has(time.Date.from_day_number(sells).weekday() - 1) {
     sells += 1
   }
@@ -91,10 +102,24 @@ fn quoted_all_june(name: Str, base: Int) -> Town {
 
 type FewDays = Int where 0 <= it <= 5
 
-test "a road that changes matches the plain model, from either end" (
+fn closures_of(drawn: [(DayOfJune, FewDays)]) -> Set<Closure> {
+  Set.of(drawn.map(((day, more)) => Closure {
+    first: date_in_june(day),
+    last: date_in_june(min(day + more, 37)),
+  }))
+}
+
+test "a road that changes and shuts matches the plain model, from either end" (
   changes: List<(DayOfJune, FewDays?, Charge?, Charge?)>,
+  road_shut: List<(DayOfJune, FewDays)>,
 ) {
-  var road = Road { travel_days: 2, haul_per_bag: 400, fare: 1000 }
+  var road = Road {
+    travel_days: 2,
+    haul_per_bag: 400,
+    fare: 1000,
+    closures: closures_of(road_shut),
+  }
+
   for (day, days, haul_per_bag, fare) in changes {
     if days is none and haul_per_bag is none and fare is none { continue }
     travel_days = days.map(it => Days(it))

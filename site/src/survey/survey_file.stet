@@ -41,11 +41,12 @@ fn read_whole(text: Str) -> SurveyFile {
   file
 }
 
-// A file from before roads could change has none of the fields for that. A quotation mark in a
-// name is escaped, so only those fields can match here.
+// A file from before roads could change or shut has none of the fields for that. A quotation mark
+// in a name is escaped, so only those fields can match here.
 fn has_every_field(text: Str, complete: Str) -> Bool {
   if text == complete { return true }
-  first_format = complete.replace(`,"changes":{}`, "").replace(`"changes":{}`, "")
+  first_format =
+    complete.replace(`,"closures":[]`, "").replace(`,"changes":{}`, "").replace(`"changes":{}`, "")
   if text == first_format { return true }
   given = json.normalize(text)
   given == json.normalize(complete) or given == json.normalize(first_format)

@@ -1,7 +1,7 @@
 import time
 
 import ../rules/calendar { MarketDays }
-import ./survey { Change, Entry, Measure, QuoteDate, Road, Town }
+import ./survey { Change, Closure, Entry, Measure, QuoteDate, Road, Town }
 
 // People keep these files, so both of these have to go on opening. A field that's added later will
 // be missing from them, and `read` then has to allow for that.
@@ -17,7 +17,8 @@ const first_format = `{"survey":{"towns":[`
 
 const second_format = first_format.replace(
   `"haul_per_bag":200}`,
-  `"haul_per_bag":200,"changes":{"2026-06-14":{"travel_days":3,"fare":850}}}`,
+  `"haul_per_bag":200,"changes":{"2026-06-14":{"travel_days":3,"fare":850}},`
+    + `"closures":[{"first":"2026-06-15","last":"2026-06-16"}]}`,
 )
 
 fn june(day: Int) -> QuoteDate { time.Date.from_day_number(20_604 + day) }
@@ -48,6 +49,7 @@ fn two_changing_towns() -> SurveyFile {
   var file = two_towns()
   edit road = file.survey.roads[("Bomet", "Kisii")]
   road.changes[june(14)] = Change { travel_days: 3, fare: 850 }
+  road.closures.add(Closure { first: june(15), last: june(16) })
   file
 }
 
@@ -80,6 +82,11 @@ test "a change that the page would refuse is refused in a file" {
     (`{"2026-06-14"`, `{"2026-06-14":{"fare":1},"2026-06-14"`),
   )
   expect reason_for(second_format.replace(good, bad)).contains("changes")
+}
+
+test "a closure that ends before it begins, or too late, is refused in a file" {
+  text = second_format.replace("2026-06-16", each("2026-06-14", "2100-01-01"))
+  expect reason_for(text).contains("closures")
 }
 
 test "a file that's cut off anywhere is refused" {

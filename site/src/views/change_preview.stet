@@ -22,7 +22,9 @@ pub view ChangePreview(contents: Contents, on.close) {
       if not contents.skipped.is_empty() {
         <p class="lost">"{words.counted(contents.skipped.size, "row")} will be skipped."</p>
         <ul aria-label="Skipped rows" tabindex="0">
-          for (row, mistake) in contents.skipped key row { <li>"Row {row}: {mistake.message()}"</li> }
+          for (row, mistake) in contents.skipped key row {
+            <li>"Row {row}: {mistake.message()}"</li>
+          }
         </ul>
       }
       if @repeats > 0 {

@@ -7,7 +7,7 @@ import ../words
 pub view Departure() {
   place = focus.viewport.middle(pick.day)
 
-  if pick.trip is not none and 0.0 <= place <= 1.0 {
+  if pick.has_lane and 0.0 <= place <= 1.0 {
     <div class="departure" style.left="{100.0 * place}%">
       <span style.translate="{-100.0 * place}%">{words.with_weekday(pick.day)}</span>
     </div>
@@ -16,15 +16,21 @@ pub view Departure() {
 
 // A line along the destination's market days, from departure to the sale.
 pub view Journey() {
-  trip = pick.trip else return
-  (from, to) = (focus.viewport.middle(trip.leaves), focus.viewport.middle(trip.sells))
+  from = focus.viewport.middle(pick.day)
 
   <div class="track">
-    <div class="journey" style.left="{100.0 * from}%" style.width="{100.0 * (to - from)}%"></div>
-    if focus.visible.has(trip.leaves) {
+    if pick.trip is some(trip) {
+      to = focus.viewport.middle(trip.sells)
+      <div class="journey" style.left="{100.0 * from}%" style.width="{100.0 * (to - from)}%"></div>
+    }
+    if focus.visible.has(pick.day) {
       <span class="gist" style.left="{100.0 * from}%" style.translate="{-100.0 * from}%">
-        "Promised {words.signed_or_dash(trip.promised?.gain)}, "
-        "on arrival {words.signed_or_dash(trip.actual?.gain)}"
+        if pick.trip is some(trip) {
+          "Promised {words.signed_or_dash(trip.promised?.gain)}, "
+          "on arrival {words.signed_or_dash(trip.actual?.gain)}"
+        } else {
+          "The road was shut"
+        }
       </span>
     }
   </div>

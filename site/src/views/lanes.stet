@@ -108,7 +108,7 @@ view Gap(to: Destination, readings: [Reading]) {
 
   <div class="plot">
     <Plot>
-      <path class="stale" d={shapes.bands(readings, reading => reading.promised is none)}/>
+      <path class="stale" d={shapes.bands(readings, reading => reading.is_stale())}/>
       <path class="stretches" d={shapes.shading(@stretches, focus.visible)}/>
       <path class="gap-area" d={shapes.gap_area(readings, @scale)}/>
       <path class="gap-line" d={shapes.gap_line(readings, @scale)}/>

@@ -1,6 +1,7 @@
 // The story of one trip, and its books as promised and as they turned out.
 import icons { Icon }
 
+import ../rules/calendar { Day }
 import ../rules/market { News }
 import ../rules/money { Account }
 import ../rules/trip { Trip }
@@ -11,7 +12,7 @@ import ../state/study
 import ../words
 
 pub view Ticket(home: Str) {
-  trip = pick.trip else return
+  if not pick.has_lane { return }
 
   <aside class="panel ticket" aria-label="One trip">
     <p class="eyebrow">"One trip, with {words.counted(saved.farmer.bags, "bag")}"</p>
@@ -27,7 +28,7 @@ pub view Ticket(home: Str) {
       >
         <Icon name={icons.chevron_left}/>
       </button>
-      <h2>{words.with_year(trip.leaves)}</h2>
+      <h2>{words.with_year(pick.day)}</h2>
       <button
         class="small icon ghost"
         aria-label="Leave a day later"
@@ -37,12 +38,19 @@ pub view Ticket(home: Str) {
         <Icon name={icons.chevron_right}/>
       </button>
     </div>
-    <p class="outcome" class.open={trip.is_opportunity()}>
-      <b>{advice(trip)}</b>
-      <span class={tone(trip.actual)}>{outcome(trip)}</span>
-    </p>
-    <Story trip={trip} home={home} away={pick.town}/>
-    <Books promised={trip.promised} actual={trip.actual}/>
+    if pick.trip is some(trip) {
+      <p class="outcome" class.open={trip.is_opportunity()}>
+        <b>{advice(trip)}</b>
+        <span class={tone(trip.actual)}>{outcome(trip)}</span>
+      </p>
+      <Story trip={trip} home={home} away={pick.town}/>
+    } else {
+      <p class="outcome">
+        <b>"The road was shut."</b>
+        <span class="muted">"Nobody could leave for {pick.town}."</span>
+      </p>
+    }
+    <Books promised={pick.trip?.promised} actual={pick.trip?.actual}/>
   </aside>
 }
 
@@ -78,12 +86,23 @@ view Story(trip: Trip, home: Str, away: Str) {
       <Heard town={home} news={trip.home_news} today={trip.leaves}/>
       <Heard town={away} news={trip.away_news} today={trip.leaves}/>
     </li>
-    <li><b>"{words.with_weekday(trip.arrives)}: reaches {away}"</b></li>
     <li>
-      <b>"{words.with_weekday(trip.sells)}: sells at the next market"</b>
+      <b>"{day_on(trip, trip.arrives)}: reaches {away}"</b>
+      if trip.days_held_up > 0 {
+        <p>"Held up for {words.counted(trip.days_held_up, "day")}, while the road was shut."</p>
+      }
+    </li>
+    <li>
+      <b>"{day_on(trip, trip.sells)}: sells at the next market"</b>
       <p>{trip.sale.map(words.as_quoted) else "There’s no usable quote for that day."}</p>
     </li>
   </ol>
+}
+
+// A closure can put a day off for years, and then its month isn't enough to place it.
+fn day_on(trip: Trip, day: Day) -> Text {
+  named = words.with_weekday(day)
+  if day - trip.leaves > 300 { "{named} {words.date_of(day).year}" } else { named }
 }
 
 view Heard(town: Str, news: News, today: Int) {

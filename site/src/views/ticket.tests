@@ -1,6 +1,6 @@
 import test_tabs { BrowserTab, css }
 
-import ../june { enter, figures, june_survey, open_june, open_with, x_of }
+import ../june { enter, figures, june_survey, open_june, open_with, with_narok_road_shut, x_of }
 import ../rules/money { Charge }
 import ../survey/editing
 import ../survey/survey { Road, Survey }
@@ -158,4 +158,27 @@ test "a tap picks a trip, and a swipe doesn't" {
   tab.finger_up()
   expect tab.value("Destination") == "Narok" and tab.texts(css(".ticket h2")) == ["12 Jun 2026"]
   expect tab.is_visible("Promised +4,500, on arrival +1,800")
+}
+
+test "pointing at a shut day says that the road was shut, on a phone too" {
+  tab = open_with(with_narok_road_shut(14, 16))
+  tab.resize(390, 1600)
+  tab.point_at(lane_of("Narok"), x_of(tab, 15), 50.0)
+  expect summary(tab) == "The road was shut. Nobody could leave for Narok."
+  expect tab.texts(css(".departure, .gist")) == ["The road was shut", "Mon 15 Jun"]
+  expect tab.count(css(".journey, .story")) == 0
+  expect column(tab, 1) == "— — — — — — —" and column(tab, 2) == column(tab, 1)
+}
+
+test "a story says when the farmer was held up, and gives the year if that's far off" {
+  (last, arrives, held_up, sells) = each(
+    (14, "Mon 15 Jun", "1 day", "Wed 17 Jun"),
+    (26_877, "Fri 1 Jan 2100", "26,864 days", "Wed 6 Jan 2100"),
+  )
+  tab = open_trip("Narok", 12, survey: with_narok_road_shut(14, last))
+  expect tab.texts(css(".story b, .story p"))[3..6] == [
+    "{arrives}: reaches Narok",
+    "Held up for {held_up}, while the road was shut.",
+    "{sells}: sells at the next market",
+  ]
 }

@@ -1,0 +1,69 @@
+// The days on which a road or a market is shut. A closure may last for decades, so nothing here
+// goes through one a day at a time.
+import ./calendar { Day, Period }
+
+// The periods are in order, with an open day between each and the next.
+pub type Closures { pub readonly periods: List<Period> }
+  claim every later in 0..@periods.size {
+    every earlier in 0..later { @periods[earlier].last + 1 < @periods[later].first }
+  }
+
+// The periods may be in any order, and may overlap.
+pub fn Closures.new(entered: [Period]) -> Closures {
+  claim every day: Day { result.has(day) == is_in_any(entered, day) }
+
+  var periods = List<Period>()
+  for period in entered.sorted_by(it => it.first) {
+    if periods.last() is some(latest) and period.first <= latest.last + 1 {
+      periods[periods.size - 1].last = max(latest.last, period.last)
+    } else {
+      periods.push(period)
+    }
+  }
+
+  Closures { periods }
+}
+
+spec fn is_in_any(periods: [Period], day: Int) -> Bool {
+  any period in periods { period.first <= day <= period.last }
+}
+
+pub fn Closures.has(self, day: Day) -> Bool {
+  claim result == is_in_any(@periods, day)
+
+  @period_with(day) is not none
+}
+
+pub fn Closures.period_with(self, day: Day) -> Period? {
+  claim if result is some(period) {
+    @periods.has(period) and period.first <= day <= period.last
+  } else {
+    not is_in_any(@periods, day)
+  }
+
+  period = try @periods.get(@periods.partition_point(it => it.last < day))
+  if period.first <= day { period } else { none }
+}
+
+// How many of the days after `day` are open, up to and including `last`.
+pub spec fn Closures.open_days(self, day: Int, last: Int) -> Int {
+  if last <= day {
+    0
+  } else {
+    @open_days(day, last - 1) + Int(not is_in_any(@periods, last))
+  }
+}
+
+// The day on which someone who sets out on an open `day` has had `count` more open days.
+pub fn Closures.after_open_days(self, day: Day, count: Size) -> Day {
+  proved require not @has(day)
+  claim result >= day + count and not @has(result) and @open_days(day, result) == count
+
+  var reached = day + count
+  for period in @periods[@periods.partition_point(it => it.last < day)..] {
+    if period.first > reached { break }
+    reached += period.length()
+  }
+
+  reached
+}
