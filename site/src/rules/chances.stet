@@ -5,14 +5,19 @@ import ./tally { Tally, is_percent, percent }
 
 pub const longest_wait = 21
 
-// A chance carries on through this many stale days in a row, if fresh news follows them.
+// A chance carries on through this many stale days in a row, if fresh news follows them. For a
+// chance, a day when the road is shut counts as a stale one.
 pub const longest_stale_run = 30
 
 pub table Ending | label: Str {
   gap_closed     | "Gap closed"
   went_stale     | "News went stale"
+  road_shut      | "Road shut"
   still_open     | "Still open"
 }
+
+// Nobody saw what became of such a chance's gap.
+fn Ending.is_unseen(self) -> Bool { self is :went_stale | :road_shut }
 
 // A route's gap, followed through stale news, so its `period` may hold days that aren't open.
 // `aftermath` has the readings from its first day to `longest_wait` days later, whether or not it
@@ -52,8 +57,8 @@ pub fn chances_in(history: History) -> List<Chance> {
   found
 }
 
-// Whether the readings from `first` to just before `next` are all of one chance. A day is stale if
-// it has no promise.
+// Whether the readings from `first` to just before `next` are all of one chance. A day is stale or
+// shut if it has no promise.
 spec fn is_one_chance(readings: [Reading], first: Int, next: Int) -> Bool {
   if not (0 <= first < next <= readings.size) { return false }
 
@@ -80,8 +85,10 @@ pub spec fn is_described(chance: Chance, history: History) -> Bool {
   if not is_one_chance(readings, first, next) { return false }
 
   during = readings[first..next]
+  is_unseen = next < readings.size and readings[next].promised is none
   (chance.ending == :still_open) == (next == readings.size)
-    and (chance.ending == :went_stale) == (next < readings.size and readings[next].promised is none)
+    and (chance.ending == :went_stale) == (is_unseen and not readings[next].is_shut)
+    and (chance.ending == :road_shut) == (is_unseen and readings[next].is_shut)
     and during.any(day => day.promised == chance.best_promise)
     and during.all(day => (day.promised else 0) <= chance.best_promise)
     and chance.tally == Tally.of(during)
@@ -122,11 +129,12 @@ fn days_lasted(readings: [Reading], first: Size) -> Int {
 
 fn ending_before(next_day: Reading?) -> Ending {
   reading = next_day else return :still_open
-  if reading.promised is none { :went_stale } else { :gap_closed }
+  if reading.promised is not none { return :gap_closed }
+  if reading.is_shut { :road_shut } else { :went_stale }
 }
 
 // The fewest days within which half of the chances were seen to close. There's no such number if
-// most of them are still open or went stale.
+// most of them are still open, went stale or ended with a shut road.
 pub fn half_life(chances: [Chance]) -> Int? {
   spec over = chances.count(chance => chance.ending == :gap_closed)
   claim (result is none) == (chances.is_empty() or 2 * over < chances.size)
@@ -197,13 +205,13 @@ pub fn Wait.of(chances: [Chance], days: Size) -> Wait {
   claim result.days == days
 
   // Of the chances that were followed that far, the share that still had that day. One that went
-  // stale is followed only to its last day.
+  // stale, or ended with a shut road, is followed only to its last day.
   claim is_percent(
     result.percent_open,
     chances.count(it => days < it.aftermath.size and it.period.first + days <= it.period.last),
     chances.count(
       it => days < it.aftermath.size
-        and (it.ending != :went_stale or it.period.first + days <= it.period.last)
+        and (it.ending is :gap_closed | :still_open or it.period.first + days <= it.period.last)
     ),
   )
 
@@ -217,7 +225,7 @@ pub fn Wait.of(chances: [Chance], days: Size) -> Wait {
   )
 
   seen = chances.count(
-    it => days < it.aftermath.size and (it.ending != :went_stale or days < it.period.length())
+    it => days < it.aftermath.size and (not it.ending.is_unseen() or days < it.period.length())
   )
   open = chances.count(chance => days < min(chance.period.length(), chance.aftermath.size))
   gains = chances.filter_map(chance => chance.aftermath.get(days)?.actual)

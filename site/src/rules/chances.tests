@@ -50,32 +50,37 @@ table Run | days: Int {
 
 type Gain = Int where -1 <= it <= 2
 
-fn history_from(runs: [(Run, Gain?, Gain?)]) -> History {
-  history_of(
-    runs.flat_map(
-      ((run, promised, actual)) => List.filled_by(
-        run.days,
-        _ => (promised.map(it => Int(it)), actual.map(it => Int(it))),
-      )
-    )
-  )
+type Kind = shut | stale(actual: Gain?) | fresh(promised: Gain, actual: Gain?)
+
+fn history_from(runs: [(Run, Kind)]) -> History {
+  readings = runs.flat_map(((run, kind)) => List.filled(run.days, match kind {
+    :shut => Reading { is_shut: true }
+    :stale(actual) => Reading { actual: actual.map(it => Int(it)) }
+    :fresh(promised, actual) => Reading {
+      promised: Int(promised),
+      actual: actual.map(it => Int(it)),
+    }
+  }))
+
+  History { first: 100, readings }
 }
 
 test "while all the fresh news says to go, no figure says that a chance has gone" (
-  runs: List<(Run, Bool)>,
+  runs: List<(Run, Kind)>,
 ) {
   chances = chances_in(
     history_from(
-      runs.map(((run, is_fresh)) => (run, if is_fresh { some(Gain(1)) } else { none }, none))
+      runs.map(((run, kind)) => (run, if kind is :fresh(..) { Kind.fresh(1, none) } else { kind }))
     )
   )
   expect half_life(chances) is none
   for days in 0..=21 { expect (Wait.of(chances, days).percent_open else 100) == 100 }
 }
 
-// The model spells a history with a letter for each day, g for gold, n for no gain and s for stale,
-// and gives each chance's first place, days and ending.
-fn plain_chances(letters: Str) -> List<(Int, Int, Ending)> {
+// The model spells a history with a letter for each day, g for gold, n for no gain, s for stale
+// and x for shut, and gives each chance's first place, days and ending.
+fn plain_chances(spelled: Str) -> List<(Int, Int, Ending)> {
+  letters = spelled.replace("x", "s")
   var found = List<(Int, Int, Ending)>(), at = 0
   while letters[at..].find('g') is some(skipped) {
     at += skipped
@@ -88,22 +93,36 @@ fn plain_chances(letters: Str) -> List<(Int, Int, Ending)> {
       ((heard.find_last('g') else 0) + 1, if is_open { Ending.still_open } else { :went_stale })
     }
 
-    found.push((at, days, ending))
+    is_cut = ending == :went_stale and spelled[at + days] == 'x'
+    found.push((at, days, if is_cut { :road_shut } else { ending }))
     at += days
   }
 
   found
 }
 
-test "the chances match a plain model" (runs: List<(Run, Gain?, Gain?)>) {
+test "the chances match a plain model" (runs: List<(Run, Kind)>) {
   history = history_from(runs)
   letters = history.readings
     .map(it => if it.promised is some(gain) {
       if gain > 0 { "g" } else { "n" }
+    } else if it.is_shut {
+      "x"
     } else {
       "s"
     })
     .join("")
   expect chances_in(history).map(it => (it.period.first - 100, it.period.length(), it.ending))
     == plain_chances(letters)
+}
+
+test "shut and stale days count together, and the first of them names the ending" {
+  (gold, shut, stale) = (Kind.fresh(1, 1), Kind.shut, Kind.stale(none))
+  (between, endings): (List<(Run, Kind)>, List<Ending>) = each(
+    ([(Run.one, shut), (Run.under, stale)], [Ending.still_open]),
+    ([(Run.one, shut), (Run.month, stale)], [Ending.road_shut, Ending.still_open]),
+    ([(Run.one, stale), (Run.month, shut)], [Ending.went_stale, Ending.still_open]),
+  )
+  chances = chances_in(history_from([(Run.one, gold)] + between + [(Run.one, gold)]))
+  expect chances.map(chance => chance.ending) == endings
 }

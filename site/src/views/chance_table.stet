@@ -59,7 +59,7 @@ pub view ChanceTable() {
   <section class="panel chances">
     <header><h2>"Every chance"</h2></header>
     <p class="note">
-      "A chance carries on through up to {longest_stale_run} days of stale news. Choose one to see it on the chart."
+      "A chance carries on through up to {longest_stale_run} days of stale news or a shut road. Choose one to see it on the chart."
     </p>
     <data_table.Table
       table={@table}

@@ -28,6 +28,10 @@ pub view Closing() {
       if stale > 0 {
         " {words.counted(stale, "chance")} ended only because the news went stale."
       }
+      shut = @counted.count(chance => chance.ending == :road_shut)
+      if shut > 0 {
+        " {words.counted(shut, "chance")} ended only because the road was shut."
+      }
     </p>
     if not @counted.is_empty() {
       <Waits waits={List.filled_by(longest_wait + 1, days => Wait.of(@counted, days))}/>

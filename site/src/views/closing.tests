@@ -1,6 +1,6 @@
 import test_tabs { BrowserTab, css }
 
-import ../june { enter, figures, open_june, open_with }
+import ../june { enter, figures, headline, open_june, open_with, trip_to, with_narok_road_shut }
 import ../rules/money { Price }
 import ../survey/editing { Report }
 import ../survey/survey { Road, Survey }
@@ -154,4 +154,31 @@ test "31 stale days end a chance, which is then left out of those that were stil
     "Kisii | 13 Feb 2026 | 2 | +15,500 | Unjudged | Still open",
   ]
   expect still_open_after(tab, 6) == "100%" and still_open_after(tab, 7) == "—"
+}
+
+test "a chance carries on through a short closure, whose days have no trips and no results" {
+  tab = open_with(with_narok_road_shut(14, 16))
+  expect rows(tab).filter(row => row.starts_with("Narok"))
+    == ["Narok | 11 Jun 2026 | 14 | +4,500 | 1 of 8 | Gap closed"]
+
+  // Leaving on the 14th would have gained.
+  tab.type("Chances in", "Narok")
+  expect tab.texts(css(".readout b")) == ["3 days late", "100%", "—"]
+}
+
+test "a chance that a long closure ends isn't gone, and the chart still ends with the quotes" {
+  set_time_limit(120s)
+  tab = open_with(with_narok_road_shut(20, 61))
+  expect trip_to(tab, "Narok", 18) == "Sat 1 Aug, Wed 5 Aug, +1,800, —"
+  expect rows(tab).has("Narok | 11 Jun 2026 | 9 | +4,500 | 4 of 7 | Road shut")
+  expect tab.texts(css(".closing .note")) == [
+    "3 chances opened between the cursors. Fewer than half were seen to close. "
+      + "1 chance ended only because the news went stale. "
+      + "1 chance ended only because the road was shut.",
+  ]
+  expect headline(tab) == "36% 5 9 9"
+  expect tab.texts(css(".in-view")) == ["1 Jun 2026 to 29 Jun 2026"]
+
+  tab.type("Chances in", "Narok")
+  expect still_open_after(tab, 8) == "100%" and still_open_after(tab, 9) == "—"
 }
