@@ -92,7 +92,7 @@ pub fn gap_scale(readings: [Reading], has_results: Bool) -> Scale {
 pub fn market_days(market: Market, visible: Period, is_quoted: Bool) -> Text {
   var path = ""
   for day in visible.first..=visible.last {
-    if market.days.has(day) and (market.quote_on(day) is not none) == is_quoted {
+    if market.is_held(day) and (market.quote_on(day) is not none) == is_quoted {
       path.add(dot(day - visible.first, "50"))
     }
   }

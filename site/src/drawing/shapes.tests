@@ -1,3 +1,4 @@
+import ../rules/closures { Closures }
 import ../rules/fixtures { history_of, market_of }
 
 const scale = Scale { low: -50, high: 50 }
@@ -33,4 +34,11 @@ test "a market day with no quote is told apart" {
   market = market_of([0], [(4, 10), (18, 20)])
   expect market_days(market, Period.between(4, 18), true) == "M0.5 50h0M14.5 50h0"
   expect market_days(market, Period.between(4, 18), false) == "M7.5 50h0"
+}
+
+test "a shut day isn't drawn as a market day" {
+  open = market_of([0], [(4, 10), (18, 20)])
+  market = Market(open.days, Closures([Period.between(11, 18)]), open.quotes)
+  expect market_days(market, Period.between(4, 18), true) == "M0.5 50h0"
+  expect market_days(market, Period.between(4, 18), false) == ""
 }

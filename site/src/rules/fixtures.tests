@@ -11,7 +11,11 @@ pub fn by_the_bag(day: Day, price: Price) -> Quote {
 }
 
 pub fn market_of(weekdays: List<Weekday>, prices: [(Day, Price)]) -> Market {
-  Market(MarketDays { weekdays }, prices.map(((day, price)) => by_the_bag(day, price)))
+  Market(
+    MarketDays { weekdays },
+    Closures([]),
+    prices.map(((day, price)) => by_the_bag(day, price)),
+  )
 }
 
 // Day 4 is a Monday. Home sells on Mondays, and the other town on Tuesdays and Fridays. It takes a

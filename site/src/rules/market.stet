@@ -1,5 +1,6 @@
 // A town's quotes, and which of them a farmer could have heard on a given day.
 import ./calendar { Day, MarketDays }
+import ./closures { Closures }
 import ./money { Bags, Kilos, Price, load_value }
 
 // On `day`, one `measure` of maize, which holds `weight`, sold for `price`.
@@ -22,14 +23,18 @@ pub fn News.quote(self) -> Quote? {
   }
 }
 
-pub type Market { pub readonly days: MarketDays, pub readonly quotes: List<Quote> }
+pub type Market {
+  pub readonly days: MarketDays,
+  pub readonly closures: Closures,
+  pub readonly quotes: List<Quote>,
+}
   claim every later in 0..@quotes.size {
     every earlier in 0..later { @quotes[earlier].day < @quotes[later].day }
   }
 
 // The quotes may be in any order. Of several on one day, the first is kept.
-pub fn Market.new(days: MarketDays, quotes: [Quote]) -> Market {
-  claim result.days == days
+pub fn Market.new(days: MarketDays, closures: Closures, quotes: [Quote]) -> Market {
+  claim result.days == days and result.closures == closures
 
   // No quote is made up or altered, and no day loses its quote.
   claim every quote in result.quotes { quotes.has(quote) }
@@ -51,7 +56,20 @@ pub fn Market.new(days: MarketDays, quotes: [Quote]) -> Market {
     if kept.is_empty() or kept[kept.size - 1].day < quote.day { kept.push(quote) }
   }
 
-  Market { days, quotes: kept }
+  Market { days, closures, quotes: kept }
+}
+
+// A shut day isn't a market day.
+pub fn Market.is_held(self, day: Day) -> Bool { @days.has(day) and not @closures.has(day) }
+
+pub fn Market.first_held_after(self, day: Day) -> Day {
+  claim result > day and @days.has(result) and not @closures.has(result)
+  claim every earlier in day + 1..result { not @days.has(earlier) or @closures.has(earlier) }
+
+  var next = @days.first_after(day)
+  while @closures.period_with(next) is some(shut) { next = @days.first_after(shut.last) }
+
+  next
 }
 
 fn Market.newest_by(self, day: Day) -> Quote? {

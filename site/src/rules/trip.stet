@@ -30,10 +30,12 @@ pub fn Route.tariff_on(self, day: Day) -> Tariff {
   Tariff { haul_per_bag: @haul_per_bag.on(day), cess_per_bag: @cess_per_bag, fare: @fare.on(day) }
 }
 
+// `missed_market` is the day when the load would have sold, if the market hadn't been shut.
 pub data Trip {
   leaves: Day,
   days_held_up: Int,
   arrives: Day,
+  missed_market: Day?,
   sells: Day,
   home_news: News,
   away_news: News,
@@ -67,8 +69,14 @@ fn Route.open_trip(self, farmer: Farmer, leaves: Day) -> Trip {
   claim result.days_held_up >= 0
 
   // The load is sold on the first market day after arrival, and no other day's price stands in.
-  claim result.sells > result.arrives and @away.days.has(result.sells)
-  claim every day in result.arrives + 1..result.sells { not @away.days.has(day) }
+  claim result.sells > result.arrives and @away.is_held(result.sells)
+  claim every day in result.arrives + 1..result.sells { not @away.is_held(day) }
+  claim (result.missed_market is none)
+    == every day in result.arrives + 1..result.sells { not @away.days.has(day) }
+  claim if result.missed_market is some(day) {
+    day == @away.days.first_after(result.arrives) and @away.closures.has(day)
+  }
+
   claim (result.sale is none) == (every quote in @away.quotes { quote.day != result.sells })
   claim if result.sale is some(sale) { @away.quotes.has(sale) and sale.day == result.sells }
   claim (result.actual is not none) == (result.home_news is :fresh(_) and result.sale is not none)
@@ -91,13 +99,26 @@ fn Route.open_trip(self, farmer: Farmer, leaves: Day) -> Trip {
   travel_days = @travel_days.on(leaves)
   arrives = @closures.after_open_days(leaves, travel_days)
   days_held_up = arrives - leaves - travel_days
-  sells = @away.days.first_after(arrives)
+  usual_market = @away.days.first_after(arrives)
+  sells = @away.first_held_after(arrives)
+  missed_market = if usual_market < sells { some(usual_market) } else { none }
   home_news = @home.news(leaves, 0, farmer.shelf_life)
   away_news = @away.news(leaves, farmer.news_delay, farmer.shelf_life)
   sale = @away.quote_on(sells)
   promised = compare(if_fresh(home_news), if_fresh(away_news), farmer.bags, tariff)
   actual = compare(if_fresh(home_news), sale, farmer.bags, tariff)
-  Trip { leaves, days_held_up, arrives, sells, home_news, away_news, sale, promised, actual }
+  Trip {
+    leaves,
+    days_held_up,
+    arrives,
+    missed_market,
+    sells,
+    home_news,
+    away_news,
+    sale,
+    promised,
+    actual,
+  }
 }
 
 fn if_fresh(news: News) -> Quote? {

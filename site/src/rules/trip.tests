@@ -74,3 +74,13 @@ test "nobody leaves on a shut day, and a farmer who has left is held up at no ex
   expect (trip.days_held_up, trip.arrives, trip.sells) == (2, 9, 12)
   expect trip.promised == trip_on(open, 6).promised and trip.actual?.gain == 600
 }
+
+test "a load waits for the next market that isn't shut, and a shut day's quote is still news" {
+  open = route_with([(4, 3000), (11, 3000)], [(5, 4000), (8, 3400), (12, 3800), (15, 4100)])
+  shut = Closures([Period.between(8, 8), Period.between(12, 14)])
+  route = Route { ..open, away: Market(open.away.days, shut, open.away.quotes) }
+  trip = trip_on(route, 6)
+  expect (trip.arrives, trip.sells) == (7, 15) and trip.missed_market == 8
+  expect trip.actual?.gain == 1200
+  expect trip_on(route, 9).promised?.gain == -200 and trip_on(route, 11).missed_market is none
+}

@@ -23,7 +23,7 @@ pub fn Closure.period(self) -> Period {
   Period { first: @first.day_number(), last: @last.day_number() }
 }
 
-fn merged(entered: Set<Closure>) -> Closures {
+pub fn merged(entered: Set<Closure>) -> Closures {
   claim every day: Day { result.has(day) == is_shut(entered, day) }
 
   Closures(entered.keys().map(closure => closure.period()))
@@ -47,6 +47,7 @@ pub data Town is Json {
   cess_per_bag: Charge = 0,
   local_weights: Map<Text, Kilos> = Map(),
   entries: Map<QuoteDate, Entry> = Map(),
+  closures: Set<Closure> = Set(),
 }
 
 pub data Measure is Json { key name: Text, usual_weight: Kilos? = none }
@@ -182,6 +183,7 @@ spec fn Survey.is_quote_for(self, quote: Quote, town: Town, date: QuoteDate, ent
 
 pub fn Survey.market(self, town: Town) -> Market {
   claim result.days == town.market_days
+  claim every day: Day { result.closures.has(day) == is_shut(town.closures, day) }
 
   // Every quote that has a weight reaches the market, and nothing else does.
   claim every date, entry in town.entries {
@@ -211,7 +213,7 @@ pub fn Survey.market(self, town: Town) -> Market {
   // No two dates share a day, so the market has no reason to drop any of these.
   proof each_date_has_its_own_day(town)
 
-  Market(town.market_days, quotes)
+  Market(town.market_days, merged(town.closures), quotes)
 }
 
 pub fn Survey.route(self, home: Town, away: Town) -> Route? {

@@ -61,7 +61,8 @@ fn plain_reading(home: Town, away: Town, road: Road, farmer: Farmer, day: Int) -
   }
 
   var sells = arrives + 1
-  while not away.market_days.weekdays.has(time.Date.from_day_number(sells).weekday() - 1) {
+  while not away.market_days.weekdays.has(time.Date.from_day_number(sells).weekday() - 1)
+      or is_in(away.closures, sells) {
     sells += 1
   }
 
@@ -91,8 +92,8 @@ type DayOfJune = Int where -6 <= it <= 37
 fn date_in_june(day: DayOfJune) -> QuoteDate { time.Date.from_day_number(20_604 + day) }
 
 // The towns are quoted daily, at prices that show which day's quote was used.
-fn quoted_all_june(name: Str, base: Int) -> Town {
-  var town = Town { name, market_days: MarketDays { weekdays: [1, 4] }, cess_per_bag: 40 }
+fn quoted_all_june(name: Str, base: Int, closures: Set<Closure> = Set()) -> Town {
+  var town = Town { name, market_days: MarketDays { weekdays: [1, 4] }, cess_per_bag: 40, closures }
   for day in 1..=30 {
     town.entries[date_in_june(day)] = Entry { price: Price.units(base + 10 * day), measure: "kg" }
   }
@@ -109,9 +110,10 @@ fn closures_of(drawn: [(DayOfJune, FewDays)]) -> Set<Closure> {
   }))
 }
 
-test "a road that changes and shuts matches the plain model, from either end" (
+test "changes and closures match the plain model, from either end" (
   changes: List<(DayOfJune, FewDays?, Charge?, Charge?)>,
   road_shut: List<(DayOfJune, FewDays)>,
+  market_shut: List<(DayOfJune, FewDays)>,
 ) {
   var road = Road {
     travel_days: 2,
@@ -126,7 +128,10 @@ test "a road that changes and shuts matches the plain model, from either end" (
     road.changes[date_in_june(day)] = Change { travel_days, haul_per_bag, fare }
   }
 
-  towns = [quoted_all_june("Nairobi", 3000), quoted_all_june("Narok", 4000)]
+  towns = [
+    quoted_all_june("Nairobi", 3000),
+    quoted_all_june("Narok", 4000, closures: closures_of(market_shut)),
+  ]
   var survey = Survey { towns }
   survey.roads[("Nairobi", "Narok")] = road
   for (home, away) in [(towns[0], towns[1]), (towns[1], towns[0])] {

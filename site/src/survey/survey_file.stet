@@ -33,23 +33,32 @@ fn read_whole(text: Str) -> SurveyFile {
   file = json.decode_strict<SurveyFile>(text)
 
   // A field that's missing would otherwise take its default, as if the analyst had entered that.
-  if not has_every_field(text, json.encode(file)) {
-    fail Damage { reason: "A part of it is missing." }
-  }
+  if not has_every_field(text, file) { fail Damage { reason: "A part of it is missing." } }
 
   if flaw_in(file.survey) is some(reason) { fail Damage { reason } }
   file
 }
 
+fn has_every_field(text: Str, file: SurveyFile) -> Bool {
+  complete = json.encode(file)
+  if text == complete { return true }
+  older = in_first_format(file.survey, complete)
+  if older == text { return true }
+  given = json.normalize(text)
+  given == json.normalize(complete) or (older is some(form) and given == json.normalize(form))
+}
+
 // A file from before roads could change or shut has none of the fields for that. A quotation mark
 // in a name is escaped, so only those fields can match here.
-fn has_every_field(text: Str, complete: Str) -> Bool {
-  if text == complete { return true }
-  first_format =
-    complete.replace(`,"closures":[]`, "").replace(`,"changes":{}`, "").replace(`"changes":{}`, "")
-  if text == first_format { return true }
-  given = json.normalize(text)
-  given == json.normalize(complete) or given == json.normalize(first_format)
+fn in_first_format(survey: Survey, complete: Str) -> Text? {
+  if survey.towns.any(town => not town.closures.is_empty())
+      or survey.roads.any(
+        (_, road) => not road.changes.is_empty() or not road.closures.is_empty()
+      ) {
+    return none
+  }
+
+  complete.replace(`,"closures":[]`, "").replace(`,"changes":{}`, "").replace(`"changes":{}`, "")
 }
 
 // The types hold each figure to its limits. These are the rules that editing keeps between parts.

@@ -15,11 +15,14 @@ const first_format = `{"survey":{"towns":[`
   + `"has_invented_quotes":true},`
   + `"home":"Kisii","farmer":{"bags":7,"news_delay":2,"shelf_life":9}}`
 
-const second_format = first_format.replace(
-  `"haul_per_bag":200}`,
-  `"haul_per_bag":200,"changes":{"2026-06-14":{"travel_days":3,"fare":850}},`
-    + `"closures":[{"first":"2026-06-15","last":"2026-06-16"}]}`,
-)
+const second_format = first_format
+  .replace(`"kg"}}`, `"kg"}},"closures":[]`)
+  .replace(`"tin"}}`, `"tin"}},"closures":[{"first":"2026-06-12","last":"2026-06-12"}]`)
+  .replace(
+    `"haul_per_bag":200`,
+    `"haul_per_bag":200,"changes":{"2026-06-14":{"travel_days":3,"fare":850}},`
+      + `"closures":[{"first":"2026-06-15","last":"2026-06-16"}]`,
+  )
 
 fn june(day: Int) -> QuoteDate { time.Date.from_day_number(20_604 + day) }
 
@@ -47,6 +50,7 @@ fn two_towns() -> SurveyFile {
 
 fn two_changing_towns() -> SurveyFile {
   var file = two_towns()
+  file.survey.towns[1].closures.add(Closure { first: june(12), last: june(12) })
   edit road = file.survey.roads[("Bomet", "Kisii")]
   road.changes[june(14)] = Change { travel_days: 3, fare: 850 }
   road.closures.add(Closure { first: june(15), last: june(16) })
@@ -87,6 +91,16 @@ test "a change that the page would refuse is refused in a file" {
 test "a closure that ends before it begins, or too late, is refused in a file" {
   text = second_format.replace("2026-06-16", each("2026-06-14", "2100-01-01"))
   expect reason_for(text).contains("closures")
+}
+
+test "a newer file that has lost its changes or closures isn't taken for an older one" {
+  lost = each(
+    `,"closures":[]`,
+    `,"closures":[{"first":"2026-06-12","last":"2026-06-12"}]`,
+    `,"closures":[{"first":"2026-06-15","last":"2026-06-16"}]`,
+    `,"changes":{"2026-06-14":{"travel_days":3,"fare":850}}`,
+  )
+  expect reason_for(second_format.replace(lost, "")) == "A part of it is missing."
 }
 
 test "a file that's cut off anywhere is refused" {

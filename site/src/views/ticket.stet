@@ -94,6 +94,9 @@ view Story(trip: Trip, home: Str, away: Str) {
     </li>
     <li>
       <b>"{day_on(trip, trip.sells)}: sells at the next market"</b>
+      if trip.missed_market is some(day) {
+        <p>"Missed the market of {day_on(trip, day)}, which was shut."</p>
+      }
       <p>{trip.sale.map(words.as_quoted) else "There’s no usable quote for that day."}</p>
     </li>
   </ol>

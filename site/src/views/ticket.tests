@@ -1,6 +1,9 @@
 import test_tabs { BrowserTab, css }
 
-import ../june { enter, figures, june_survey, open_june, open_with, with_narok_road_shut, x_of }
+import ../june {
+  closure, enter, figures, headline, june_survey, open_june, open_with, trip_to,
+  with_narok_road_shut, x_of,
+}
 import ../rules/money { Charge }
 import ../survey/editing
 import ../survey/survey { Road, Survey }
@@ -181,4 +184,24 @@ test "a story says when the farmer was held up, and gives the year if that's far
     "Held up for {held_up}, while the road was shut.",
     "{sells}: sells at the next market",
   ]
+}
+
+test "a story says when the farmer missed a shut market, whose quote is still news" {
+  set_time_limit(120s)
+  var survey = june_survey()
+  survey.towns[1].closures.add(closure(12, 12))
+  tab = open_trip("Kisii", 8, survey: survey)
+  expect tab.texts(css(".story b, .story p"))[3..] == [
+    "Tue 9 Jun: reaches Kisii",
+    "Tue 16 Jun: sells at the next market",
+    "Missed the market of Fri 12 Jun, which was shut.",
+    "KSh 90 per tin of 2 kg",
+  ]
+  expect tab.texts(css(".line-gain td")) == ["+200", "+6,500"]
+  expect trip_to(tab, "Kisii", 13) == "Sun 14 Jun, Tue 16 Jun, −2,500, +6,500"
+  expect tab.is_visible("Kisii: KSh 70 per tin of 2 kg, 1 day old")
+  expect not tab.has_text(css(".story"), "shut")
+  expect headline(tab) == "39% 7 11 10"
+  tab.click("Roads and measures")
+  expect tab.texts(css(".towns td:nth-child(5)")) == ["0", "1", "0"]
 }
