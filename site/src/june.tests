@@ -71,7 +71,7 @@ pub fn closure(first: Int, last: Int) -> Closure {
 
 pub fn with_narok_road_shut(first: Int, last: Int) -> Survey {
   var survey = june_survey()
-  survey.roads[("Bomet", "Narok")].closures.add(closure(first, last))
+  editing.add_closure(edit survey, :road("Narok", "Bomet"), closure(first, last))
   survey
 }
 
@@ -143,4 +143,24 @@ pub fn add_change(tab: BrowserTab, date: Str, days: Str, hauling: Str, fare: Str
     ("Fare, KSh", fare),
   ])
   tab.click("Save change")
+}
+
+fn save_closure(tab: BrowserTab, first: Str, last: Str) {
+  fill_in(tab, [("First day shut", first), ("Last day shut", last)])
+  tab.click("Save closure")
+}
+
+// Shuts the road between Bomet and Narok, from its far end.
+pub fn shut_road(tab: BrowserTab, first: Str, last: Str) {
+  tab.click("Roads and measures")
+  tab.click("Shut a road")
+  fill_in(tab, [("Between", "Narok"), ("And", "Bomet")])
+  save_closure(tab, first, last)
+}
+
+pub fn shut_market(tab: BrowserTab, town: Str, first: Str, last: Str) {
+  tab.click("Roads and measures")
+  tab.click("Shut a market")
+  tab.type("Market", town)
+  save_closure(tab, first, last)
 }

@@ -5,7 +5,7 @@ import unicode
 import ../rules/calendar { MarketDays, Weekday, weekday_of }
 import ../rules/money { Charge, Kilos, Price }
 import ./survey {
-  Change, Entry, Measure, QuoteDate, Road, Survey, Town, kilogram, road_key, town_key,
+  Change, Closure, Entry, Measure, QuoteDate, Road, Survey, Town, kilogram, road_key, town_key,
 }
 
 // A quote as it arrives, from a file or from the form.
@@ -174,6 +174,36 @@ pub fn correct_change(edit survey: Survey, mistaken: RoadChange, corrected: Road
   if survey.find_road(corrected.ends.0, corrected.ends.1) is none { return }
   remove_change(edit survey, mistaken.ends.0, mistaken.ends.1, mistaken.date)
   add_changes(edit survey, [corrected])
+}
+
+// What a closure shuts.
+pub type Site = road(Text, Text) | market(Text)
+
+pub fn add_closure(edit survey: Survey, site: Site, closure: Closure) {
+  match site {
+    :road(a, b) => {
+      ends = survey.find_road(a, b) else return
+      survey.roads.get_or_insert(ends, Road {}).closures.add(closure)
+    }
+    :market(town) => {
+      place = survey.find_town(town) else return
+      survey.towns[place].closures.add(closure)
+    }
+  }
+}
+
+// Any other closure that overlaps it keeps all of its days.
+pub fn remove_closure(edit survey: Survey, site: Site, closure: Closure) {
+  match site {
+    :road(a, b) => {
+      ends = survey.find_road(a, b) else return
+      if edit survey.roads.get(ends) is some(road) { _ = road.closures.swap_remove(closure) }
+    }
+    :market(town) => {
+      place = survey.find_town(town) else return
+      _ = survey.towns[place].closures.swap_remove(closure)
+    }
+  }
 }
 
 pub fn set_usual_weight(edit survey: Survey, name: Str, weight: Kilos?) {

@@ -4,8 +4,8 @@ import time
 import ../rules/calendar { Weekday }
 import ../rules/money { Charge, Kilos, Price }
 import ../rules/trip { Farmer }
-import ./editing { Report, RoadChange }
-import ./survey { Change, Entry, QuoteDate, Road, Survey, Town }
+import ./editing { Report, RoadChange, Site }
+import ./survey { Change, Closure, Entry, QuoteDate, Road, Survey, Town }
 import ./survey_file { SurveyFile }
 
 // With so few towns, measures and days, the edits often meet.
@@ -42,6 +42,8 @@ type Edit =
   | add_changes(List<Changed>)
   | remove_change(Place, Place, Date)
   | correct_change(Changed, Changed)
+  | shut_road(Place, Place, Date, Date, is_added: Bool)
+  | shut_market(Place, Date, Date, is_added: Bool)
   | usual_weight(Unit, Kilos?)
   | local_weight(Place, Unit, Kilos?)
 
@@ -52,6 +54,7 @@ data Ledger {
   market_days: Set<(Place, Weekday)> = Set(),
   has_set_days: Set<Place> = Set(),
   roads: Map<(Place, Place), Road> = Map(),
+  shut_markets: Set<(Place, Closure)> = Set(),
   usual: Map<Unit, Kilos> = Map(),
   local: Map<(Place, Unit), Kilos> = Map(),
 }
@@ -86,6 +89,18 @@ fn Ledger.remove_change(edit self, a: Place, b: Place, date: Date) {
   @change_road(a, b, road => road.changes.retain((since, _) => since != date_of(date)))
 }
 
+fn closure_between(a: Date, b: Date) -> Closure {
+  Closure { first: date_of(min(a, b)), last: date_of(max(a, b)) }
+}
+
+fn set_closure(edit survey: Survey, site: Site, closure: Closure, is_added: Bool) {
+  if is_added {
+    editing.add_closure(edit survey, site, closure)
+  } else {
+    editing.remove_closure(edit survey, site, closure)
+  }
+}
+
 fn make(step: Edit, edit survey: Survey, edit ledger: Ledger) {
   match step {
     :add(batch) => add(batch, edit survey, edit ledger)
@@ -99,6 +114,7 @@ fn make(step: Edit, edit survey: Survey, edit ledger: Ledger) {
       ledger.quotes.retain((key, _) => key.0 != place)
       ledger.market_days.retain(key => key.0 != place)
       ledger.roads.retain((ends, _) => ends.0 != place and ends.1 != place)
+      ledger.shut_markets.retain(key => key.0 != place)
       ledger.local.retain((key, _) => key.0 != place)
       _ = ledger.cess.swap_remove(place)
       _ = ledger.has_set_days.swap_remove(place)
@@ -134,6 +150,20 @@ fn make(step: Edit, edit survey: Survey, edit ledger: Ledger) {
         ledger.remove_change(before.a, before.b, before.date)
         ledger.add_change(after)
       }
+    }
+    :shut_road(a, b, one, other, is_added) => {
+      closure = closure_between(one, other)
+      set_closure(edit survey, :road(a.title, b.title), closure, is_added)
+      ledger.change_road(a, b, road => {
+        road.closures.retain(it => it != closure)
+        if is_added { road.closures.add(closure) }
+      })
+    }
+    :shut_market(place, one, other, is_added) => {
+      closure = closure_between(one, other)
+      set_closure(edit survey, :market(place.title), closure, is_added)
+      _ = ledger.shut_markets.swap_remove((place, closure))
+      if is_added and ledger.towns.has(place) { ledger.shut_markets.add((place, closure)) }
     }
     // The page has fields only for the measures that it lists.
     :usual_weight(unit, _) | :local_weight(_, unit, _) if not ledger.lists(unit) => {}
@@ -182,6 +212,8 @@ fn Ledger.follow_quotes(edit self) {
 
 fn expect_town(survey: Survey, town: Town, ledger: Ledger, place: Place) {
   expect town.cess_per_bag == (ledger.cess.get(place) else 0)
+  expect town.closures
+    == Set.of(ledger.shut_markets.keys().filter(key => key.0 == place).map(key => key.1))
   for weekday in 0..7 {
     expect town.market_days.weekdays.has(weekday) == ledger.market_days.has((place, weekday))
   }

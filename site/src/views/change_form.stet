@@ -62,14 +62,17 @@ fn as_written(entered: RoadChange) -> Written {
 }
 
 fn save(mistaken: RoadChange?, entered: RoadChange) {
-  is_replacing = saved.survey.has_change(entered.ends, entered.date)
+  is_in_place = mistaken is some(before) and (before.ends, before.date) == (entered.ends, entered.date)
+  is_replacing = not is_in_place and saved.survey.has_change(entered.ends, entered.date)
   saved.change(it => if mistaken is some(before) {
     editing.correct_change(edit it, before, entered)
   } else {
     editing.add_changes(edit it, [entered])
   })
 
-  verb = if is_replacing { "Replaced" } else { "Saved" }
-  day = words.with_year(entered.date.day_number())
-  toasts.show("{verb} the change to {words.road(entered.ends)} on {day}.")
+  // The list shows the new change, but not that another has gone.
+  if is_replacing {
+    day = words.with_year(entered.date.day_number())
+    toasts.show("Replaced the change to {words.road(entered.ends)} on {day}.")
+  }
 }

@@ -1,6 +1,7 @@
 // The screen where the analyst enters what the quotes themselves don't say.
 import ../state/study
 import ./changes { Changes }
+import ./closure_table { ClosureTable }
 import ./measures { Measures }
 import ./roads { Roads }
 import ./towns { Towns }
@@ -11,5 +12,6 @@ pub view Setup(home: Str) {
     <Measures/>
     <Towns/>
     <Changes home={home}/>
+    <ClosureTable home={home}/>
   </div>
 }

@@ -96,7 +96,7 @@ view Week(town: Str, held: [Weekday]) {
 action remove(row: Row) {
   skip if running
 
-  detail = "Its roads and its {words.counted(row.quotes, "quote")} go with it."
+  detail = "Its roads and its {words.counted(row.quotes, "quote")} go with it, as do their changes and closures."
   if await dialog.confirm("Remove {row.town}?", detail, accept: "Remove", is_destructive: true) {
     saved.change(it => editing.remove_town(edit it, row.town))
   }

@@ -1,0 +1,1 @@
+.closures { grid-column: 1 / -1 }
