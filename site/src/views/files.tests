@@ -1,6 +1,9 @@
-import test_tabs { BrowserTab, css, open_tab }
+import test_tabs { BrowserTab, css, open_blank_tab, open_tab }
 
-import ../june { enter, figures, june_survey, open_june, open_with }
+import ../june {
+  add_change, enter, figures, headline, june_survey, open_june, open_with, rows_of, shut_market,
+  shut_road,
+}
 import ../rules/calendar { MarketDays }
 import ../survey/survey { Town }
 
@@ -293,4 +296,65 @@ test "names that mean something to a browser's JSON come back from a survey file
   drop_survey(tab, text)
   tab.click("Go ahead")
   expect survey_file.read(saved_survey(tab)).survey == survey
+}
+
+test "changes and closures come back from a survey file in another browser" {
+  set_time_limit(120s)
+  first = open_june()
+  add_change(first, "2026-06-14", "", "600", "")
+  add_change(first, "2026-06-12", "5", "", "500")
+  shut_road(first, "2026-06-14", "2026-06-16")
+  shut_market(first, "Kisii", "2026-06-12", "2026-06-12")
+
+  other = open_tab("/", browser: "other")
+  drop_survey(other, saved_survey(first))
+  other.click("Go ahead")
+
+  // Kisii has 3 that gain, 4 that don't and 7 unjudged. For Narok, the 11th gains, the 12th,
+  // 13th, 17th and 18th sell on the 24th and lose, and the 19th to the 24th are unjudged.
+  expect headline(other) == "33% 4 8 13" and findings(other) == findings(first)
+  other.click("Roads and measures")
+  expect rows_of(other, "changes", 5) == [
+    "12 Jun 2026 | Bomet – Narok | 5 | As before | 500",
+    "14 Jun 2026 | Bomet – Narok | As before | 600 | As before",
+  ]
+  expect rows_of(other, "closures", 3) == [
+    "Kisii market | 12 Jun 2026 | 12 Jun 2026",
+    "Bomet – Narok road | 14 Jun 2026 | 16 Jun 2026",
+  ]
+}
+
+// June's survey, as the page wrote it before roads could change or shut.
+const older_june = `{"towns":[`
+  + `{"name":"Bomet","market_days":{"weekdays":[0]},"has_guessed_days":true,"cess_per_bag":0,`
+  + `"local_weights":{},"entries":{"2026-06-01":{"price":3000.00,"measure":"bag"},`
+  + `"2026-06-08":{"price":3100.00,"measure":"bag"},"2026-06-15":{"price":3100.00,"measure":"bag"},`
+  + `"2026-06-22":{"price":3100.00,"measure":"bag"},"2026-06-29":{"price":3100.00,"measure":"bag"}}},`
+  + `{"name":"Kisii","market_days":{"weekdays":[1,4]},"has_guessed_days":true,"cess_per_bag":40,`
+  + `"local_weights":{"tin":2.00},"entries":{"2026-06-02":{"price":80.00,"measure":"tin"},`
+  + `"2026-06-05":{"price":76.00,"measure":"tin"},"2026-06-09":{"price":72.00,"measure":"tin"},`
+  + `"2026-06-12":{"price":70.00,"measure":"tin"},"2026-06-16":{"price":90.00,"measure":"tin"}}},`
+  + `{"name":"Narok","market_days":{"weekdays":[2]},"has_guessed_days":true,"cess_per_bag":0,`
+  + `"local_weights":{},"entries":{"2026-06-03":{"price":38.00,"measure":"kg"},`
+  + `"2026-06-10":{"price":45.00,"measure":"kg"},"2026-06-17":{"price":42.00,"measure":"kg"},`
+  + `"2026-06-24":{"price":39.00,"measure":"kg"}}}],`
+  + `"measures":[{"name":"bag","usual_weight":90.00},{"name":"tin","usual_weight":2.25}],`
+  + `"roads":[[["Bomet","Kisii"],{"travel_days":1,"haul_per_bag":200,"fare":600}],`
+  + `[["Bomet","Narok"],{"travel_days":2,"haul_per_bag":400,"fare":1000}]],`
+  + `"has_invented_quotes":false}`
+
+test "a file from before roads could change opens with the same figures" {
+  set_time_limit(120s)
+  tab = open_tab("/")
+  farmer = `{"bags":10,"news_delay":1,"shelf_life":7}`
+  drop_survey(tab, `{"survey":` + older_june + `,"home":"","farmer":` + farmer + "}")
+  tab.click("Go ahead")
+  expect headline(tab) == "28% 5 13 10"
+}
+
+test "a survey that was stored before roads could change has the same figures" {
+  tab = open_blank_tab()
+  tab.store(:local, "survey", older_june)
+  tab.visit("/")
+  expect headline(tab) == "28% 5 13 10" and tab.count(css(".alert")) == 0
 }
