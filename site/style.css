@@ -11,6 +11,9 @@
   --maize-mark: light-dark(#ffd75e, #7a5a08);
   --maize-wash: light-dark(#fdf0c2, #3f3414);
   --stale: light-dark(#e6e8ec, #30333a);
+  --shut: light-dark(#7d4a45, #c99a94);
+  --hatching: repeating-linear-gradient(135deg, #000 0 1.5px, #0002 1.5px 5px);
+  --change: light-dark(#8a2b9c, #dd9bea);
   --cursor: light-dark(#2b3a67, #a9b9ee);
   --gained: light-dark(#0f7562, #4fcbb0);
   --lost: light-dark(#c23f18, #ff8b66);

@@ -1,6 +1,6 @@
 // The chart's SVG paths. Across, they count days from the first that's visible, and down, they
 // count percent of the lane.
-import ../rules/calendar { Period }
+import ../rules/calendar { Day, Period }
 import ../rules/history { Reading }
 import ../rules/market { Market, Quote }
 import ../rules/tally { Verdict, verdict_of }
@@ -30,8 +30,14 @@ pub fn bands(readings: [Reading], matches: fn(Reading) -> Bool) -> Text {
   path
 }
 
+// A pin near the top of the lane where each of the days begins, as its head and its stem.
+pub fn pins(days: [Day], visible: Period) -> (Text, Text) {
+  places = days.filter(day => visible.has(day)).map(day => day - visible.first)
+  (places.map(at => "M{at} 8h0").join(""), places.map(at => "M{at} 8V40").join(""))
+}
+
 // The promised gain, which holds level from one piece of news to the next, and breaks off while the
-// news is stale.
+// news is stale or the road is shut.
 pub fn gap_line(readings: [Reading], scale: Scale) -> Text {
   var path = ""
   for i, reading in readings {

@@ -30,6 +30,12 @@ pub fn Route.tariff_on(self, day: Day) -> Tariff {
   Tariff { haul_per_bag: @haul_per_bag.on(day), cess_per_bag: @cess_per_bag, fare: @fare.on(day) }
 }
 
+// The days on which any of the road's figures is changed.
+pub fn Route.change_days(self) -> List<Day> {
+  days = @travel_days.steps.map(it => it.day) + @haul_per_bag.steps.map(it => it.day) + @fare.steps.map(it => it.day)
+  Set.of(days).keys().sorted()
+}
+
 // `missed_market` is the day when the load would have sold, if the market hadn't been shut.
 pub data Trip {
   leaves: Day,

@@ -40,6 +40,16 @@
 }
 
 .legend .key-stale { height: 0.9rem; background: var(--stale) }
+.legend .key-shut { height: 0.9rem; background: var(--shut); mask: var(--hatching) }
+
+.legend .key-change {
+  width: 7px;
+  height: 0.9rem;
+  background:
+    radial-gradient(circle closest-side, var(--change) 90%, transparent) top / 7px 7px no-repeat,
+    linear-gradient(var(--change) 0 0) center / 1.5px 100% no-repeat;
+}
+
 .key-gained { background: var(--gained) }
 .key-lost { background: var(--lost) }
 .key-unjudged { background: var(--unjudged) }

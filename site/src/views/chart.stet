@@ -50,6 +50,8 @@ view Legend() {
     <li><i class="key-gap"></i>"Gain that the news promised, after costs"</li>
     <li><i class="key-open"></i>"Worth going"</li>
     <li><i class="key-stale"></i>"Stale news"</li>
+    <li><i class="key-shut"></i>"Road shut"</li>
+    <li><i class="key-change"></i>"Road’s days or costs changed"</li>
     <li><i class="key-gained"></i>"Gained on arrival"</li>
     <li><i class="key-lost"></i>"Didn’t"</li>
     <li><i class="key-unjudged"></i>"No quote to judge by"</li>

@@ -42,11 +42,18 @@ li::before {
 .price-dots { stroke: var(--town); stroke-width: 4.5 }
 
 .stale { fill: var(--stale) }
+.change-pins { stroke: var(--change); stroke-width: 1.5 }
+.change-heads { stroke: var(--change); stroke-width: 7 }
 .stretches { fill: var(--maize-wash) }
 .gap-area { fill: var(--maize) }
 .gap-line { fill: none; stroke: var(--foreground); stroke-width: 0.9; stroke-opacity: 0.75 }
 .stems { stroke: currentColor; stroke-width: 1 }
 .results { stroke: currentColor; stroke-width: 6 }
+
+/* The stripes are a mask, since a pattern inside the drawing would be stretched with it. The stroke
+   keeps a single shut day in sight among years. */
+.hatched { position: absolute; inset: 0; mask: var(--hatching); pointer-events: none }
+.shut { fill: var(--shut); stroke: var(--shut); stroke-width: 1.5 }
 
 .ribbon { height: 8px; margin-top: 2px }
 .ribbon path { fill: currentColor }

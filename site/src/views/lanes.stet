@@ -105,8 +105,12 @@ fn travel_time(route: Route, span: Period) -> Text {
 view Gap(to: Destination, readings: [Reading]) {
   live scale = shapes.gap_scale(readings, focus.is_close_up)
   live stretches = to.history.stretches()
+  live change_days = to.route.change_days()
 
   <div class="plot">
+    <div class="hatched">
+      <Plot><path class="shut" d={shapes.bands(readings, reading => reading.is_shut)}/></Plot>
+    </div>
     <Plot>
       <path class="stale" d={shapes.bands(readings, reading => reading.is_stale())}/>
       <path class="stretches" d={shapes.shading(@stretches, focus.visible)}/>
@@ -119,6 +123,9 @@ view Gap(to: Destination, readings: [Reading]) {
           <path class="results {verdict.name}" d={dots}/>
         }
       }
+      (heads, pins) = shapes.pins(@change_days, focus.visible)
+      <path class="change-pins" d={pins}/>
+      <path class="change-heads" d={heads}/>
     </Plot>
     for i, amount in [@scale.high, 0, @scale.low] key i {
       // An end that's close to zero goes without, so that the labels don't collide.

@@ -1,6 +1,6 @@
 import test_tabs { BrowserTab, css, open_tab }
 
-import ../june { figures, open_june }
+import ../june { add_change, figures, open_june, open_with, with_narok_road_shut }
 
 with test_tabs
 
@@ -96,4 +96,34 @@ test "over the sample's six years, there's a shaded day for each trip that the h
   expect trips.all(count => count > 0)
   expect figures(tab)[..3] == trips.map(count => count.with_commas())
   expect days_in_all_lanes(tab, ".stretches") == trips.sum()
+}
+
+test "a lane marks its own road's shut days, apart from the stale ones" {
+  tab = open_with(with_narok_road_shut(3, 12))
+  expect days_under(tab, "Narok", ".shut") == [(3, 12)]
+  expect days_under(tab, "Narok", ".stale") == [(1, 2)]
+  expect days_under(tab, "Narok", ".stretches") == [(13, 24)]
+  expect days_under(tab, "Narok", ".ribbon .gained") == [(13, 14)]
+  expect path(tab, "Gap to Narok", ".gap-line").starts_with("M12 ")
+  expect days_under(tab, "Kisii", ".shut").is_empty()
+  expect tab.texts(css(".legend li"))[2..5]
+    == ["Stale news", "Road shut", "Road’s days or costs changed"]
+
+  tab.type("First day in view", "20614")  // 10 June
+  expect days_under(tab, "Narok", ".shut") == [(1, 3)]
+}
+
+test "a lane has one pin for each of its own road's changes that's in view" {
+  set_time_limit(120s)
+  tab = open_june()
+  add_change(tab, "2026-06-14", "", "600", "")
+  add_change(tab, "2026-06-05", "5", "", "500")
+  add_change(tab, "2026-06-20", "", "", "0")
+  add_change(tab, "2026-06-30", "1", "", "")
+  tab.click("Chart")
+  expect path(tab, "Gap to Narok", ".change-pins") == "M4 8V40M13 8V40M19 8V40"
+  expect path(tab, "Gap to Kisii", ".change-pins") == ""
+
+  tab.type("First day in view", "20614")  // 10 June
+  expect path(tab, "Gap to Narok", ".change-heads") == "M4 8h0M10 8h0"
 }

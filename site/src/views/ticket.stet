@@ -91,12 +91,12 @@ view Story(trip: Trip, home: Str, away: Str) {
       if trip.days_held_up > 0 {
         <p>"Held up for {words.counted(trip.days_held_up, "day")}, while the road was shut."</p>
       }
-    </li>
-    <li>
-      <b>"{day_on(trip, trip.sells)}: sells at the next market"</b>
       if trip.missed_market is some(day) {
         <p>"Missed the market of {day_on(trip, day)}, which was shut."</p>
       }
+    </li>
+    <li>
+      <b>"{day_on(trip, trip.sells)}: sells at the next market"</b>
       <p>{trip.sale.map(words.as_quoted) else "There’s no usable quote for that day."}</p>
     </li>
   </ol>

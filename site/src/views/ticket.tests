@@ -193,8 +193,8 @@ test "a story says when the farmer missed a shut market, whose quote is still ne
   tab = open_trip("Kisii", 8, survey: survey)
   expect tab.texts(css(".story b, .story p"))[3..] == [
     "Tue 9 Jun: reaches Kisii",
-    "Tue 16 Jun: sells at the next market",
     "Missed the market of Fri 12 Jun, which was shut.",
+    "Tue 16 Jun: sells at the next market",
     "KSh 90 per tin of 2 kg",
   ]
   expect tab.texts(css(".line-gain td")) == ["+200", "+6,500"]
