@@ -61,12 +61,7 @@ pub view ChanceTable() {
     <p class="note">
       "A chance carries on through up to {longest_stale_run} days of stale news or a shut road. Choose one to see it on the chart."
     </p>
-    <data_table.Table
-      table={@table}
-      label="Chances"
-      empty="There are none between the cursors."
-      cards={false}
-    >
+    <data_table.Table table={@table} label="Chances" empty="There are none between the cursors.">
       view cell(row, field) {
         match field {
           "town" => <button

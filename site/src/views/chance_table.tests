@@ -31,3 +31,16 @@ test "choosing a chance brings it up on the chart and the ticket" {
   tab.click("Show Narok, 11 Jun 2026")
   expect tab.value("Destination") == "Narok" and tab.texts(css(".ticket h2")) == ["11 Jun 2026"]
 }
+
+test "no part of a chance is cut off, however wide the screen is" {
+  set_time_limit(120s)
+  tab = open_june()
+  for width in [320, 390, 600, 667, 700, 740, 844, 1010, 1250, 1280] {
+    tab.resize(width, 800)
+    (panel, ending) = (
+      tab.bounding_box(css(".chances")),
+      tab.bounding_box(css(".chances td", text: "News went stale")),
+    )
+    expect ending.width > 0.0 and ending.x + ending.width <= panel.x + panel.width
+  }
+}

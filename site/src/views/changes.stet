@@ -48,7 +48,7 @@ const columns = [
   data_table.column("days", "Days on the road", sortable: false),
   data_table.column("hauling", "Hauling, KSh per 90 kg", sortable: false),
   data_table.column("fare", "Fare, KSh a trip", sortable: false),
-  data_table.actions_column("Correct or remove"),
+  data_table.actions_column("Correct or remove", width: 96),
 ]
 
 pub view Changes(home: Str) {
@@ -121,7 +121,7 @@ view ChangeTable(on.correct: RoadChange) {
         "days" => <Figure value={row.days}/>
         "hauling" => <Figure value={row.hauling}/>
         "fare" => <Figure value={row.fare}/>
-        "actions" => {
+        "actions" => <div class="actions">
           <button
             class="small icon ghost"
             aria-label="Correct {row.road}, {day}"
@@ -138,7 +138,7 @@ view ChangeTable(on.correct: RoadChange) {
           >
             <Icon name={icons.trash_2}/>
           </button>
-        }
+        </div>
         else => "{@table.cell_text(row, field)}"
       }
     }

@@ -1,6 +1,8 @@
 import test_tabs { BrowserTab, css }
 
-import ../june { headline, open_june, pick_trip, rows_of, shut_market, shut_road, trip_to }
+import ../june {
+  add_change, headline, open_june, pick_trip, rows_of, shut_market, shut_road, trip_to,
+}
 
 with test_tabs
 
@@ -91,4 +93,23 @@ test "closures go with a removed town" {
   tab.click("Remove Narok")
   tab.click("Remove")
   expect listed(tab) == ["Kisii market | 12 Jun 2026 | 12 Jun 2026"]
+}
+
+test "changes and closures can be entered, corrected and removed on a phone" {
+  set_time_limit(120s)
+  tab = open_june()
+  tab.resize(360, 800)
+  add_change(tab, "2026-06-14", "90", "1,000,000", "1,000,000")
+  shut_road(tab, "2026-06-14", "2026-06-16")
+  expect not tab.overflows_horizontally(css("html"))
+
+  (correct, remove) = ("Correct Bomet – Narok, 14 Jun 2026", "Remove Bomet – Narok, 14 Jun 2026")
+  expect not tab.bounding_box(correct).overlaps(tab.bounding_box(remove))
+  tab.click(correct)
+  expect not tab.overflows_horizontally(css("dialog"))
+  for button in ["Cancel", remove, "Remove Bomet – Narok road, 14 Jun 2026 to 16 Jun 2026"] {
+    tab.click(button)
+  }
+
+  expect headline(tab) == "28% 5 13 10"
 }

@@ -14,7 +14,12 @@
   margin-top: 1.25rem;
 }
 
+/* The table of chances needs about 42rem. */
+@media (max-width: 78rem) {
+  .details { grid-template-columns: minmax(0, 1fr) }
+}
+
 @media (max-width: 62rem) {
   .beside { position: static }
-  .findings, .details { grid-template-columns: minmax(0, 1fr) }
+  .findings { grid-template-columns: minmax(0, 1fr) }
 }
