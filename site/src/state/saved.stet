@@ -26,14 +26,42 @@ pub live home_name = @choices.value.home
 // The text of each survey in storage that couldn't be read.
 pub var unread_texts = List<Text>()
 
-// The slot leaves such a text in place until the next save, and then copies it to "survey.unread",
-// or to "survey.unread.2" and so on if that's taken.
-task find_unread_texts {
+live unread_elsewhere = storage.watch("survey.unread", on.outside_change: find_unread_texts())
+
+task follow_unread_texts {
   restart on @survey, @is_unreadable
 
+  find_unread_texts()
+}
+
+fn find_unread_texts() {
+  @unread_texts = Set.of(unread_keys().filter_map(key => Storage.get(:local, key))).keys()
+}
+
+// The slot leaves such a text in place until the next save, and then copies it to "survey.unread",
+// or to "survey.unread.2" and so on if that's taken.
+fn unread_keys() -> List<Text> {
   var keys = Storage.keys(:local).filter(key => key.starts_with("survey.unread"))
   if @is_unreadable { keys.push("survey") }
-  @unread_texts = Set.of(keys.filter_map(key => Storage.get(:local, key))).keys()
+  keys
+}
+
+// It goes by the text and not by its key, since another tab may have saved a survey there by now.
+pub fn discard_unread_text(text: Str) {
+  @survey_slot.read_again()
+  for key in unread_keys() {
+    if Storage.get(:local, key) != text { continue }
+    shown = copy @survey
+    _ = Storage.set(:local, key, none)
+
+    // The survey on the screen takes the text's place, or it would be lost with it.
+    if key == "survey" {
+      @survey_slot.read_again()
+      @survey_slot.set(shown)
+    }
+  }
+
+  find_unread_texts()
 }
 
 pub fn set_home(name: Str) { @choices.change(it => it.home = name) }

@@ -1,4 +1,6 @@
 // What the chart is leaving out, and where to put that right.
+import widgets/dialog
+
 import ../state/saved
 import ../state/screen
 import ../state/study
@@ -54,8 +56,21 @@ pub view UnreadSurveys() {
         <button class="link" on.click={Files.download(Files.from_bytes(name, "text/plain", text))}>
           if saved.unread_texts.size == 1 { "Save its text" } else { "Save text {i + 1}" }
         </button>
+        <button class="link" on.click={offer_to_discard(text)}>
+          if saved.unread_texts.size == 1 { "Discard its text" } else { "Discard text {i + 1}" }
+        </button>
       }
     </p>
+  }
+}
+
+action offer_to_discard(text: Text) {
+  skip if running
+
+  question = "Discard the unreadable survey’s text?"
+  detail = "Undo won’t bring it back. The survey on the screen stays as it is."
+  if await dialog.confirm(question, detail, accept: "Go ahead", is_destructive: true) {
+    saved.discard_unread_text(text)
   }
 }
 

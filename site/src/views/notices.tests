@@ -1,6 +1,7 @@
+import json
 import test_tabs { BrowserTab, css, open_tab }
 
-import ../june { enter, figures, june_survey, open_june, open_with }
+import ../june { enter, figures, headline, june_survey, open_june, open_with }
 import ../survey/editing
 import ../survey/quote_file
 import ../survey/survey { Survey }
@@ -140,4 +141,78 @@ test "a change that can't be saved is reported" {
   tab.set_storage_full(true)
   enter(tab, "Fare to Narok", "20")
   expect tab.has_text(css("body"), "couldn't be saved")
+}
+
+fn discard(tab: BrowserTab, button: Str) {
+  tab.click(button)
+  tab.click("Go ahead")
+}
+
+fn holds_text(tab: BrowserTab, text: Str) -> Bool {
+  ["survey", "survey.unread", "survey.unread.2"].any(key => tab.stored(:local, key) == text)
+}
+
+test "an unreadable survey's text is discarded only after asking, and the survey shown stays" {
+  set_time_limit(180s)
+  (is_reloaded, is_edited) = (each(false, true), each(false, true))
+  tab = open_june()
+  tab.store(:local, "survey", cut_short)
+  if is_reloaded { tab.reload() }
+  if is_edited {
+    tab.click("Roads and measures")
+    enter(tab, if is_reloaded { "Fare to Kisumu" } else { "Fare to Narok" }, "20")
+  }
+
+  shown = headline(tab)
+  tab.click("Discard its text")
+  tab.click("Cancel")
+  expect text_saved_by(tab, "Save its text") == cut_short and holds_text(tab, cut_short)
+
+  discard(tab, "Discard its text")
+  expect tab.count(css(".alert")) == 0 and headline(tab) == shown
+  expect tab.is_enabled("Undo") == is_edited
+  tab.reload()
+  expect tab.count(css(".alert")) == 0 and headline(tab) == shown
+  expect not holds_text(tab, cut_short)
+}
+
+test "discarding one text leaves the other on offer, in every tab" {
+  set_time_limit(120s)
+  (tab, other) = (open_june(), open_tab("/"))
+  tab.store(:local, "survey.unread", cut_short)
+  tab.store(:local, "survey.unread.2", "not JSON")
+  discard(tab, "Discard text 1")
+  expect [tab, other].map(it => text_saved_by(it, "Save its text")) == ["not JSON", "not JSON"]
+}
+
+test "discarding doesn't erase a survey that another tab saved while it was asking" {
+  set_time_limit(120s)
+  tab = open_june()
+  tab.store(:local, "survey", cut_short)
+  tab.click("Discard its text")
+  theirs = json.encode(june.with_narok_road_shut(14, 16))
+  tab.store(:local, "survey.unread", cut_short, is_heard: false)
+  tab.store(:local, "survey", theirs, is_heard: each(false, true))
+  tab.click("Go ahead")
+  expect tab.stored(:local, "survey") == theirs and not holds_text(tab, cut_short)
+  expect tab.count(css(".alert")) == 0
+}
+
+test "discarding keeps a change that there was no room to save, and saves it if there now is" {
+  set_time_limit(120s)
+  tab = open_june()
+  tab.store(:local, "survey", cut_short)
+  tab.set_storage_full(true)
+  tab.click("Roads and measures")
+  enter(tab, "Fare to Narok", "20")
+  is_still_full = each(false, true)
+  tab.set_storage_full(is_still_full)
+  discard(tab, "Discard its text")
+  expect not holds_text(tab, cut_short) and not tab.is_visible("Save its text")
+  if not is_still_full {
+    tab.reload()
+    tab.click("Roads and measures")
+  }
+
+  expect tab.value("Fare to Narok") == "20"
 }
