@@ -13,7 +13,13 @@ pub fn Closures.new(entered: [Period]) -> Closures {
   claim every day: Day { result.has(day) == is_in_any(entered, day) }
 
   var periods = List<Period>()
-  for period in entered.sorted_by(it => it.first) {
+  in_order = entered.sorted_by(it => it.first)
+  for at, period in in_order {
+    invariant every day: Day { is_in_any(periods, day) == is_in_any(in_order[..at], day) }
+    invariant every kept in periods {
+      every later in in_order[at..] { kept.first <= later.first }
+    }
+
     if periods.last() is some(latest) and period.first <= latest.last + 1 {
       periods[periods.size - 1].last = max(latest.last, period.last)
     } else {
@@ -47,6 +53,8 @@ pub fn Closures.period_with(self, day: Day) -> Period? {
 
 // How many of the days after `day` are open, up to and including `last`.
 pub spec fn Closures.open_days(self, day: Int, last: Int) -> Int {
+  decreases max(last - day, 0)
+
   if last <= day {
     0
   } else {
@@ -59,11 +67,33 @@ pub fn Closures.after_open_days(self, day: Day, count: Size) -> Day {
   proved require not @has(day)
   claim result >= day + count and not @has(result) and @open_days(day, result) == count
 
-  var reached = day + count
-  for period in @periods[@periods.partition_point(it => it.last < day)..] {
-    if period.first > reached { break }
-    reached += period.length()
+  // The days up to `passed` have been counted, and `left` open days are still to come.
+  var passed = day, left = count
+  for at in @periods.partition_point(it => it.last < day)..@periods.size {
+    invariant day + count <= passed + left and @open_days(day, passed) + left == count
+    invariant day <= passed and (left > 0 or passed == day)
+    invariant every i, it in @periods {
+      if i < at { it.last <= passed } else { it.first > passed }
+    }
+
+    shut = @periods[at]
+    if shut.first > passed + left { break }
+    proof @count_run(day, passed, shut.first - 1, true)
+    proof @count_run(day, shut.first - 1, shut.last, false)
+    left -= shut.first - 1 - passed
+    passed = shut.last
   }
 
-  reached
+  proof @count_run(day, passed, passed + left, true)
+  passed + left
+}
+
+// A run of open days adds its length to the count, and a run of shut days adds nothing.
+proof fn Closures.count_run(self, day: Int, after: Int, last: Int, is_open: Bool) {
+  require day <= after <= last
+  require every it in after + 1..=last { is_in_any(@periods, it) != is_open }
+  claim @open_days(day, last) == @open_days(day, after) + if is_open { last - after } else { 0 }
+  decreases last - after
+
+  if after < last { @count_run(day, after, last - 1, is_open) }
 }

@@ -32,7 +32,9 @@ pub fn Route.tariff_on(self, day: Day) -> Tariff {
 
 // The days on which any of the road's figures is changed.
 pub fn Route.change_days(self) -> List<Day> {
-  days = @travel_days.steps.map(it => it.day) + @haul_per_bag.steps.map(it => it.day) + @fare.steps.map(it => it.day)
+  days = @travel_days.steps.map(it => it.day)
+    + @haul_per_bag.steps.map(it => it.day)
+    + @fare.steps.map(it => it.day)
   Set.of(days).keys().sorted()
 }
 
@@ -165,4 +167,9 @@ pub proof fn no_hindsight(a: Route, b: Route, farmer: Farmer, day: Day) {
   require market.agree_until(a.home, b.home, day)
   require market.agree_until(a.away, b.away, day - farmer.news_delay)
   claim a.trip(farmer, day)?.promised == b.trip(farmer, day)?.promised
+}
+
+pub proof fn shutting_home_changes_no_trip(route: Route, home: Market, farmer: Farmer, day: Day) {
+  require home.quotes == route.home.quotes
+  claim Route { ..route, home }.trip(farmer, day) == route.trip(farmer, day)
 }

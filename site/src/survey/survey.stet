@@ -262,12 +262,46 @@ fn Road.timeline<T: Copy + Equal + Owned>(
   initial: T,
   figure: pure fn(Change) -> T?,
 ) -> Timeline<T> {
+  claim every day: Day { @is_in_force(result.on(day), day, initial, figure) }
+
   var steps = List<Step<T>>()
   for date, change in @changes {
+    invariant every done, made in @changes {
+      _rest.has(done) or figure(made) is none or any step in steps { step.day == done.day_number() }
+    }
+
+    invariant every step in steps {
+      any done, made in @changes { step.day == done.day_number() and figure(made) == step.value }
+    }
+
     if figure(change) is some(value) { steps.push(Step { day: date.day_number(), value }) }
   }
 
-  Timeline(initial, steps)
+  found = Timeline(initial, steps)
+  prove every day: Day { @is_in_force(found.on(day), day, initial, figure) } by {
+    @latest_step_is_in_force(found, figure, day)
+  }
+
+  found
+}
+
+proof fn Road.latest_step_is_in_force<T: Copy + Equal>(
+  self,
+  found: Timeline<T>,
+  figure: fn(Change) -> T?,
+  day: Day,
+) {
+  require every date, change in @changes {
+    figure(change) is none or any step in found.steps { step.day == date.day_number() }
+  }
+
+  require every step in found.steps {
+    any date, change in @changes {
+      step.day == date.day_number() and figure(change) == step.value
+    }
+  }
+
+  claim @is_in_force(found.on(day), day, found.initial, figure)
 }
 
 // Whether `value` is from the latest change by `day` that gives the figure, or is the initial one
@@ -364,4 +398,101 @@ pub proof fn a_chance_is_never_invented(
   prove high.price.units * low.weight.units > low.price.units * high.weight.units
   prove any date, entry in home.entries { survey.is_quote_for(low, home, date, entry) }
   prove any date, entry in away.entries { survey.is_quote_for(high, away, date, entry) }
+}
+
+// No trip leaves on a day that the analyst entered as shut for its road, or sells on one that was
+// entered as shut for its market. Any other day has its trip.
+pub proof fn no_trip_uses_what_is_shut(
+  survey: Survey,
+  home: Town,
+  away: Town,
+  farmer: Farmer,
+  day: Day,
+) {
+  claim if survey.route(home, away) returns some(route) {
+    (route.trip(farmer, day) is none) == is_shut(survey.road(home.name, away.name).closures, day)
+  }
+
+  claim if survey.route(home, away) returns some(route) and route.trip(farmer, day) is some(trip) {
+    not is_shut(away.closures, trip.sells)
+  }
+}
+
+// Whether two roads differ only by changes and closures that begin after `day`.
+spec fn Road.agrees_until(self, other: Road, day: Day) -> Bool {
+  (@travel_days, @haul_per_bag, @fare) == (other.travel_days, other.haul_per_bag, other.fare)
+    and (every date: QuoteDate {
+      date.day_number() > day or @changes.get(date) == other.changes.get(date)
+    })
+    and (every it: Closure {
+      it.first.day_number() > day or @closures.has(it) == other.closures.has(it)
+    })
+}
+
+// Whatever changes or closures begin on the road after a farmer leaves, and whenever either market
+// is shut, the promise stays the same.
+pub proof fn nothing_later_alters_a_promise(
+  before: Survey,
+  after: Survey,
+  home: Town,
+  away: Town,
+  home_shut: Set<Closure>,
+  away_shut: Set<Closure>,
+  farmer: Farmer,
+  day: Day,
+) {
+  require before.measures == after.measures
+  require before.road(home.name, away.name).agrees_until(after.road(home.name, away.name), day)
+  claim if before.route(home, away) returns some(one)
+      and after.route(
+        Town { ..home, closures: home_shut },
+        Town { ..away, closures: away_shut },
+      ) returns some(other) {
+    one.trip(farmer, day)?.promised == other.trip(farmer, day)?.promised
+  }
+
+  (new_home, new_away) =
+    (Town { ..home, closures: home_shut }, Town { ..away, closures: away_shut })
+  one = before.route(home, away) else return
+  other = after.route(new_home, new_away) else return
+  (road, new_road) = (before.road(home.name, away.name), after.road(home.name, away.name))
+  road.same_figure(
+    new_road,
+    day,
+    one.haul_per_bag.on(day),
+    other.haul_per_bag.on(day),
+    road.haul_per_bag,
+    it => it.haul_per_bag,
+  )
+  road.same_figure(new_road, day, one.fare.on(day), other.fare.on(day), road.fare, it => it.fare)
+  prove is_shut(road.closures, day) == is_shut(new_road.closures, day)
+  closures_keep_the_quotes(before, after, home, home_shut, day)
+  closures_keep_the_quotes(before, after, away, away_shut, day - farmer.news_delay)
+  trip.no_hindsight(one, other, farmer, day)
+}
+
+proof fn Road.same_figure(
+  self,
+  other: Road,
+  day: Day,
+  own: Charge,
+  others: Charge,
+  initial: Charge?,
+  figure: fn(Change) -> Charge?,
+) {
+  require @agrees_until(other, day)
+  require @is_in_force(own, day, initial, figure)
+    and other.is_in_force(others, day, initial, figure)
+  claim own == others
+}
+
+proof fn closures_keep_the_quotes(
+  before: Survey,
+  after: Survey,
+  town: Town,
+  closures: Set<Closure>,
+  day: Day,
+) {
+  require before.measures == after.measures
+  claim market.agree_until(before.market(town), after.market(Town { ..town, closures }), day)
 }

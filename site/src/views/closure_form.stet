@@ -37,6 +37,7 @@ pub view ClosureForm(kind: Kind, home: Str, on.close) {
   fn refuse(reason: Str) { @problem = reason }
 
   title = "New {kind.name} closure"
+
   <dialog.Dialog aria-label={title} on.close={on.close()}>
     <form class="paired" on.submit={submit()}>
       <h2>{title}</h2>

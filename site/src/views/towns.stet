@@ -26,7 +26,9 @@ fn row_for(town: Town) -> Row {
     weekdays: town.market_days.weekdays,
     cess: town.cess_per_bag,
     quotes: town.entries.size,
-    off_days: town.entries.count((date, _) => not town.market_days.has(date.day_number()) or shut.has(date.day_number())),
+    off_days: town.entries.count(
+      (date, _) => not town.market_days.has(date.day_number()) or shut.has(date.day_number())
+    ),
   }
 }
 
