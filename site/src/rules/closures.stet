@@ -78,6 +78,8 @@ pub fn Closures.after_open_days(self, day: Day, count: Size) -> Day {
 
     shut = @periods[at]
     if shut.first > passed + left { break }
+
+    // The open days before this closure count, and its own days don't.
     proof @count_run(day, passed, shut.first - 1, true)
     proof @count_run(day, shut.first - 1, shut.last, false)
     left -= shut.first - 1 - passed

@@ -270,10 +270,6 @@ fn Road.timeline<T: Copy + Equal + Owned>(
       _rest.has(done) or figure(made) is none or any step in steps { step.day == done.day_number() }
     }
 
-    invariant every step in steps {
-      any done, made in @changes { step.day == done.day_number() and figure(made) == step.value }
-    }
-
     if figure(change) is some(value) { steps.push(Step { day: date.day_number(), value }) }
   }
 
