@@ -2,15 +2,18 @@
 // goes through one a day at a time.
 import ./calendar { Day, Period }
 
-// The periods are in order, with an open day between each and the next.
-pub type Closures { pub readonly periods: List<Period> }
+// The periods are in order, with an open day between each and the next. Joining them loses the day
+// when each closure began, so `outlasting` keeps those that end after all that began before them.
+pub type Closures { pub readonly periods: List<Period>, outlasting: List<Period> }
   claim every later in 0..@periods.size {
     every earlier in 0..later { @periods[earlier].last + 1 < @periods[later].first }
   }
+  claim each_outlasts(@outlasting)
 
 // The periods may be in any order, and may overlap.
 pub fn Closures.new(entered: [Period]) -> Closures {
   claim every day: Day { result.has(day) == is_in_any(entered, day) }
+  claim every day: Day { is_last_of_those_begun(result.shut_until(day), entered, day) }
 
   var periods = List<Period>()
   in_order = entered.sorted_by(it => it.first)
@@ -27,7 +30,24 @@ pub fn Closures.new(entered: [Period]) -> Closures {
     }
   }
 
-  Closures { periods }
+  Closures { periods, outlasting: outlasting_of(in_order) }
+}
+
+fn outlasting_of(in_order: [Period]) -> List<Period> {
+  var kept = List<Period>()
+  for period in in_order {
+    if kept.is_empty() or kept[kept.size - 1].last < period.last { kept.push(period) }
+  }
+
+  kept
+}
+
+spec fn each_outlasts(periods: [Period]) -> Bool {
+  every later in 0..periods.size {
+    every earlier in 0..later {
+      periods[earlier].first <= periods[later].first and periods[earlier].last < periods[later].last
+    }
+  }
 }
 
 spec fn is_in_any(periods: [Period], day: Int) -> Bool {
@@ -49,6 +69,18 @@ pub fn Closures.period_with(self, day: Day) -> Period? {
 
   period = try @periods.get(@periods.partition_point(it => it.last < day))
   if period.first <= day { period } else { none }
+}
+
+// The last shut day that anyone could know of on `today`, or else `today` if there's none after it.
+pub fn Closures.shut_until(self, today: Day) -> Day {
+  begun = @outlasting.partition_point(it => it.first <= today)
+  if begun == 0 { today } else { max(today, @outlasting[begun - 1].last) }
+}
+
+spec fn is_last_of_those_begun(last: Int, periods: [Period], today: Int) -> Bool {
+  last >= today
+    and (every it in periods { it.first > today or it.last <= last })
+    and (last == today or any it in periods { it.first <= today and it.last == last })
 }
 
 // How many of the days after `day` are open, up to and including `last`.

@@ -39,12 +39,15 @@ pub fn Route.change_days(self) -> List<Day> {
 }
 
 // `missed_market` is the day when the load would have sold, if the market hadn't been shut.
+// `expected_nights` leaves out the nights that are added by closures that begin after he leaves.
 pub data Trip {
   leaves: Day,
   days_held_up: Int,
   arrives: Day,
   missed_market: Day?,
   sells: Day,
+  nights: Int,
+  expected_nights: Int,
   home_news: News,
   away_news: News,
   sale: Quote?,
@@ -57,6 +60,12 @@ pub fn Trip.is_opportunity(self) -> Bool {
   claim result == (@promised is some(books) and books.proceeds > books.costs)
 
   @promised is some(account) and account.gain > 0
+}
+
+// The day on which a farmer expects to sell, as he leaves. The road is open then, so only a market
+// that's already shut can put that off.
+fn Route.expected_sale(self, leaves: Day) -> Day {
+  @away.days.first_after(max(leaves + @travel_days.on(leaves), @away.closures.shut_until(leaves)))
 }
 
 pub fn Route.trip(self, farmer: Farmer, leaves: Day) -> Trip? {
@@ -85,6 +94,10 @@ fn Route.open_trip(self, farmer: Farmer, leaves: Day) -> Trip {
     day == @away.days.first_after(result.arrives) and @away.closures.has(day)
   }
 
+  // The nights run from the day he leaves to the day he sells.
+  claim result.nights == result.sells - leaves
+  claim result.expected_nights == @expected_sale(leaves) - leaves
+
   claim (result.sale is none) == (every quote in @away.quotes { quote.day != result.sells })
   claim if result.sale is some(sale) { @away.quotes.has(sale) and sale.day == result.sells }
   claim (result.actual is not none) == (result.home_news is :fresh(_) and result.sale is not none)
@@ -110,6 +123,8 @@ fn Route.open_trip(self, farmer: Farmer, leaves: Day) -> Trip {
   usual_market = @away.days.first_after(arrives)
   sells = @away.first_held_after(arrives)
   missed_market = if usual_market < sells { some(usual_market) } else { none }
+  nights = sells - leaves
+  expected_nights = @expected_sale(leaves) - leaves
   home_news = @home.news(leaves, 0, farmer.shelf_life)
   away_news = @away.news(leaves, farmer.news_delay, farmer.shelf_life)
   sale = @away.quote_on(sells)
@@ -121,6 +136,8 @@ fn Route.open_trip(self, farmer: Farmer, leaves: Day) -> Trip {
     arrives,
     missed_market,
     sells,
+    nights,
+    expected_nights,
     home_news,
     away_news,
     sale,

@@ -84,3 +84,20 @@ test "a load waits for the next market that isn't shut, and a shut day's quote i
   expect trip.actual?.gain == 1200
   expect trip_on(route, 9).promised?.gain == -200 and trip_on(route, 11).missed_market is none
 }
+
+// Leaving on the 6th arrives on the 7th, and the markets after that are the 8th, 12th and 15th.
+test "a farmer expects to wait for just the closures that have begun when he leaves" {
+  (shut, expected, spent): (List<(Day, Day)>, Int, Int) = each(
+    ([], 2, 2),
+    ([(1, 7)], 2, 2),
+    ([(6, 8)], 6, 6),
+    ([(7, 8)], 2, 6),
+    ([(5, 8), (6, 12)], 9, 9),
+    ([(5, 8), (7, 12)], 6, 9),
+    ([(5, 8), (9, 12)], 6, 9),
+  )
+  open = route_with([], [])
+  closures = Closures(shut.map(((first, last)) => Period.between(first, last)))
+  trip = trip_on(Route { ..open, away: Market(open.away.days, closures, []) }, 6)
+  expect (trip.expected_nights, trip.nights) == (expected, spent)
+}

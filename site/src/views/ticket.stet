@@ -98,8 +98,15 @@ view Story(trip: Trip, home: Str, away: Str) {
     <li>
       <b>"{day_on(trip, trip.sells)}: sells at the next market"</b>
       <p>{trip.sale.map(words.as_quoted) else "There’s no usable quote for that day."}</p>
+      <p>{time_away(trip)}</p>
     </li>
   </ol>
+}
+
+fn time_away(trip: Trip) -> Text {
+  spent = "Away for {words.counted(trip.nights, "night")}"
+  if trip.nights == trip.expected_nights { return "{spent}." }
+  "{spent}, instead of the {trip.expected_nights.with_commas()} expected on leaving."
 }
 
 // A closure can put a day off for years, and then its month isn't enough to place it.

@@ -50,6 +50,7 @@ test "a ticket tells a trip's story, and its books add up" {
     "Fri 5 Jun: reaches Kisii",
     "Tue 9 Jun: sells at the next market",
     "KSh 72 per tin of 2 kg",
+    "Away for 5 nights.",
   ]
   expect tab.texts(css(".books th")) == [
     "KSh", "Promised", "On arrival", "Proceeds", "Home sale given up", "Hauling", "Market cess",
@@ -108,6 +109,7 @@ test "the ticket is from the home market that was chosen" {
     "Wed 17 Jun: reaches Bomet",
     "Mon 22 Jun: sells at the next market",
     "KSh 3,100 per bag of 90 kg",
+    "Away for 6 nights.",
   ]
   expect column(tab, 2) == "31,000 40,500 2,000 0 600 43,100 −12,100"
 }
@@ -196,6 +198,7 @@ test "a story says when the farmer missed a shut market, whose quote is still ne
     "Missed the market of Fri 12 Jun, which was shut.",
     "Tue 16 Jun: sells at the next market",
     "KSh 90 per tin of 2 kg",
+    "Away for 8 nights, instead of the 4 expected on leaving.",
   ]
   expect tab.texts(css(".line-gain td")) == ["+200", "+6,500"]
   expect trip_to(tab, "Kisii", 13) == "Sun 14 Jun, Tue 16 Jun, −2,500, +6,500"
