@@ -35,24 +35,42 @@ pub type Account {
   pub readonly haul: Int,
   pub readonly cess: Int,
   pub readonly fare: Int,
+  pub readonly nights_away: Int,
   pub readonly costs: Int,
   pub readonly gain: Int,
 }
-  claim @costs == @home_value + @haul + @cess + @fare
+  claim @costs == @home_value + @haul + @cess + @fare + @nights_away
   claim @proceeds == @costs + @gain
 
-pub fn Account.new(proceeds: Int, home_value: Int, bags: Bags, tariff: Tariff) -> Account {
+pub fn Account.new(
+  proceeds: Int,
+  home_value: Int,
+  bags: Bags,
+  tariff: Tariff,
+  nights: Size,
+  night_cost: Charge,
+) -> Account {
   claim result.proceeds == proceeds and result.home_value == home_value
   claim result.haul == bags * tariff.haul_per_bag and result.cess == bags * tariff.cess_per_bag
-  claim result.fare == tariff.fare
+  claim result.fare == tariff.fare and result.nights_away == nights * night_cost
 
   // The road never makes money by itself.
   claim result.gain <= proceeds - home_value
 
   haul = bags * tariff.haul_per_bag
   cess = bags * tariff.cess_per_bag
-  costs = home_value + haul + cess + tariff.fare
-  Account { proceeds, home_value, haul, cess, fare: tariff.fare, costs, gain: proceeds - costs }
+  nights_away = nights * night_cost
+  costs = home_value + haul + cess + tariff.fare + nights_away
+  Account {
+    proceeds,
+    home_value,
+    haul,
+    cess,
+    fare: tariff.fare,
+    nights_away,
+    costs,
+    gain: proceeds - costs,
+  }
 }
 
 // Rounding never makes the town with the lower price for a kilogram look like the better one,

@@ -20,8 +20,15 @@ test "the largest and the smallest entries are exact" {
   expect load_value(1, 0.01, 1000) == 0
 }
 
+const tariff = Tariff { haul_per_bag: 400, cess_per_bag: 50, fare: 1200 }
+
 test "hauling and cess go by the bag, and the fare is paid once" {
-  account = Account(40_000, 30_000, 10, Tariff { haul_per_bag: 400, cess_per_bag: 50, fare: 1200 })
+  account = Account(40_000, 30_000, 10, tariff, 4, 0)
   expect (account.haul, account.cess, account.fare) == (4000, 500, 1200)
   expect (account.costs, account.gain) == (35_700, 4300)
+}
+
+test "nights are one of the costs, and don't go by the bag" {
+  account = Account(40_000, 30_000, 10, tariff, 4, 300)
+  expect (account.nights_away, account.costs, account.gain) == (1200, 36_900, 3100)
 }

@@ -10,8 +10,13 @@ import ./timeline { Timeline }
 pub type Days = Int where 0 <= it <= 90, "Enter 0 to 90 whole days."
 
 // A farmer sees the home market's prices on the day, and hears other towns' after `news_delay`.
-// A quote that's older than `shelf_life` is stale.
-pub data Farmer is Json { bags: Bags = 10, news_delay: Days = 1, shelf_life: Days = 7 }
+// A quote that's older than `shelf_life` is stale. `night_cost` is a night's bed and food.
+pub data Farmer is Json {
+  bags: Bags = 10,
+  news_delay: Days = 1,
+  shelf_life: Days = 7,
+  night_cost: Charge = 0,
+}
 
 pub data Route {
   home: Market,
@@ -103,15 +108,15 @@ fn Route.open_trip(self, farmer: Farmer, leaves: Day) -> Trip {
   claim (result.actual is not none) == (result.home_news is :fresh(_) and result.sale is not none)
   claim if result.home_news is :fresh(here) and result.sale is some(sale) {
     result.actual is some(actual)
-      and is_account_of(actual, here, sale, farmer.bags, @tariff_on(leaves))
+      and is_account_of(actual, here, sale, farmer, @tariff_on(leaves), result.nights)
   }
 
-  // The promise is made of the two towns' fresh news, and of nothing else.
+  // The promise is made of the two towns' fresh news and the expected nights, and of nothing else.
   claim result.home_news == @home.news(leaves, 0, farmer.shelf_life)
   claim result.away_news == @away.news(leaves, farmer.news_delay, farmer.shelf_life)
   claim if result.home_news is :fresh(here) and result.away_news is :fresh(there) {
     result.promised is some(promised)
-      and is_account_of(promised, here, there, farmer.bags, @tariff_on(leaves))
+      and is_account_of(promised, here, there, farmer, @tariff_on(leaves), result.expected_nights)
   } else {
     result.promised is none
   }
@@ -128,8 +133,8 @@ fn Route.open_trip(self, farmer: Farmer, leaves: Day) -> Trip {
   home_news = @home.news(leaves, 0, farmer.shelf_life)
   away_news = @away.news(leaves, farmer.news_delay, farmer.shelf_life)
   sale = @away.quote_on(sells)
-  promised = compare(if_fresh(home_news), if_fresh(away_news), farmer.bags, tariff)
-  actual = compare(if_fresh(home_news), sale, farmer.bags, tariff)
+  promised = compare(if_fresh(home_news), if_fresh(away_news), farmer, tariff, expected_nights)
+  actual = compare(if_fresh(home_news), sale, farmer, tariff, nights)
   Trip {
     leaves,
     days_held_up,
@@ -150,20 +155,24 @@ fn if_fresh(news: News) -> Quote? {
   if news is :fresh(quote) { quote } else { none }
 }
 
-fn compare(here: Quote?, there: Quote?, bags: Bags, tariff: Tariff) -> Account? {
-  Account((try there).value(bags), (try here).value(bags), bags, tariff)
+fn compare(here: Quote?, there: Quote?, farmer: Farmer, tariff: Tariff, nights: Size) -> Account? {
+  bags = farmer.bags
+  Account((try there).value(bags), (try here).value(bags), bags, tariff, nights, farmer.night_cost)
 }
 
 spec fn is_account_of(
   account: Account,
   here: Quote,
   there: Quote,
-  bags: Bags,
+  farmer: Farmer,
   tariff: Tariff,
+  nights: Int,
 ) -> Bool {
+  bags = farmer.bags
   account.proceeds == there.value(bags)
     and account.home_value == here.value(bags)
-    and account.costs
+    and account.nights_away == nights * farmer.night_cost
+    and account.costs - account.nights_away
       == here.value(bags) + bags * tariff.haul_per_bag + bags * tariff.cess_per_bag + tariff.fare
 }
 

@@ -64,7 +64,7 @@ test "a change on the way alters neither the promise nor the result" {
   expect trip.promised?.gain == 800 and trip.actual?.gain == -400
 }
 
-test "nobody leaves on a shut day, and a farmer who has left is held up at no extra cost" {
+test "nobody leaves on a shut day, and a farmer who has left is held up" {
   open = route_with([(4, 3000)], [(5, 4000), (8, 3400), (12, 3800)])
   route = Route { ..open, closures: Closures([Period.between(7, 8)]) }
   expect route.trip(two_bags, 7) is none and route.trip(two_bags, 8) is none
@@ -100,4 +100,14 @@ test "a farmer expects to wait for just the closures that have begun when he lea
   closures = Closures(shut.map(((first, last)) => Period.between(first, last)))
   trip = trip_on(Route { ..open, away: Market(open.away.days, closures, []) }, 6)
   expect (trip.expected_nights, trip.nights) == (expected, spent)
+}
+
+test "a hold-up's nights are in the result, and not in the promise" {
+  open = route_with([(4, 3000)], [(5, 4000), (8, 3400), (12, 3800)])
+  shut = Route { ..open, closures: Closures([Period.between(7, 8)]) }
+  farmer = Farmer { ..two_bags, night_cost: 100 }
+  (usual, held_up) = (open.trip(farmer, 6), shut.trip(farmer, 6))
+  expect usual?.promised?.gain == 800 and usual?.actual?.gain == -400
+  expect held_up?.promised == usual?.promised
+  expect held_up?.actual?.nights_away == 600 and held_up?.actual?.gain == 0
 }

@@ -48,34 +48,55 @@ fn is_in(closures: Set<Closure>, day: Int) -> Bool {
   closures.any(it => it.first <= time.Date.from_day_number(day) <= it.last)
 }
 
+fn begun_by(closures: Set<Closure>, day: Int) -> Set<Closure> {
+  Set.of(closures.keys().filter(it => it.first <= time.Date.from_day_number(day)))
+}
+
+fn day_of_sale(
+  away: Town,
+  road_shut: Set<Closure>,
+  market_shut: Set<Closure>,
+  day: Int,
+  days: Int,
+) -> Int {
+  var arrives = day
+  for _ in 0..days {
+    arrives += 1
+    while is_in(road_shut, arrives) { arrives += 1 }
+  }
+
+  var sells = arrives + 1
+  while not away.market_days.weekdays.has(time.Date.from_day_number(sells).weekday() - 1)
+      or is_in(market_shut, sells) {
+    sells += 1
+  }
+
+  sells
+}
+
 fn plain_reading(home: Town, away: Town, road: Road, farmer: Farmer, day: Int) -> Reading {
   if is_in(road.closures, day) { return Reading { is_shut: true } }
   (days, haul, fare) = figures_on(road, day)
   given_up = value_heard(home, day, 0, farmer) else return Reading {}
   costs = given_up + farmer.bags * (haul + away.cess_per_bag) + fare
 
-  var arrives = day
-  for _ in 0..days {
-    arrives += 1
-    while is_in(road.closures, arrives) { arrives += 1 }
-  }
-
-  var sells = arrives + 1
-  while not away.market_days.weekdays.has(time.Date.from_day_number(sells).weekday() - 1)
-      or is_in(away.closures, sells) {
-    sells += 1
-  }
-
+  // The promise is for the same trip in a world where nothing shuts after he leaves.
+  sells = day_of_sale(away, road.closures, away.closures, day, days)
+  expected =
+    day_of_sale(away, begun_by(road.closures, day), begun_by(away.closures, day), day, days)
   Reading {
-    promised: value_heard(away, day, farmer.news_delay, farmer).map(value => value - costs),
-    actual: value_on(away, sells, farmer.bags).map(value => value - costs),
+    promised: value_heard(away, day, farmer.news_delay, farmer)
+      .map(value => value - costs - (expected - day) * farmer.night_cost),
+    actual: value_on(away, sells, farmer.bags)
+      .map(value => value - costs - (sells - day) * farmer.night_cost),
   }
 }
 
 test "every day of the sample matches a plain model" {
   survey = sample.make_survey()
   place = each(0..5)
-  farmer = each(Farmer {}, Farmer { bags: 7, news_delay: 4, shelf_life: 5 })
+  farmer =
+    each(Farmer {}, Farmer { bags: 7, news_delay: 4, shelf_life: 5 }, Farmer { night_cost: 500 })
   (home, away) = (survey.towns[place], survey.towns[(place + 2) % 5])
   (some(route), some(span)) = (survey.route(home, away), survey.span()) else panic("it's complete")
 
@@ -114,6 +135,7 @@ test "changes and closures match the plain model, from either end" (
   changes: List<(DayOfJune, FewDays?, Charge?, Charge?)>,
   road_shut: List<(DayOfJune, FewDays)>,
   market_shut: List<(DayOfJune, FewDays)>,
+  night_cost: Charge,
 ) {
   var road = Road {
     travel_days: 2,
@@ -137,9 +159,11 @@ test "changes and closures match the plain model, from either end" (
   for (home, away) in [(towns[0], towns[1]), (towns[1], towns[0])] {
     (some(route), some(span)) =
       (survey.route(home, away), survey.span()) else panic("it's complete")
-    history = History.of(route, Farmer {}, span)
-    for day in span.first..=span.last {
-      expect history.on(day) == plain_reading(home, away, road, Farmer {}, day)
+    for farmer in [Farmer {}, Farmer { night_cost }] {
+      history = History.of(route, farmer, span)
+      for day in span.first..=span.last {
+        expect history.on(day) == plain_reading(home, away, road, farmer, day)
+      }
     }
   }
 }

@@ -40,17 +40,26 @@ fn read_whole(text: Str) -> SurveyFile {
 }
 
 fn has_every_field(text: Str, file: SurveyFile) -> Bool {
-  complete = json.encode(file)
-  if text == complete { return true }
-  older = in_first_format(file.survey, complete)
-  if older == text { return true }
+  var forms: List<Text> = [json.encode(file)]
+  if text == forms[0] { return true }
+  if in_second_format(forms[0]) is some(second) {
+    if in_first_format(file.survey, second) is some(first) { forms.push(first) }
+    forms.push(second)
+  }
+
+  if forms.has(text) { return true }
   given = json.normalize(text)
-  given == json.normalize(complete) or (older is some(form) and given == json.normalize(form))
+  forms.any(form => given == json.normalize(form))
+}
+
+// A file from before nights were counted lacks the farmer's last field, which ends the file.
+fn in_second_format(complete: Str) -> Text? {
+  (try complete.strip_suffix(`,"night_cost":0}}`)) + "}}"
 }
 
 // A file from before roads could change or shut has none of the fields for that. A quotation mark
 // in a name is escaped, so only those fields can match here.
-fn in_first_format(survey: Survey, complete: Str) -> Text? {
+fn in_first_format(survey: Survey, second: Str) -> Text? {
   if survey.towns.any(town => not town.closures.is_empty())
       or survey.roads.any(
         (_, road) => not road.changes.is_empty() or not road.closures.is_empty()
@@ -58,7 +67,7 @@ fn in_first_format(survey: Survey, complete: Str) -> Text? {
     return none
   }
 
-  complete.replace(`,"closures":[]`, "").replace(`,"changes":{}`, "").replace(`"changes":{}`, "")
+  second.replace(`,"closures":[]`, "").replace(`,"changes":{}`, "").replace(`"changes":{}`, "")
 }
 
 // The types hold each figure to its limits. These are the rules that editing keeps between parts.

@@ -3,7 +3,7 @@ import time
 import ../rules/calendar { MarketDays }
 import ./survey { Change, Closure, Entry, Measure, QuoteDate, Road, Town }
 
-// People keep these files, so both of these have to go on opening. A field that's added later will
+// People keep these files, so all of these have to go on opening. A field that's added later will
 // be missing from them, and `read` then has to allow for that.
 const first_format = `{"survey":{"towns":[`
   + `{"name":"Bomet","market_days":{"weekdays":[0]},"has_guessed_days":true,"cess_per_bag":0,`
@@ -23,6 +23,8 @@ const second_format = first_format
     `"haul_per_bag":200,"changes":{"2026-06-14":{"travel_days":3,"fare":850}},`
       + `"closures":[{"first":"2026-06-15","last":"2026-06-16"}]`,
   )
+
+const third_format = second_format.replace(`"shelf_life":9`, `"shelf_life":9,"night_cost":300`)
 
 fn june(day: Int) -> QuoteDate { time.Date.from_day_number(20_604 + day) }
 
@@ -63,8 +65,30 @@ fn reason_for(text: Str) -> Text {
 }
 
 test "a file has every part of the survey, however it's been laid out since" {
-  expect write(two_changing_towns()) == second_format
-  expect read(each(second_format, json.pretty(second_format))) == two_changing_towns()
+  var file = two_changing_towns()
+  file.farmer.night_cost = 300
+  expect write(file) == third_format
+  expect read(each(third_format, json.pretty(third_format))) == file
+}
+
+test "a file from before nights were counted opens with them at 0" {
+  file = read(each(second_format, json.pretty(second_format)))
+  expect file == two_changing_towns() and file.farmer.night_cost == 0
+}
+
+test "a file's night may cost 0 to 1,000,000 whole shillings, and nothing else" {
+  for cost in [0, 1_000_000] {
+    expect read(third_format.replace(":300", ":{cost}")).farmer.night_cost == cost
+  }
+
+  for bad in ["-1", "2.5", "1000001", "null"] {
+    expect reason_for(third_format.replace(":300", ":{bad}")).contains("night_cost")
+  }
+}
+
+test "an older file opens even if a measure is named like the newer field" {
+  text = each(first_format, second_format).replace(`"tin":2.00`, `"tin":2.00,"night_cost":0.50`)
+  expect read(text).survey.towns[1].local_weights["night_cost"] == 0.5
 }
 
 test "a file from before roads could change opens with the same figures" {
@@ -100,11 +124,12 @@ test "a newer file that has lost its changes or closures isn't taken for an olde
     `,"closures":[{"first":"2026-06-15","last":"2026-06-16"}]`,
     `,"changes":{"2026-06-14":{"travel_days":3,"fare":850}}`,
   )
-  expect reason_for(second_format.replace(lost, "")) == "A part of it is missing."
+  expect reason_for(each(second_format, third_format).replace(lost, ""))
+    == "A part of it is missing."
 }
 
 test "a file that's cut off anywhere is refused" {
-  text = each(first_format, second_format)
+  text = each(first_format, second_format, third_format)
   for size in 1..text.size {
     expect could_be("renamed.txt", text[..size])
     expect reason_for(text[..size]) == "It’s cut short or garbled."

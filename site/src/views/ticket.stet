@@ -131,14 +131,15 @@ view Heard(town: Str, news: News, today: Int) {
   </p>
 }
 
-table Line   | label: Str {
-  proceeds   | "Proceeds"
-  home_value | "Home sale given up"
-  haul       | "Hauling"
-  cess       | "Market cess"
-  fare       | "Fare"
-  costs      | "Costs"
-  gain       | "Gain"
+table Line    | label: Str {
+  proceeds    | "Proceeds"
+  home_value  | "Home sale given up"
+  haul        | "Hauling"
+  cess        | "Market cess"
+  fare        | "Fare"
+  nights_away | "Nights away"
+  costs       | "Costs"
+  gain        | "Gain"
 }
 
 fn amount_on(line: Line, account: Account) -> Text {
@@ -148,6 +149,7 @@ fn amount_on(line: Line, account: Account) -> Text {
     :haul => account.haul.with_commas()
     :cess => account.cess.with_commas()
     :fare => account.fare.with_commas()
+    :nights_away => account.nights_away.with_commas()
     :costs => account.costs.with_commas()
     :gain => words.signed(account.gain)
   }

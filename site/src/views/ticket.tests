@@ -54,10 +54,10 @@ test "a ticket tells a trip's story, and its books add up" {
   ]
   expect tab.texts(css(".books th")) == [
     "KSh", "Promised", "On arrival", "Proceeds", "Home sale given up", "Hauling", "Market cess",
-    "Fare", "Costs", "Gain",
+    "Fare", "Nights away", "Costs", "Gain",
   ]
-  expect column(tab, 1) == "36,000 30,000 2,000 400 600 33,000 +3,000"
-  expect column(tab, 2) == "32,400 30,000 2,000 400 600 33,000 −600"
+  expect column(tab, 1) == "36,000 30,000 2,000 400 600 0 33,000 +3,000"
+  expect column(tab, 2) == "32,400 30,000 2,000 400 600 0 33,000 −600"
   expect tones(tab) == ["lost", "gained", "lost"]
 }
 
@@ -92,8 +92,8 @@ test "the ticket is for the farmer who was chosen" {
   // The 9th's tin at 72 hasn't been heard yet, so the promise is from the 5th's at 76.
   enter(tab, "Days for news to arrive", "2")
   expect tab.is_visible("One trip, with 4 bags")
-  expect column(tab, 1) == "13,680 12,400 800 160 600 13,960 −280"
-  expect column(tab, 2) == "12,600 12,400 800 160 600 13,960 −1,360"
+  expect column(tab, 1) == "13,680 12,400 800 160 600 0 13,960 −280"
+  expect column(tab, 2) == "12,600 12,400 800 160 600 0 13,960 −1,360"
 
   enter(tab, "Days a quote stays fresh", "4")
   expect summary(tab) == "There was no fresh news to act on. A trip would have lost KSh 1,360."
@@ -111,7 +111,7 @@ test "the ticket is from the home market that was chosen" {
     "KSh 3,100 per bag of 90 kg",
     "Away for 6 nights.",
   ]
-  expect column(tab, 2) == "31,000 40,500 2,000 0 600 43,100 −12,100"
+  expect column(tab, 2) == "31,000 40,500 2,000 0 600 0 43,100 −12,100"
 }
 
 test "a price that hadn't been heard yet is a chance missed" {
@@ -124,7 +124,7 @@ test "a stale quote promises nothing, however high it was" {
   tab = open_trip("Kisii", 24)
   expect summary(tab) == "There was no fresh news to act on. The trip can’t be judged."
   expect tab.is_visible("Kisii: KSh 90 per tin of 2 kg, 8 days old and stale")
-  expect column(tab, 1) == "— — — — — — —"
+  expect column(tab, 1) == "— — — — — — — —"
   expect tones(tab) == ["muted", "muted", "muted"]
 }
 
@@ -172,7 +172,7 @@ test "pointing at a shut day says that the road was shut, on a phone too" {
   expect summary(tab) == "The road was shut. Nobody could leave for Narok."
   expect tab.texts(css(".departure, .gist")) == ["The road was shut", "Mon 15 Jun"]
   expect tab.count(css(".journey, .story")) == 0
-  expect column(tab, 1) == "— — — — — — —" and column(tab, 2) == column(tab, 1)
+  expect column(tab, 1) == "— — — — — — — —" and column(tab, 2) == column(tab, 1)
 }
 
 test "a story says when the farmer was held up, and gives the year if that's far off" {
