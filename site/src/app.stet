@@ -6,6 +6,7 @@ import widgets/tooltips
 
 import ./state/saved
 import ./state/screen { Screen }
+import ./state/shown
 import ./state/study
 import ./views/findings { Findings }
 import ./views/notices { NoQuotes, SampleBadge, UnreadSurveys }
@@ -13,7 +14,7 @@ import ./views/quotes { Quotes }
 import ./views/setup { Setup }
 
 view Page() {
-  <div class="page">
+  <div class="page" on.pointerdown={shown.follow_press()}>
     <Masthead/>
     <main>
       <UnreadSurveys/>

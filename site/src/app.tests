@@ -85,6 +85,29 @@ test "whatever is typed on one screen outlasts a visit to any other" {
   }
 }
 
+test "a click lands even if the entry that it ends moves the page" {
+  set_time_limit(120s)
+  tab = open_june()
+  tab.resize(1280, 800)
+  tab.type("Days a quote stays fresh", "0")
+  before = tab.bounding_box("Leave a day later")
+  tab.click("Leave a day later")
+  expect tab.is_visible("News this slow is always stale by the time it arrives.")
+  expect tab.bounding_box("Leave a day later").y > before.y + before.height
+  expect tab.texts(css(".ticket h2")) == ["18 Jun 2026"]
+}
+
+test "an entry is charted even if the press that ends it is never released" {
+  set_time_limit(120s)
+  tab = open_june()
+  tab.type("Load, in 90 kg bags", "4")
+  tab.point_at(css("h1"), 5.0, 5.0)
+  tab.pointer_down()
+  expect tab.is_visible("One trip, with 10 bags") and tab.value("Load, in 90 kg bags") == "4"
+  test_tabs.wait(2s)
+  expect tab.is_visible("One trip, with 4 bags")
+}
+
 test "no amount is labeled by a measure that each town weighs for itself" {
   tab = open_june()
   tab.click(each(Screen.all).label)

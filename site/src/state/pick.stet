@@ -2,7 +2,7 @@
 // it.
 import ../rules/calendar { Day }
 import ./focus
-import ./saved
+import ./shown
 import ./study
 
 data Pick { town: Text, day: Day }
@@ -29,7 +29,7 @@ pub live town = study.destinations.get(@lane)?.name else ""
 pub live has_lane = not study.destinations.is_empty()
 
 // There's no trip on a day when the road is shut.
-pub live trip = study.destinations.get(@lane)?.route.trip(saved.farmer, @day)
+pub live trip = study.destinations.get(@lane)?.route.trip(shown.farmer, @day)
 
 pub fn keep(to: Str, leaves: Day) {
   @kept = Pick { town: to, day: leaves }

@@ -1,6 +1,7 @@
 // Everything that's worked out from the survey, for the farmer and the home market that are chosen.
 import ../survey/destinations { Destination, destinations_from }
 import ./saved
+import ./shown
 
 pub live span = saved.survey.span()
 pub live markets = saved.survey.towns.map(town => saved.survey.market(town))
@@ -11,7 +12,7 @@ pub live home = saved.survey.towns.get(saved.survey.town_meant_by(saved.home_nam
 pub live other_towns = saved.survey.towns.map(town => town.name).filter(name => name != @home?.name)
 
 pub live destinations: List<Destination> = if @home is some(home) and @span is some(span) {
-  destinations_from(home, saved.survey, saved.farmer, span)
+  destinations_from(home, saved.survey, shown.farmer, span)
 } else {
   []
 }

@@ -1,5 +1,6 @@
 // Who is asking: the home market, the load, and how news reaches the farmer.
 import ../state/saved
+import ../state/shown
 import ../state/study
 
 pub view FarmerBar() {
@@ -15,7 +16,7 @@ pub view FarmerBar() {
         min="1"
         max="1000"
         value={saved.farmer.bags}
-        on.change={saved.change_farmer(it => it.bags = value)}
+        on.change={shown.change_farmer(it => it.bags = value)}
       />
     </label>
     <label>
@@ -25,7 +26,7 @@ pub view FarmerBar() {
         min="0"
         max="90"
         value={saved.farmer.news_delay}
-        on.change={saved.change_farmer(it => it.news_delay = value)}
+        on.change={shown.change_farmer(it => it.news_delay = value)}
       />
     </label>
     <label>
@@ -35,7 +36,7 @@ pub view FarmerBar() {
         min="0"
         max="90"
         value={saved.farmer.shelf_life}
-        on.change={saved.change_farmer(it => it.shelf_life = value)}
+        on.change={shown.change_farmer(it => it.shelf_life = value)}
       />
     </label>
   </div>

@@ -3,6 +3,7 @@ import widgets/dialog
 
 import ../state/saved
 import ../state/screen
+import ../state/shown
 import ../state/study
 import ../words
 
@@ -31,7 +32,7 @@ pub view Notices(home: Str) {
       <button class="link" on.click={screen.open(:quotes)}>"Add quotes"</button>
     </p>
   }
-  if saved.farmer.news_delay > saved.farmer.shelf_life {
+  if shown.farmer.news_delay > shown.farmer.shelf_life {
     <p class="alert warning">
       <span>"News this slow is always stale by the time it arrives."</span>
     </p>

@@ -7,7 +7,7 @@ import ../rules/money { Account }
 import ../rules/trip { Trip }
 import ../state/focus
 import ../state/pick
-import ../state/saved
+import ../state/shown
 import ../state/study
 import ../words
 
@@ -15,7 +15,7 @@ pub view Ticket(home: Str) {
   if not pick.has_lane { return }
 
   <aside class="panel ticket" aria-label="One trip">
-    <p class="eyebrow">"One trip, with {words.counted(saved.farmer.bags, "bag")}"</p>
+    <p class="eyebrow">"One trip, with {words.counted(shown.farmer.bags, "bag")}"</p>
     <div class="picker">
       <select aria-label="Destination" value={pick.town} on.change={pick.keep(value, pick.day)}>
         for to in study.destinations { <option value={to.name}>"To {to.name}"</option> }
