@@ -1,6 +1,6 @@
 import test_tabs { css, open_tab }
 
-import ./june { enter, figures, june_survey, open_june }
+import ./june { enter, figures, june_survey, night_field, open_june }
 
 with test_tabs
 
@@ -66,7 +66,7 @@ test "whatever is typed on one screen outlasts a visit to any other" {
   (here, fields): (Screen, List<Text>) = each(
     (
       Screen.findings,
-      ["Load, in 90 kg bags", "Days for news to arrive", "Days a quote stays fresh"],
+      ["Load, in 90 kg bags", night_field, "Days for news to arrive", "Days a quote stays fresh"],
     ),
     (Screen.setup, ["Days to Kisii", "Hauling to Kisii", "Fare to Kisii", "Cess in Kisii"]),
     (Screen.setup, ["Usual kg per tin", "Kg per tin in Kisii"]),

@@ -89,6 +89,8 @@ pub fn enter(tab: BrowserTab, field: Str, text: Str) {
   tab.press("tab")
 }
 
+pub const night_field = "Cost of a night away, KSh"
+
 // The trips that gained, didn't gain and are unjudged, and then the mean promise and result.
 pub fn figures(tab: BrowserTab) -> List<Text> { tab.texts(test_tabs.css(".headline dd")) }
 

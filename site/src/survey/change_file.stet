@@ -102,11 +102,9 @@ fn read_town(name: Str, towns: Map<Text, Text>) -> Text {
   towns.get(name) else fail Mistake.unknown_town(name)
 }
 
-// Only a blank means "as before". A comma may only separate thousands, so 4,50 isn't read as 450.
+// Only a blank means "as before".
 fn read_figure<T>(written: Str, mistake: Mistake, within_limits: fn(Int) -> T?) -> T? {
-  text = written.trim()
-  if text.is_empty() { return none }
-  number = text.replace(",", "").parse_digits(10) else fail mistake
-  if text.has(',') and text != number.with_commas() { fail mistake }
+  if written.trim().is_empty() { return none }
+  number = sheet.read_whole_number(written) else fail mistake
   some(within_limits(number) else fail mistake)
 }

@@ -2,6 +2,7 @@ import json
 
 import ../rules/calendar { Period }
 import ../rules/trip { Farmer }
+import ../rules/tally { Verdict, verdict_of }
 import ./destinations { destinations_from, tally_during }
 import ./survey { Change }
 
@@ -26,6 +27,24 @@ test "with hauling up by half from January 2023, 391 of Kitale's 1,174 later tri
   }
 
   expect trips_since(survey, date) == 391
+}
+
+test "at 500 a night, 754 of the sample's 1,221 gains are gone" {
+  survey = make_survey()
+  span = survey.span() else panic("it has quotes")
+  [free, paid] = [Farmer {}, Farmer { night_cost: 500 }].map(
+    farmer => destinations_from(survey.towns[0], survey, farmer, span)
+      .flat_map(to => to.history.readings)
+  ) else panic("there are two")
+
+  var gains = 0, gone = 0
+  for i, reading in free {
+    if verdict_of(reading) != Verdict.gained { continue }
+    gains += 1
+    if paid[i].actual is some(gain) and gain <= 0 { gone += 1 }
+  }
+
+  expect (gains, gone) == (1221, 754)
 }
 
 fn trips_since(survey: Survey, date: time.Date) -> Int {

@@ -1,4 +1,4 @@
-// What the page's CSV files have in common: columns that are found by name, dates and names.
+// What the page's CSV files have in common: columns that are found by name, and how cells are read.
 import csv
 import time
 import unicode
@@ -59,6 +59,13 @@ fn has_header(text: Str, separator: csv.Separator, column_names: [Text]) -> Bool
 
 // Only this form is read, since 3/4/2026 is two different days in Nairobi and New York.
 pub fn read_date(text: Str) -> QuoteDate? { QuoteDate.of(try time.Date.parse(text.trim())) }
+
+// A comma may only separate thousands, so 4,50 isn't read as 450.
+pub fn read_whole_number(written: Str) -> Int? {
+  text = written.trim()
+  number = try text.replace(",", "").parse_digits(10)
+  if text.has(',') and text != number.with_commas() { none } else { number }
+}
 
 pub fn read_name(text: Str) -> Text? {
   name: Text = unicode.trim(csv.unescape_formula(text))

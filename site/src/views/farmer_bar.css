@@ -7,4 +7,5 @@
 
 label { gap: 0.15rem; font-size: 0.8rem; color: var(--muted-foreground) }
 label > * { width: 100%; min-width: 0; color: var(--foreground); background-color: var(--card) }
+.home { grid-column: 1 / -1 }
 select { font-weight: 700 }

@@ -1,11 +1,15 @@
-// Who is asking: the home market, the load, and how news reaches the farmer.
+// Who is asking: the home market, the load, the cost of a night, and how news reaches the farmer.
+import widgets/toasts
+
+import ../rules/money { Charge }
 import ../state/saved
 import ../state/shown
 import ../state/study
+import ../survey/sheet
 
 pub view FarmerBar() {
   <div class="farmer" role="group" aria-label="The farmer">
-    <label>
+    <label class="home">
       "Home market"
       <HomeSelect/>
     </label>
@@ -17,6 +21,14 @@ pub view FarmerBar() {
         max="1000"
         value={saved.farmer.bags}
         on.change={shown.change_farmer(it => it.bags = value)}
+      />
+    </label>
+    <label>
+      "Cost of a night away, KSh"
+      <input
+        inputmode="numeric"
+        value="{saved.farmer.night_cost}"
+        on.change={enter_night_cost(value)}
       />
     </label>
     <label>
@@ -40,6 +52,15 @@ pub view FarmerBar() {
       />
     </label>
   </div>
+}
+
+// The field holds text, since one that holds a number gives no reason when it refuses an entry.
+fn enter_night_cost(text: Str) {
+  if sheet.read_whole_number(text) is some(number) and Charge.of(number) is some(cost) {
+    shown.change_farmer(it => it.night_cost = cost)
+  } else {
+    toasts.show("A night away has to cost from 0 to 1,000,000 whole shillings.", kind: :error)
+  }
 }
 
 pub view HomeSelect(...select) {
