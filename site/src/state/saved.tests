@@ -3,7 +3,7 @@ import json
 import random
 import test_tabs { BrowserTab }
 
-import ../june { enter, open_june }
+import ../june { enter, headline, night_field, open_june }
 import ../rules/trip { Days }
 import ../survey/editing
 import ../survey/survey { Road }
@@ -67,6 +67,14 @@ test "changes that couldn't be saved can still be undone, one at a time" {
   }
 }
 
+test "settings that were stored before nights were counted are kept, with a night at 0" {
+  tab = open_june()
+  tab.store(:local, "choices", `{"home":"","farmer":{"bags":1,"news_delay":1,"shelf_life":7}}`)
+  tab.reload()
+  expect tab.value("Load, in 90 kg bags") == "1" and tab.value(night_field) == "0"
+  expect headline(tab) == "0 0 7"
+}
+
 // Each field is in the same record as one that the other tab changes.
 table Field | screen: Str          | label: Str {
   haul      | "Roads and measures" | "Hauling to Narok"
@@ -74,6 +82,7 @@ table Field | screen: Str          | label: Str {
   cess      | "Roads and measures" | "Cess in Narok"
   weight    | "Roads and measures" | "Kg per bag in Narok"
   load      | "Chart"              | "Load, in 90 kg bags"
+  night     | "Chart"              | night_field
   delay     | "Chart"              | "Days for news to arrive"
 }
 
@@ -107,6 +116,7 @@ fn is_stored(tab: BrowserTab, field: Field, number: Int) -> Bool {
     :cess => now.towns[2].cess_per_bag == number
     :weight => now.weight(now.towns[2], "bag")?.units == 100 * number
     :load => stored_farmer(tab).bags == number
+    :night => stored_farmer(tab).night_cost == number
     :delay => stored_farmer(tab).news_delay == number
   }
 }

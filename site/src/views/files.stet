@@ -159,8 +159,8 @@ action offer_to_replace(file: SurveyFile) {
 
   towns = words.counted(file.survey.towns.size, "town")
   detail = "It holds {towns} and {words.counted(file.survey.count_quotes(), "quote")}. "
-    + "It replaces the quotes, measures and roads that are here now, and the home market, the load "
-    + "and the days for news."
+    + "It replaces the quotes, measures and roads that are here now, and the home market, the load, "
+    + "the cost of a night and the days for news."
   if await dialog.confirm("Open this survey?", detail, accept: "Go ahead", is_destructive: true) {
     saved.replace_with(file)
     screen.open_whole_chart()

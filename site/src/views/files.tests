@@ -1,8 +1,8 @@
 import test_tabs { BrowserTab, css, open_blank_tab, open_tab }
 
 import ../june {
-  add_change, enter, figures, headline, june_survey, open_june, open_with, rows_of, shut_market,
-  shut_road,
+  add_change, enter, figures, headline, june_survey, night_field, open_june, open_with, rows_of,
+  shut_market, shut_road,
 }
 import ../rules/calendar { MarketDays }
 import ../survey/survey { Town }
@@ -357,4 +357,36 @@ test "a survey that was stored before roads could change has the same figures" {
   tab.store(:local, "survey", older_june)
   tab.visit("/")
   expect headline(tab) == "28% 5 13 10" and tab.count(css(".alert")) == 0
+}
+
+// June's survey file, as the page wrote it before nights were counted.
+const june_without_nights = `{"survey":`
+  + older_june
+    .replace(`"}}}`, `"}},"closures":[]}`)
+    .replace(`"fare":600`, `"fare":600,"changes":{},"closures":[]`)
+    .replace(`"fare":1000`, `"fare":1000,"changes":{},"closures":[]`)
+  + `,"home":"","farmer":{"bags":10,"news_delay":1,"shelf_life":7}}`
+
+test "opening a file replaces the cost of a night, and Undo leaves it alone" {
+  set_time_limit(120s)
+  first = open_june()
+  enter(first, night_field, "300")
+  expect first.is_disabled("Undo")
+  text = saved_survey(first)
+
+  other = open_tab("/", browser: "other")
+  drop_survey(other, text.replace(`"night_cost":300`, `"night_cost":1000001`))
+  expect other.has_text(css(".files [role='alert']"), "Enter 0 to 1,000,000 whole shillings.")
+  expect other.stored(:local, "survey") is none and other.stored(:local, "choices") is none
+
+  drop_survey(other, text)
+  expect other.has_text(css("dialog"), "the cost of a night")
+  other.click("Go ahead")
+  expect other.value(night_field) == "300" and headline(other) == "27% 4 11 7"
+  other.click("Undo")
+  expect other.value(night_field) == "300" and other.is_visible("Invented sample prices")
+
+  drop_survey(other, june_without_nights)
+  other.click("Go ahead")
+  expect other.value(night_field) == "0" and headline(other) == "28% 5 13 10"
 }
