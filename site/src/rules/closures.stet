@@ -9,6 +9,7 @@ pub type Closures { pub readonly periods: List<Period>, outlasting: List<Period>
     every earlier in 0..later { @periods[earlier].last + 1 < @periods[later].first }
   }
   claim each_outlasts(@outlasting)
+  claim every day: Day { not is_in_any(@outlasting, day) or is_in_any(@periods, day) }
 
 // The periods may be in any order, and may overlap.
 pub fn Closures.new(entered: [Period]) -> Closures {
@@ -34,8 +35,22 @@ pub fn Closures.new(entered: [Period]) -> Closures {
 }
 
 fn outlasting_of(in_order: [Period]) -> List<Period> {
+  proved require every later in 0..in_order.size {
+    every earlier in 0..later { in_order[earlier].first <= in_order[later].first }
+  }
+
+  claim each_outlasts(result) and every it in result { in_order.has(it) }
+  claim every period in in_order {
+    any it in result { it.first <= period.first and period.last <= it.last }
+  }
+
   var kept = List<Period>()
-  for period in in_order {
+  for at, period in in_order {
+    invariant each_outlasts(kept) and every it in kept { in_order[..at].has(it) }
+    invariant every done in in_order[..at] {
+      any it in kept { it.first <= done.first and done.last <= it.last }
+    }
+
     if kept.is_empty() or kept[kept.size - 1].last < period.last { kept.push(period) }
   }
 
@@ -73,6 +88,9 @@ pub fn Closures.period_with(self, day: Day) -> Period? {
 
 // The last shut day that anyone could know of on `today`, or else `today` if there's none after it.
 pub fn Closures.shut_until(self, today: Day) -> Day {
+  claim is_last_of_those_begun(result, @outlasting, today)
+  claim every day in today + 1..=result { @has(day) }
+
   begun = @outlasting.partition_point(it => it.first <= today)
   if begun == 0 { today } else { max(today, @outlasting[begun - 1].last) }
 }
@@ -98,12 +116,14 @@ pub spec fn Closures.open_days(self, day: Int, last: Int) -> Int {
 pub fn Closures.after_open_days(self, day: Day, count: Size) -> Day {
   proved require not @has(day)
   claim result >= day + count and not @has(result) and @open_days(day, result) == count
+  claim result == day + count or any period in @periods { day < period.first <= result }
 
   // The days up to `passed` have been counted, and `left` open days are still to come.
   var passed = day, left = count
   for at in @periods.partition_point(it => it.last < day)..@periods.size {
     invariant day + count <= passed + left and @open_days(day, passed) + left == count
     invariant day <= passed and (left > 0 or passed == day)
+    invariant passed + left == day + count or any it in @periods { day < it.first <= passed }
     invariant every i, it in @periods {
       if i < at { it.last <= passed } else { it.first > passed }
     }

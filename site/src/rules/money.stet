@@ -47,9 +47,10 @@ pub fn Account.new(
   home_value: Int,
   bags: Bags,
   tariff: Tariff,
-  nights: Size,
+  nights: Int,
   night_cost: Charge,
 ) -> Account {
+  proved require nights >= 0
   claim result.proceeds == proceeds and result.home_value == home_value
   claim result.haul == bags * tariff.haul_per_bag and result.cess == bags * tariff.cess_per_bag
   claim result.fare == tariff.fare and result.nights_away == nights * night_cost

@@ -89,6 +89,8 @@ fn Route.open_trip(self, farmer: Farmer, leaves: Day) -> Trip {
   claim @closures.open_days(leaves, result.arrives) == @travel_days.on(leaves)
   claim result.arrives == leaves + @travel_days.on(leaves) + result.days_held_up
   claim result.days_held_up >= 0
+  claim result.days_held_up == 0
+    or any period in @closures.periods { leaves < period.first <= result.arrives }
 
   // The load is sold on the first market day after arrival, and no other day's price stands in.
   claim result.sells > result.arrives and @away.is_held(result.sells)
@@ -102,6 +104,9 @@ fn Route.open_trip(self, farmer: Farmer, leaves: Day) -> Trip {
   // The nights run from the day he leaves to the day he sells.
   claim result.nights == result.sells - leaves
   claim result.expected_nights == @expected_sale(leaves) - leaves
+
+  // No promise is charged for a night that he won't spend.
+  claim @travel_days.on(leaves) < result.expected_nights <= result.nights
 
   claim (result.sale is none) == (every quote in @away.quotes { quote.day != result.sells })
   claim if result.sale is some(sale) { @away.quotes.has(sale) and sale.day == result.sells }
@@ -155,7 +160,9 @@ fn if_fresh(news: News) -> Quote? {
   if news is :fresh(quote) { quote } else { none }
 }
 
-fn compare(here: Quote?, there: Quote?, farmer: Farmer, tariff: Tariff, nights: Size) -> Account? {
+fn compare(here: Quote?, there: Quote?, farmer: Farmer, tariff: Tariff, nights: Int) -> Account? {
+  proved require nights >= 0
+
   bags = farmer.bags
   Account((try there).value(bags), (try here).value(bags), bags, tariff, nights, farmer.night_cost)
 }
@@ -190,9 +197,42 @@ pub proof fn stale_quotes_open_nothing(route: Route, farmer: Farmer, day: Day) {
 // Whatever is done to the quotes that the farmer hasn't yet heard, the promise stays the same.
 pub proof fn no_hindsight(a: Route, b: Route, farmer: Farmer, day: Day) {
   require a.tariff_on(day) == b.tariff_on(day) and a.closures.has(day) == b.closures.has(day)
+  require farmer.night_cost == 0
+    or (a.travel_days.on(day) == b.travel_days.on(day)
+      and a.away.days == b.away.days
+      and a.away.closures.shut_until(day) == b.away.closures.shut_until(day))
   require market.agree_until(a.home, b.home, day)
   require market.agree_until(a.away, b.away, day - farmer.news_delay)
   claim a.trip(farmer, day)?.promised == b.trip(farmer, day)?.promised
+
+  (some(one), some(other)) = (a.trip(farmer, day), b.trip(farmer, day)) else return
+  market.news_ignores_the_unheard(a.home, b.home, day, 0, farmer.shelf_life)
+  market.news_ignores_the_unheard(a.away, b.away, day, farmer.news_delay, farmer.shelf_life)
+  prove one.home_news == other.home_news and one.away_news == other.away_news
+  prove farmer.night_cost == 0 or one.expected_nights == other.expected_nights
+  prove one.expected_nights * farmer.night_cost == other.expected_nights * farmer.night_cost
+}
+
+// Free nights add nothing to the books. A cost for them moves no day, and takes just the nights off
+// each gain, so it never sends out a farmer who would have stayed.
+pub proof fn nights_change_only_their_own_line(route: Route, farmer: Farmer, day: Day) {
+  claim if route.trip(farmer, day) is some(paid) {
+    route.trip(Farmer { ..farmer, night_cost: 0 }, day) is some(free)
+      and (paid.arrives, paid.sells) == (free.arrives, free.sells)
+      and differs_by_nights(paid.promised, free.promised, paid.expected_nights * farmer.night_cost)
+      and differs_by_nights(paid.actual, free.actual, (paid.sells - day) * farmer.night_cost)
+      and (free.is_opportunity() or not paid.is_opportunity())
+  }
+}
+
+spec fn differs_by_nights(paid: Account?, free: Account?, shillings: Int) -> Bool {
+  if paid is some(dearer) and free is some(books) {
+    books.gain == books.proceeds - books.home_value - books.haul - books.cess - books.fare
+      and dearer.proceeds == books.proceeds
+      and dearer.gain == books.gain - shillings
+  } else {
+    paid is none and free is none
+  }
 }
 
 pub proof fn shutting_home_changes_no_trip(route: Route, home: Market, farmer: Farmer, day: Day) {

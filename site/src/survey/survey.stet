@@ -25,6 +25,7 @@ pub fn Closure.period(self) -> Period {
 
 pub fn merged(entered: Set<Closure>) -> Closures {
   claim every day: Day { result.has(day) == is_shut(entered, day) }
+  claim every day: Day { is_known_end(result.shut_until(day), entered, day) }
 
   Closures(entered.keys().map(closure => closure.period()))
 }
@@ -33,6 +34,17 @@ spec fn is_shut(entered: Set<Closure>, day: Int) -> Bool {
   any closure in entered {
     closure.first.day_number() <= day <= closure.last.day_number()
   }
+}
+
+// Whether `last` is the last day of the closures that have begun by `today`, or else is `today`.
+spec fn is_known_end(last: Int, entered: Set<Closure>, today: Int) -> Bool {
+  last >= today
+    and (every it in entered {
+      it.first.day_number() > today or it.last.day_number() <= last
+    })
+    and (last == today or any it in entered {
+      it.first.day_number() <= today and it.last.day_number() == last
+    })
 }
 
 // A quote as it was written down, before its measure is turned into kilograms.
@@ -184,6 +196,9 @@ spec fn Survey.is_quote_for(self, quote: Quote, town: Town, date: QuoteDate, ent
 pub fn Survey.market(self, town: Town) -> Market {
   claim result.days == town.market_days
   claim every day: Day { result.closures.has(day) == is_shut(town.closures, day) }
+  claim every day: Day {
+    is_known_end(result.closures.shut_until(day), town.closures, day)
+  }
 
   // Every quote that has a weight reaches the market, and nothing else does.
   claim every date, entry in town.entries {
@@ -414,19 +429,59 @@ pub proof fn no_trip_uses_what_is_shut(
   }
 }
 
+// A promise bears every night until the sale, unless a closure begins while the farmer is away.
+pub proof fn only_a_later_closure_adds_nights(
+  survey: Survey,
+  home: Town,
+  away: Town,
+  farmer: Farmer,
+  day: Day,
+) {
+  claim if survey.route(home, away) returns some(route)
+      and route.trip(farmer, day) is some(trip)
+      and none_begins(survey.road(home.name, away.name).closures, day, trip.arrives)
+      and none_begins(away.closures, day, trip.sells) {
+    trip.expected_nights == trip.sells - day
+  }
+
+  route = survey.route(home, away) else return
+  trip = route.trip(farmer, day) else return
+  road_shut = survey.road(home.name, away.name).closures
+  if not none_begins(road_shut, day, trip.arrives) { return }
+  if not none_begins(away.closures, day, trip.sells) { return }
+
+  // He isn't held up, and the market is held on the day that he expected.
+  prove not is_shut(road_shut, day)
+  prove every it in day + 1..=trip.arrives { not route.closures.has(it) }
+  prove every it in route.closures.periods { route.closures.has(it.first) }
+  prove trip.days_held_up == 0
+  spec expected = day + trip.expected_nights
+  prove is_known_end(route.away.closures.shut_until(day), away.closures, day)
+  prove expected > route.away.closures.shut_until(day) and expected > trip.arrives
+  prove not is_shut(away.closures, expected)
+  prove route.away.is_held(expected)
+}
+
+spec fn none_begins(entered: Set<Closure>, after: Day, last: Day) -> Bool {
+  every it in entered { not (after < it.first.day_number() <= last) }
+}
+
 // Whether two roads differ only by changes and closures that begin after `day`.
 spec fn Road.agrees_until(self, other: Road, day: Day) -> Bool {
   (@travel_days, @haul_per_bag, @fare) == (other.travel_days, other.haul_per_bag, other.fare)
     and (every date: QuoteDate {
       date.day_number() > day or @changes.get(date) == other.changes.get(date)
     })
-    and (every it: Closure {
-      it.first.day_number() > day or @closures.has(it) == other.closures.has(it)
-    })
+    and have_same_begun(@closures, other.closures, day)
 }
 
-// Whatever changes or closures begin on the road after a farmer leaves, and whenever either market
-// is shut, the promise stays the same.
+spec fn have_same_begun(a: Set<Closure>, b: Set<Closure>, day: Day) -> Bool {
+  every it: Closure { it.first.day_number() > day or a.has(it) == b.has(it) }
+}
+
+// Whatever changes or closures begin on the road or in the far market after a farmer leaves, and
+// whenever the home market is shut, the promise stays the same. While nights are free, it does
+// whenever the far market is shut too.
 pub proof fn nothing_later_alters_a_promise(
   before: Survey,
   after: Survey,
@@ -439,6 +494,7 @@ pub proof fn nothing_later_alters_a_promise(
 ) {
   require before.measures == after.measures
   require before.road(home.name, away.name).agrees_until(after.road(home.name, away.name), day)
+  require farmer.night_cost == 0 or have_same_begun(away.closures, away_shut, day)
   claim if before.route(home, away) returns some(one)
       and after.route(
         Town { ..home, closures: home_shut },
@@ -461,25 +517,48 @@ pub proof fn nothing_later_alters_a_promise(
     it => it.haul_per_bag,
   )
   road.same_figure(new_road, day, one.fare.on(day), other.fare.on(day), road.fare, it => it.fare)
+  road.same_figure(
+    new_road,
+    day,
+    one.travel_days.on(day),
+    other.travel_days.on(day),
+    road.travel_days,
+    it => it.travel_days,
+  )
   prove is_shut(road.closures, day) == is_shut(new_road.closures, day)
   closures_keep_the_quotes(before, after, home, home_shut, day)
   closures_keep_the_quotes(before, after, away, away_shut, day - farmer.news_delay)
+  if farmer.night_cost != 0 {
+    same_known_end(
+      away.closures,
+      away_shut,
+      one.away.closures.shut_until(day),
+      other.away.closures.shut_until(day),
+      day,
+    )
+  }
+
   trip.no_hindsight(one, other, farmer, day)
 }
 
-proof fn Road.same_figure(
+proof fn Road.same_figure<T: Copy + Equal>(
   self,
   other: Road,
   day: Day,
-  own: Charge,
-  others: Charge,
-  initial: Charge?,
-  figure: fn(Change) -> Charge?,
+  own: T,
+  others: T,
+  initial: T?,
+  figure: fn(Change) -> T?,
 ) {
   require @agrees_until(other, day)
   require @is_in_force(own, day, initial, figure)
     and other.is_in_force(others, day, initial, figure)
   claim own == others
+}
+
+proof fn same_known_end(a: Set<Closure>, b: Set<Closure>, in_a: Day, in_b: Day, day: Day) {
+  require have_same_begun(a, b, day) and is_known_end(in_a, a, day) and is_known_end(in_b, b, day)
+  claim in_a == in_b
 }
 
 proof fn closures_keep_the_quotes(
