@@ -47,9 +47,6 @@ fn outlasting_of(in_order: [Period]) -> List<Period> {
   var kept = List<Period>()
   for at, period in in_order {
     invariant each_outlasts(kept) and every it in kept { in_order[..at].has(it) }
-    invariant every done in in_order[..at] {
-      any it in kept { it.first <= done.first and done.last <= it.last }
-    }
 
     if kept.is_empty() or kept[kept.size - 1].last < period.last { kept.push(period) }
   }
@@ -123,7 +120,8 @@ pub fn Closures.after_open_days(self, day: Day, count: Size) -> Day {
   for at in @periods.partition_point(it => it.last < day)..@periods.size {
     invariant day + count <= passed + left and @open_days(day, passed) + left == count
     invariant day <= passed and (left > 0 or passed == day)
-    invariant passed + left == day + count or any it in @periods { day < it.first <= passed }
+
+    // The closures before this one have been passed, and the rest are ahead.
     invariant every i, it in @periods {
       if i < at { it.last <= passed } else { it.first > passed }
     }

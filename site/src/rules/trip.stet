@@ -208,7 +208,6 @@ pub proof fn no_hindsight(a: Route, b: Route, farmer: Farmer, day: Day) {
   (some(one), some(other)) = (a.trip(farmer, day), b.trip(farmer, day)) else return
   market.news_ignores_the_unheard(a.home, b.home, day, 0, farmer.shelf_life)
   market.news_ignores_the_unheard(a.away, b.away, day, farmer.news_delay, farmer.shelf_life)
-  prove one.home_news == other.home_news and one.away_news == other.away_news
   prove farmer.night_cost == 0 or one.expected_nights == other.expected_nights
   prove one.expected_nights * farmer.night_cost == other.expected_nights * farmer.night_cost
 }

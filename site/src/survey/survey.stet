@@ -454,12 +454,8 @@ pub proof fn only_a_later_closure_adds_nights(
   prove not is_shut(road_shut, day)
   prove every it in day + 1..=trip.arrives { not route.closures.has(it) }
   prove every it in route.closures.periods { route.closures.has(it.first) }
-  prove trip.days_held_up == 0
   spec expected = day + trip.expected_nights
-  prove is_known_end(route.away.closures.shut_until(day), away.closures, day)
-  prove expected > route.away.closures.shut_until(day) and expected > trip.arrives
   prove not is_shut(away.closures, expected)
-  prove route.away.is_held(expected)
 }
 
 spec fn none_begins(entered: Set<Closure>, after: Day, last: Day) -> Bool {
