@@ -5,6 +5,7 @@ import ../june { enter, figures, headline, june_survey, open_june, open_with }
 import ../survey/editing
 import ../survey/quote_file
 import ../survey/survey { Survey }
+import ../survey/survey_file
 
 with test_tabs
 
@@ -215,4 +216,44 @@ test "discarding keeps a change that there was no room to save, and saves it if 
   }
 
   expect tab.value("Fare to Narok") == "20"
+}
+
+const not_stored = "This survey isn’t stored in this browser, so a reload would lose its changes. "
+  + "“Save survey”, on the Quotes screen, keeps them in a file."
+
+fn ten_years_in_40_towns() -> Text {
+  var text = "date,town,price,measure\n"
+  for town in 1..=40 {
+    for day in 0..3650 {
+      text.add("{words.date_of(june.june(-day))},Town {town},{30 + (day + town) % 20},kg\n")
+    }
+  }
+
+  text
+}
+
+test "every screen warns of a survey that's too large to store, until that's undone" {
+  set_time_limit(10m)
+  tab = open_june()
+  tab.click("Quotes")
+  tab.add_file("daily.csv", "text/csv", ten_years_in_40_towns().bytes)
+  tab.drop_files(css(".files"), ["daily.csv"])
+  tab.click("Add to this one")
+  if tab.is_visible("Dismiss") { tab.click("Dismiss") }
+  tab.click("Roads and measures")
+  enter(tab, "Fare to Kisii", "777")
+  for name in ["Chart", "Roads and measures", "Quotes"] {
+    tab.click(name)
+    expect tab.is_visible(not_stored) and not tab.is_visible("Dismiss")
+  }
+
+  kept = survey_file.read(text_saved_by(tab, "Save survey")).survey
+  expect kept.road("Bomet", "Kisii").fare == 777 and kept.count_quotes() == 146_014
+
+  tab.click("Undo")
+  expect tab.is_visible(not_stored)
+  tab.click("Undo")
+  expect not tab.is_visible(not_stored)
+  tab.reload()
+  expect headline(tab) == "28% 5 13 10" and not tab.is_visible(not_stored)
 }
