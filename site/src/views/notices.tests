@@ -1,7 +1,7 @@
 import json
 import test_tabs { BrowserTab, css, open_tab }
 
-import ../june { enter, figures, headline, june_survey, open_june, open_with }
+import ../june { enter, figures, headline, june_survey, not_stored, open_june, open_with }
 import ../survey/editing
 import ../survey/quote_file
 import ../survey/survey { Survey }
@@ -217,9 +217,6 @@ test "discarding keeps a change that there was no room to save, and saves it if 
 
   expect tab.value("Fare to Narok") == "20"
 }
-
-const not_stored = "This survey isn’t stored in this browser, so a reload would lose its changes. "
-  + "“Save survey”, on the Quotes screen, keeps them in a file."
 
 fn ten_years_in_40_towns() -> Text {
   var text = "date,town,price,measure\n"
