@@ -20,6 +20,9 @@
   --unjudged: light-dark(#a39d90, #807a6e);
 }
 
+/* A field that takes the focus is scrolled clear of the warning at the foot of the window. */
+html:has(.unstored) { scroll-padding-bottom: 9rem }
+
 body { background: var(--paper) }
 h2 { font-family: var(--font-heading) }
 :where(main) :is(h2, p, header) { margin: 0 }

@@ -9,7 +9,7 @@ import ./state/screen { Screen }
 import ./state/shown
 import ./state/study
 import ./views/findings { Findings }
-import ./views/notices { NoQuotes, SampleBadge, UnreadSurveys }
+import ./views/notices { NoQuotes, SampleBadge, UnreadSurveys, Unstored }
 import ./views/quotes { Quotes }
 import ./views/setup { Setup }
 
@@ -26,6 +26,7 @@ view Page() {
           else => <NoQuotes/>
         }
       </tabs.Panel>
+      <Unstored/>
     </main>
     <dialog.ConfirmDialog/>
     <toasts.ToastList/>

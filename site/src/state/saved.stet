@@ -14,14 +14,34 @@ data Choices is Json { home: Text = "", farmer: Farmer = Farmer {} }
 var history = undo.History<Survey>.new(max_steps: 50)
 
 // Undo would erase what another tab has saved, so the history is dropped when that happens.
-live survey_slot = storage.slot("survey", sample.make_survey(), on.outside_change: @history.clear())
-live choices = storage.slot("choices", Choices {})
+live survey_slot = storage.slot(
+  "survey",
+  sample.make_survey(),
+  shows_notice: false,
+  on.outside_change: @history.clear(),
+)
+
+live choices = storage.slot("choices", Choices {}, shows_notice: false)
 
 pub live survey = @survey_slot.value
 pub live is_unreadable = @survey_slot.is_unreadable
 pub live has_read_survey = @survey_slot.found is not none
 pub live farmer = @choices.value.farmer
 pub live home_name = @choices.value.home
+
+// Whether a reload would lose some of what's on the screen.
+pub live is_unstored =
+  @survey_slot.has_failed or @choices.has_failed or (@is_unreadable and @has_read_survey)
+
+// There may be room for the choices once the survey has changed. A slot that has failed tries again
+// at any change, even an empty one.
+task retry_choices {
+  restart on @survey
+
+  if @choices.has_failed {
+    @choices.change(_ => {})
+  }
+}
 
 // The text of each survey in storage that couldn't be read.
 pub var unread_texts = List<Text>()

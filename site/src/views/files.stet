@@ -141,7 +141,7 @@ view Preview(contents: Contents, on.close) {
   </dialog.Dialog>
 }
 
-fn save_survey() {
+pub fn save_survey() {
   download("survey.json", "application/json", survey_file.write(saved.as_file()))
 }
 

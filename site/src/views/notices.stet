@@ -6,6 +6,7 @@ import ../state/screen
 import ../state/shown
 import ../state/study
 import ../words
+import ./files { save_survey }
 
 pub view Notices(home: Str) {
   live unweighed = saved.survey.count_unweighed()
@@ -35,6 +36,20 @@ pub view Notices(home: Str) {
   if shown.farmer.news_delay > shown.farmer.shelf_life {
     <p class="alert warning">
       <span>"News this slow is always stale by the time it arrives."</span>
+    </p>
+  }
+}
+
+// This stays at the foot of the window, so that it's seen from any field, and moves nothing from
+// under a click as it appears.
+pub view Unstored() {
+  if saved.is_unstored {
+    <p class="alert danger unstored" role="alert">
+      <span>
+        "This survey isn’t stored in this browser, so a reload would lose its changes. "
+        "“Save survey”, on the Quotes screen, keeps them in a file."
+      </span>
+      <button class="link" on.click={save_survey()}>"Save it now"</button>
     </p>
   }
 }

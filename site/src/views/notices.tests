@@ -136,12 +136,31 @@ test "opening a survey file mends the storage, even if it's the survey that's sh
   expect text_saved_by(tab, "Save its text") == cut_short
 }
 
-test "a change that can't be saved is reported" {
+test "a change that can't be saved is reported in sight, and can be kept in a file" {
+  set_time_limit(120s)
   tab = open_june()
+  tab.resize(360, 640)
   tab.click("Roads and measures")
   tab.set_storage_full(true)
   enter(tab, "Fare to Narok", "20")
-  expect tab.has_text(css("body"), "couldn't be saved")
+  expect tab.is_visible(not_stored) and not tab.overflows_horizontally(css("html"))
+  warning = tab.bounding_box(css(".unstored"))
+  expect 0.0 < warning.y < 640.0 - warning.height
+  expect survey_file.read(text_saved_by(tab, "Save it now")).survey.road("Bomet", "Narok").fare
+    == 20
+}
+
+test "a load that couldn't be saved is stored with the next edit that can" {
+  tab = open_june()
+  tab.set_storage_full(true)
+  enter(tab, "Load, in 90 kg bags", "7")
+  expect tab.is_visible(not_stored)
+  tab.set_storage_full(false)
+  tab.click("Roads and measures")
+  enter(tab, "Fare to Narok", "20")
+  expect not tab.is_visible(not_stored)
+  tab.reload()
+  expect tab.value("Load, in 90 kg bags") == "7"
 }
 
 fn discard(tab: BrowserTab, button: Str) {
