@@ -136,6 +136,12 @@ pub fn fill_in(tab: BrowserTab, entries: [(Str, Str)]) {
   for (label, text) in entries { tab.type(label, text) }
 }
 
+pub fn add_quote(tab: BrowserTab, date: Str, town: Str, price: Str, measure: Str) {
+  tab.click("Quotes")
+  fill_in(tab, [("Date", date), ("Market town", town), ("Per", measure), ("Price, KSh", price)])
+  tab.click("Add quote")
+}
+
 // Adds a change to the road between Bomet and Narok.
 pub fn add_change(tab: BrowserTab, date: Str, days: Str, hauling: Str, fare: Str) {
   tab.click("Roads and measures")
