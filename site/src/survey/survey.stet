@@ -475,35 +475,52 @@ spec fn have_same_begun(a: Set<Closure>, b: Set<Closure>, day: Day) -> Bool {
   every it: Closure { it.first.day_number() > day or a.has(it) == b.has(it) }
 }
 
-// Whatever changes or closures begin on the road or in the far market after a farmer leaves, and
-// whenever the home market is shut, the promise stays the same. While nights are free, it does
-// whenever the far market is shut too.
+// Whether two versions of a town have the same weighed quotes up to the end of `day`.
+spec fn have_same_quotes(before: Survey, town: Town, after: Survey, new: Town, day: Int) -> Bool {
+  every date: QuoteDate {
+    date.day_number() > day or before.quote_on(town, date) == after.quote_on(new, date)
+  }
+}
+
+spec fn Survey.quote_on(self, town: Town, date: QuoteDate) -> Quote? {
+  if town.entries.get(date) is some(entry) { @convert(town, date, entry) } else { none }
+}
+
+// Days that are guessed may differ, since they follow quotes that the farmer hasn't heard.
+spec fn have_same_set_days(town: Town, new: Town) -> Bool {
+  town.has_guessed_days == new.has_guessed_days
+    and (town.has_guessed_days or town.market_days == new.market_days)
+}
+
+// Whatever is done to the quotes that a farmer hasn't heard, whatever changes or closures begin on
+// the road or in the far market after he leaves, and whenever the home market is shut, the promise
+// stays the same. While nights are free, it does whenever the far market is held or shut too.
 pub proof fn nothing_later_alters_a_promise(
   before: Survey,
-  after: Survey,
   home: Town,
   away: Town,
-  home_shut: Set<Closure>,
-  away_shut: Set<Closure>,
+  after: Survey,
+  new_home: Town,
+  new_away: Town,
   farmer: Farmer,
   day: Day,
 ) {
-  require before.measures == after.measures
-  require before.road(home.name, away.name).agrees_until(after.road(home.name, away.name), day)
-  require farmer.night_cost == 0 or have_same_begun(away.closures, away_shut, day)
+  require have_same_quotes(before, home, after, new_home, day)
+  require have_same_quotes(before, away, after, new_away, day - farmer.news_delay)
+  require before.road(home.name, away.name)
+    .agrees_until(after.road(new_home.name, new_away.name), day)
+  require away.cess_per_bag == new_away.cess_per_bag
+  require farmer.night_cost == 0
+    or (have_same_begun(away.closures, new_away.closures, day)
+      and have_same_set_days(away, new_away))
   claim if before.route(home, away) returns some(one)
-      and after.route(
-        Town { ..home, closures: home_shut },
-        Town { ..away, closures: away_shut },
-      ) returns some(other) {
+      and after.route(new_home, new_away) returns some(other) {
     one.trip(farmer, day)?.promised == other.trip(farmer, day)?.promised
   }
 
-  (new_home, new_away) =
-    (Town { ..home, closures: home_shut }, Town { ..away, closures: away_shut })
   one = before.route(home, away) else return
   other = after.route(new_home, new_away) else return
-  (road, new_road) = (before.road(home.name, away.name), after.road(home.name, away.name))
+  (road, new_road) = (before.road(home.name, away.name), after.road(new_home.name, new_away.name))
   road.same_figure(
     new_road,
     day,
@@ -522,12 +539,12 @@ pub proof fn nothing_later_alters_a_promise(
     it => it.travel_days,
   )
   prove is_shut(road.closures, day) == is_shut(new_road.closures, day)
-  closures_keep_the_quotes(before, after, home, home_shut, day)
-  closures_keep_the_quotes(before, after, away, away_shut, day - farmer.news_delay)
+  markets_agree(before, home, after, new_home, day)
+  markets_agree(before, away, after, new_away, day - farmer.news_delay)
   if farmer.night_cost != 0 {
     same_known_end(
       away.closures,
-      away_shut,
+      new_away.closures,
       one.away.closures.shut_until(day),
       other.away.closures.shut_until(day),
       day,
@@ -557,13 +574,7 @@ proof fn same_known_end(a: Set<Closure>, b: Set<Closure>, in_a: Day, in_b: Day, 
   claim in_a == in_b
 }
 
-proof fn closures_keep_the_quotes(
-  before: Survey,
-  after: Survey,
-  town: Town,
-  closures: Set<Closure>,
-  day: Day,
-) {
-  require before.measures == after.measures
-  claim market.agree_until(before.market(town), after.market(Town { ..town, closures }), day)
+proof fn markets_agree(before: Survey, town: Town, after: Survey, new: Town, day: Day) {
+  require have_same_quotes(before, town, after, new, day)
+  claim market.agree_until(before.market(town), after.market(new), day)
 }

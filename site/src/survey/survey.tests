@@ -2,6 +2,7 @@
 // the analyst entered.
 import ../rules/history { History, Reading }
 import ../rules/trip { Farmer }
+import ./editing { Report }
 import ./sample
 
 // Every weight in the sample divides 450 kg, so the model can work in whole cents.
@@ -52,8 +53,16 @@ fn begun_by(closures: Set<Closure>, day: Int) -> Set<Closure> {
   Set.of(closures.keys().filter(it => it.first <= time.Date.from_day_number(day)))
 }
 
+// The weekdays on which a town is thought to sell, by someone who has its quotes up to `last`.
+fn weekdays_known(town: Town, last: Int) -> List<Int> {
+  if not town.has_guessed_days { return town.market_days.weekdays.map(it => Int(it)) }
+  known = town.entries.keys().filter(date => date.day_number() <= last)
+  counts = List.filled_by(7, weekday => known.count(date => date.weekday() - 1 == weekday))
+  List.filled_by(7, it => Int(it)).filter(weekday => counts.all(it => 4 * counts[weekday] >= it))
+}
+
 fn day_of_sale(
-  away: Town,
+  weekdays: [Int],
   road_shut: Set<Closure>,
   market_shut: Set<Closure>,
   day: Int,
@@ -66,7 +75,7 @@ fn day_of_sale(
   }
 
   var sells = arrives + 1
-  while not away.market_days.weekdays.has(time.Date.from_day_number(sells).weekday() - 1)
+  while not weekdays.has(time.Date.from_day_number(sells).weekday() - 1)
       or is_in(market_shut, sells) {
     sells += 1
   }
@@ -80,10 +89,13 @@ fn plain_reading(home: Town, away: Town, road: Road, farmer: Farmer, day: Int) -
   given_up = value_heard(home, day, 0, farmer) else return Reading {}
   costs = given_up + farmer.bags * (haul + away.cess_per_bag) + fare
 
-  // The promise is for the same trip in a world where nothing shuts after he leaves.
-  sells = day_of_sale(away, road.closures, away.closures, day, days)
+  // The promise is for the same trip in a world where nothing shuts after he leaves, and there are
+  // just the quotes that he has heard.
+  held = weekdays_known(away, Int.max_value())
+  heard = weekdays_known(away, day - farmer.news_delay)
+  sells = day_of_sale(held, road.closures, away.closures, day, days)
   expected =
-    day_of_sale(away, begun_by(road.closures, day), begun_by(away.closures, day), day, days)
+    day_of_sale(heard, begun_by(road.closures, day), begun_by(away.closures, day), day, days)
   Reading {
     promised: value_heard(away, day, farmer.news_delay, farmer)
       .map(value => value - costs - (expected - day) * farmer.night_cost),
@@ -165,6 +177,64 @@ test "changes and closures match the plain model, from either end" (
         expect history.on(day) == plain_reading(home, away, road, farmer, day)
       }
     }
+  }
+}
+
+// Nairobi is home, and Narok's market days are guessed from quotes on the given days.
+fn with_narok_quoted(days: [DayOfJune]) -> Survey {
+  var survey = Survey { towns: [quoted_all_june("Nairobi", 3000)] }
+  add_to_narok(edit survey, days + [1], "kg")
+  survey.roads[("Nairobi", "Narok")] = Road { travel_days: 2, haul_per_bag: 400, fare: 1000 }
+  survey
+}
+
+fn add_to_narok(edit survey: Survey, days: [DayOfJune], measure: Str) {
+  editing.add_reports(edit survey, days.map(day => Report {
+    date: date_in_june(day),
+    town: "Narok",
+    price: Price.units(4000 + 10 * day),
+    measure,
+  }))
+}
+
+fn route_to_narok(survey: Survey) -> Route {
+  survey.route(survey.towns[0], survey.towns[1]) else panic("it's complete")
+}
+
+test "guessed market days match the plain model" (
+  days: List<DayOfJune>,
+  market_shut: List<(DayOfJune, FewDays)>,
+  news_delay: FewDays,
+) {
+  var survey = with_narok_quoted(days)
+  survey.towns[1].closures = closures_of(market_shut)
+  farmer = Farmer { news_delay, night_cost: 300 }
+  span = survey.span() else panic("it has quotes")
+  history = History.of(route_to_narok(survey), farmer, span)
+  road = survey.road("Nairobi", "Narok")
+  for day in span.first..=span.last {
+    expect history.on(day) == plain_reading(survey.towns[0], survey.towns[1], road, farmer, day)
+  }
+}
+
+test "adding or removing a quote alters no promise from before it's heard" (
+  days: List<DayOfJune>,
+  changed: DayOfJune,
+  news_delay: FewDays,
+) {
+  var survey = with_narok_quoted(days)
+  before = route_to_narok(survey)
+  date = date_in_june(changed)
+  if survey.has_quote("Narok", date) {
+    editing.remove_quote(edit survey, "Narok", date)
+  } else {
+    add_to_narok(edit survey, [changed], "kg")
+  }
+
+  after = route_to_narok(survey)
+  farmer = Farmer { news_delay, night_cost: 300 }
+  for day in date_in_june(1).day_number()..date.day_number() + news_delay {
+    expect after.trip(farmer, day)?.promised == before.trip(farmer, day)?.promised
   }
 }
 
