@@ -18,6 +18,22 @@ pub proof fn weekdays_follow_the_calendar(date: time.Date) {
 
 pub data MarketDays is Json { weekdays: List<Weekday> } where not weekdays.is_empty()
 
+// The guess from how many quotes fell on each weekday. It's those with at least a quarter as many
+// as the busiest, so that a stray date doesn't make a market day.
+pub fn MarketDays.guess(counts: [Size; 7]) -> MarketDays {
+  claim every weekday: Weekday {
+    result.weekdays.has(weekday) == every other: Weekday { 4 * counts[weekday] >= counts[other] }
+  }
+
+  most = counts.max() else panic("a week has days")
+  var weekdays = List<Weekday>()
+  for weekday in 0..7 {
+    if 4 * counts[weekday] >= most { weekdays.push(weekday) }
+  }
+
+  MarketDays { weekdays }
+}
+
 pub fn MarketDays.has(self, day: Day) -> Bool {
   // Day 4 was a Monday.
   claim result == any weekday in @weekdays { (day - 4 - weekday) % 7 == 0 }

@@ -1,5 +1,5 @@
 // A town's quotes, and which of them a farmer could have heard on a given day.
-import ./calendar { Day, MarketDays }
+import ./calendar { Day, MarketDays, Weekday, weekday_of }
 import ./closures { Closures }
 import ./money { Bags, Kilos, Price, load_value }
 
@@ -23,18 +23,29 @@ pub fn News.quote(self) -> Quote? {
   }
 }
 
+// While `has_guessed_days`, `guesses` has the market days as they seemed after each quote.
 pub type Market {
   pub readonly days: MarketDays,
+  pub readonly has_guessed_days: Bool,
   pub readonly closures: Closures,
   pub readonly quotes: List<Quote>,
+  guesses: List<MarketDays>,
 }
   claim every later in 0..@quotes.size {
     every earlier in 0..later { @quotes[earlier].day < @quotes[later].day }
   }
+  claim @guesses.size == if @has_guessed_days { @quotes.size } else { 0 }
+  claim every i, guess in @guesses { is_guess_from(guess, @quotes[..i + 1]) }
 
 // The quotes may be in any order. Of several on one day, the first is kept.
-pub fn Market.new(days: MarketDays, closures: Closures, quotes: [Quote]) -> Market {
+pub fn Market.new(
+  days: MarketDays,
+  closures: Closures,
+  quotes: [Quote],
+  has_guessed_days: Bool = false,
+) -> Market {
   claim result.days == days and result.closures == closures
+  claim result.has_guessed_days == has_guessed_days
 
   // No quote is made up or altered, and no day loses its quote.
   claim every quote in result.quotes { quotes.has(quote) }
@@ -56,7 +67,49 @@ pub fn Market.new(days: MarketDays, closures: Closures, quotes: [Quote]) -> Mark
     if kept.is_empty() or kept[kept.size - 1].day < quote.day { kept.push(quote) }
   }
 
-  Market { days, closures, quotes: kept }
+  guesses = if has_guessed_days { guess_after_each(kept) } else { [] }
+  Market { days, has_guessed_days, closures, quotes: kept, guesses }
+}
+
+fn guess_after_each(quotes: [Quote]) -> List<MarketDays> {
+  claim result.size == quotes.size
+  claim every i, guess in result { is_guess_from(guess, quotes[..i + 1]) }
+
+  var guesses = List<MarketDays>(), counts: [Size; 7] = [0; 7]
+  for at, quote in quotes {
+    invariant every weekday: Weekday { counts[weekday] == count_on(weekday, quotes[..at]) }
+
+    counts[weekday_of(quote.day)] += 1
+    guesses.push(MarketDays.guess(counts))
+  }
+
+  guesses
+}
+
+// Whether the days are just the weekdays with at least a quarter as many quotes as the busiest.
+spec fn is_guess_from(days: MarketDays, quotes: [Quote]) -> Bool {
+  every weekday: Weekday {
+    days.weekdays.has(weekday)
+      == every other: Weekday { 4 * count_on(weekday, quotes) >= count_on(other, quotes) }
+  }
+}
+
+spec fn count_on(weekday: Weekday, quotes: [Quote]) -> Int {
+  quotes.count(quote => weekday_of(quote.day) == weekday)
+}
+
+// The market days as they seem to someone who has heard the quotes up to the end of `day`. Before
+// the first quote there's nothing to guess from, and no promise that could depend on it.
+pub fn Market.days_known_by(self, day: Day) -> read MarketDays {
+  spec heard = @quotes.filter(quote => quote.day <= day)
+  claim if @has_guessed_days and not heard.is_empty() {
+    is_guess_from(result, heard)
+  } else {
+    result == @days
+  }
+
+  count = @quotes.partition_point(quote => quote.day <= day)
+  if @has_guessed_days and count > 0 { @guesses[count - 1] } else { @days }
 }
 
 // A shut day isn't a market day.
@@ -124,4 +177,39 @@ pub proof fn news_ignores_the_unheard(
 ) {
   require agree_until(a, b, today - delay)
   claim a.news(today, delay, shelf_life) == b.news(today, delay, shelf_life)
+}
+
+// Whether two histories of a market have the same days set by hand, or both have theirs guessed.
+pub spec fn have_same_set_days(a: Market, b: Market) -> Bool {
+  a.has_guessed_days == b.has_guessed_days and (a.has_guessed_days or a.days == b.days)
+}
+
+pub proof fn known_days_ignore_the_unheard(a: Market, b: Market, day: Day) {
+  require agree_until(a, b, day) and have_same_set_days(a, b)
+  require any quote in a.quotes { quote.day <= day }
+  claim every weekday: Weekday {
+    a.days_known_by(day).weekdays.has(weekday) == b.days_known_by(day).weekdays.has(weekday)
+  }
+
+  count = a.quotes.partition_point(quote => quote.day <= day)
+  other_count = b.quotes.partition_point(quote => quote.day <= day)
+  same_first_quotes(a, b, day, count)
+  same_first_quotes(b, a, day, other_count)
+  prove count == other_count
+  prove a.quotes[..count] == b.quotes[..count]
+  prove a.quotes.filter(quote => quote.day <= day) == a.quotes[..count]
+  prove b.quotes.filter(quote => quote.day <= day) == b.quotes[..count]
+  prove every weekday: Weekday {
+    count_on(weekday, a.quotes[..count]) == count_on(weekday, b.quotes[..count])
+  }
+}
+
+// Quotes are kept in order, so those that two histories share are in the same places.
+proof fn same_first_quotes(a: Market, b: Market, day: Day, count: Int) {
+  require agree_until(a, b, day) and 0 <= count <= a.quotes.size
+  require every i in 0..count { a.quotes[i].day <= day }
+  claim count <= b.quotes.size and every i in 0..count { a.quotes[i] == b.quotes[i] }
+  decreases count
+
+  if count > 0 { same_first_quotes(a, b, day, count - 1) }
 }

@@ -44,7 +44,8 @@ pub fn Route.change_days(self) -> List<Day> {
 }
 
 // `missed_market` is the day when the load would have sold, if the market hadn't been shut.
-// `expected_nights` leaves out the nights that are added by closures that begin after he leaves.
+// `expected_nights` goes by just the closures that have begun, and the quotes that he has heard, as
+// he leaves.
 pub data Trip {
   leaves: Day,
   days_held_up: Int,
@@ -69,8 +70,9 @@ pub fn Trip.is_opportunity(self) -> Bool {
 
 // The day on which a farmer expects to sell, as he leaves. The road is open then, so only a market
 // that's already shut can put that off.
-fn Route.expected_sale(self, leaves: Day) -> Day {
-  @away.days.first_after(max(leaves + @travel_days.on(leaves), @away.closures.shut_until(leaves)))
+fn Route.expected_sale(self, farmer: Farmer, leaves: Day) -> Day {
+  ready = max(leaves + @travel_days.on(leaves), @away.closures.shut_until(leaves))
+  @away.days_known_by(leaves - farmer.news_delay).first_after(ready)
 }
 
 pub fn Route.trip(self, farmer: Farmer, leaves: Day) -> Trip? {
@@ -103,10 +105,14 @@ fn Route.open_trip(self, farmer: Farmer, leaves: Day) -> Trip {
 
   // The nights run from the day he leaves to the day he sells.
   claim result.nights == result.sells - leaves
-  claim result.expected_nights == @expected_sale(leaves) - leaves
+  claim result.expected_nights == @expected_sale(farmer, leaves) - leaves
 
-  // No promise is charged for a night that he won't spend.
-  claim @travel_days.on(leaves) < result.expected_nights <= result.nights
+  // He expects to sell on a market day that he knows of. If the real one is among those, no night
+  // that he won't spend is charged to his promise.
+  spec known = @away.days_known_by(leaves - farmer.news_delay)
+  claim @travel_days.on(leaves) < result.expected_nights
+    and known.has(leaves + result.expected_nights)
+  claim result.expected_nights <= result.nights or not known.has(result.sells)
 
   claim (result.sale is none) == (every quote in @away.quotes { quote.day != result.sells })
   claim if result.sale is some(sale) { @away.quotes.has(sale) and sale.day == result.sells }
@@ -134,7 +140,7 @@ fn Route.open_trip(self, farmer: Farmer, leaves: Day) -> Trip {
   sells = @away.first_held_after(arrives)
   missed_market = if usual_market < sells { some(usual_market) } else { none }
   nights = sells - leaves
-  expected_nights = @expected_sale(leaves) - leaves
+  expected_nights = @expected_sale(farmer, leaves) - leaves
   home_news = @home.news(leaves, 0, farmer.shelf_life)
   away_news = @away.news(leaves, farmer.news_delay, farmer.shelf_life)
   sale = @away.quote_on(sells)
@@ -199,7 +205,7 @@ pub proof fn no_hindsight(a: Route, b: Route, farmer: Farmer, day: Day) {
   require a.tariff_on(day) == b.tariff_on(day) and a.closures.has(day) == b.closures.has(day)
   require farmer.night_cost == 0
     or (a.travel_days.on(day) == b.travel_days.on(day)
-      and a.away.days == b.away.days
+      and market.have_same_set_days(a.away, b.away)
       and a.away.closures.shut_until(day) == b.away.closures.shut_until(day))
   require market.agree_until(a.home, b.home, day)
   require market.agree_until(a.away, b.away, day - farmer.news_delay)
@@ -208,6 +214,17 @@ pub proof fn no_hindsight(a: Route, b: Route, farmer: Farmer, day: Day) {
   (some(one), some(other)) = (a.trip(farmer, day), b.trip(farmer, day)) else return
   market.news_ignores_the_unheard(a.home, b.home, day, 0, farmer.shelf_life)
   market.news_ignores_the_unheard(a.away, b.away, day, farmer.news_delay, farmer.shelf_life)
+  if one.promised is none { return }
+  if farmer.night_cost != 0 {
+    market.known_days_ignore_the_unheard(a.away, b.away, day - farmer.news_delay)
+    heard = day - farmer.news_delay
+    prove every it: Day {
+      a.away.days_known_by(heard).has(it) == b.away.days_known_by(heard).has(it)
+    }
+
+    prove a.expected_sale(farmer, day) == b.expected_sale(farmer, day)
+  }
+
   prove farmer.night_cost == 0 or one.expected_nights == other.expected_nights
   prove one.expected_nights * farmer.night_cost == other.expected_nights * farmer.night_cost
 }

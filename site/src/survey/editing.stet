@@ -50,20 +50,17 @@ pub fn count_repeats(survey: Survey, reports: [Report]) -> Int {
   reports.size - Set.of(reports.map(report => (towns[report.town], report.date))).size
 }
 
-// The guess is the weekdays with at least a quarter as many quotes as the busiest, so that a stray
-// date doesn't make a market day. A town with no quotes left keeps the last guess.
+// A town with no quotes left keeps the last guess.
 fn guess_market_days(edit town: Town) {
   // Days that the analyst has set are never guessed over.
   claim identical(town, Town { ..old town, market_days: town.market_days })
   claim town.has_guessed_days or town.market_days == old town.market_days
 
-  if not town.has_guessed_days { return }
-  var counts = Map<Weekday, Int>()
-  for date, _ in town.entries { counts.get_or_insert(weekday_of(date.day_number()), 0) += 1 }
+  if not town.has_guessed_days or town.entries.is_empty() { return }
+  var counts: [Size; 7] = [0; 7]
+  for date, _ in town.entries { counts[weekday_of(date.day_number())] += 1 }
 
-  most = counts.values().max() else return
-  counts.retain((_, count) => 4 * count >= most)
-  town.market_days = MarketDays { weekdays: counts.keys().sorted() }
+  town.market_days = MarketDays.guess(counts)
 }
 
 // Returns the survey's own spelling of a measure, which is added if it's new.

@@ -194,7 +194,7 @@ spec fn Survey.is_quote_for(self, quote: Quote, town: Town, date: QuoteDate, ent
 }
 
 pub fn Survey.market(self, town: Town) -> Market {
-  claim result.days == town.market_days
+  claim result.days == town.market_days and result.has_guessed_days == town.has_guessed_days
   claim every day: Day { result.closures.has(day) == is_shut(town.closures, day) }
   claim every day: Day {
     is_known_end(result.closures.shut_until(day), town.closures, day)
@@ -228,7 +228,7 @@ pub fn Survey.market(self, town: Town) -> Market {
   // No two dates share a day, so the market has no reason to drop any of these.
   proof each_date_has_its_own_day(town)
 
-  Market(town.market_days, merged(town.closures), quotes)
+  Market(town.market_days, merged(town.closures), quotes, has_guessed_days: town.has_guessed_days)
 }
 
 pub fn Survey.route(self, home: Town, away: Town) -> Route? {
@@ -429,7 +429,8 @@ pub proof fn no_trip_uses_what_is_shut(
   }
 }
 
-// A promise bears every night until the sale, unless a closure begins while the farmer is away.
+// If a farmer knows the market days, as he does those that were set by hand, his promise bears
+// every night until the sale, unless a closure begins while he's away.
 pub proof fn only_a_later_closure_adds_nights(
   survey: Survey,
   home: Town,
@@ -439,6 +440,8 @@ pub proof fn only_a_later_closure_adds_nights(
 ) {
   claim if survey.route(home, away) returns some(route)
       and route.trip(farmer, day) is some(trip)
+      and (not away.has_guessed_days
+        or route.away.days_known_by(day - farmer.news_delay) == route.away.days)
       and none_begins(survey.road(home.name, away.name).closures, day, trip.arrives)
       and none_begins(away.closures, day, trip.sells) {
     trip.expected_nights == trip.sells - day
@@ -446,6 +449,7 @@ pub proof fn only_a_later_closure_adds_nights(
 
   route = survey.route(home, away) else return
   trip = route.trip(farmer, day) else return
+  if route.away.days_known_by(day - farmer.news_delay) != route.away.days { return }
   road_shut = survey.road(home.name, away.name).closures
   if not none_begins(road_shut, day, trip.arrives) { return }
   if not none_begins(away.closures, day, trip.sells) { return }

@@ -29,7 +29,7 @@ test "the promise and the result both bear the nights, and the headline follows"
   expect nights_to(tab, "Narok", 13) == "Away for 4 nights. 1,200 1,200, +3,300 +600"
   expect tab.is_visible("Wed 17 Jun: sells at the next market")
   expect line(tab, "proceeds") == "40,500 37,800" and line(tab, "costs") == "37,200 37,200"
-  expect headline(tab) == "27% 4 11 7" and figures(tab)[3..] == ["+1,820", "−1,360"]
+  expect headline(tab) == "27% 4 11 7" and figures(tab)[3..] == ["+1,740", "−1,360"]
 }
 
 test "a day whose nights use up the promised gain splits a chance" {
@@ -90,6 +90,7 @@ test "the size of the load makes no difference to the nights" {
 test "a town that's 0 days away still takes the nights until its next market" {
   var survey = june_survey()
   survey.roads[("Bomet", "Kisii")].travel_days = 0
+  survey.towns[1].has_guessed_days = false
   tab = open_at_300(survey: survey)
   expect nights_to(tab, "Kisii", 17) == "Away for 2 nights. 600 —, +5,900 —"
   expect nights_to(tab, "Kisii", 5) == "Away for 4 nights. 1,200 1,200, +1,800 −1,800"
