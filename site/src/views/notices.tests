@@ -1,11 +1,14 @@
 import json
 import test_tabs { BrowserTab, css, open_tab }
 
-import ../june { enter, figures, headline, june_survey, not_stored, open_june, open_with }
+import ../june {
+  add_quote, enter, figures, headline, june_survey, not_stored, open_june, open_with, rows_of,
+}
+import ../rules/trip { Farmer }
 import ../survey/editing
 import ../survey/quote_file
 import ../survey/survey { Survey }
-import ../survey/survey_file
+import ../survey/survey_file { SurveyFile }
 
 with test_tabs
 
@@ -51,6 +54,84 @@ test "one quote with no weight is enough for the notice, and judges no trip" {
   expect tab.texts(css(".alert span"))
     == ["1 quote can’t be converted, for want of a measure’s weight."]
   expect figures(tab) == ["5", "13", "10", "+2,806", "−294"]
+}
+
+fn days_in_narok(tab: BrowserTab) -> List<Text> {
+  tab.click("Roads and measures")
+  tab.texts(css("[aria-label$=' in Narok'][aria-pressed='true']"))
+}
+
+test "a quote makes a market day only while it has a weight" {
+  set_time_limit(120s)
+  tab = open_june()
+  add_quote(tab, "2026-06-29", "Narok", "700", "debe")
+  expect tab.is_visible("Not weighed") and headline(tab) == "28% 5 13 10"
+  expect tab.texts(css(".alert span"))
+    == ["1 quote can’t be converted, for want of a measure’s weight."]
+  expect days_in_narok(tab) == ["Wed"]
+
+  enter(tab, "Usual kg per debe", "18")
+  expect days_in_narok(tab) == ["Mon", "Wed"] and headline(tab) == "21% 3 11 14"
+  tab.click("Roads and measures")
+  enter(tab, "Usual kg per debe", "")
+  expect headline(tab) == "28% 5 13 10" and days_in_narok(tab) == ["Wed"]
+
+  // Setting a day by hand starts from the days that are shown.
+  tab.click("Sat in Narok")
+  expect days_in_narok(tab) == ["Wed", "Sat"]
+}
+
+test "a survey that was saved with a day guessed from an unweighed quote opens without it" {
+  set_time_limit(120s)
+  var survey = june_survey()
+  editing.add_reports(edit survey, [quote_file.read_report("2026-06-29", "Narok", "700", "debe")])
+  survey.towns[2].market_days.weekdays = [0, 2]
+  expect headline(open_with(survey)) == "28% 5 13 10"
+
+  tab = open_tab("/", browser: "other")
+  tab.click("Quotes")
+  text = survey_file.write(SurveyFile { survey, home: "", farmer: Farmer {} })
+  tab.add_file("survey.json", "application/json", text.bytes)
+  tab.drop_files(css(".files"), ["survey.json"])
+  tab.click("Go ahead")
+  expect headline(tab) == "28% 5 13 10"
+  tab.click("Quotes")
+  expect survey_file.read(text_saved_by(tab, "Save survey")).survey.count_unweighed() == 1
+}
+
+fn narok_chances(tab: BrowserTab) -> List<Text> {
+  rows_of(tab, "chances", 6).filter(row => row.starts_with("Narok"))
+}
+
+test "a quote with no weight doesn't lengthen the days that are studied" {
+  set_time_limit(120s)
+  tab = open_june()
+  add_quote(tab, "2026-06-24", "Narok", "50", "kg")
+  still_open = "Narok | 11 Jun 2026 | 19 | +9,000 | 11 of 11 | Still open"
+  expect headline(tab) == "67% 12 6 15" and narok_chances(tab) == [still_open]
+  for date in ["2026-07-29", "2026-05-06"] {
+    add_quote(tab, date, "Narok", "700", "debe")
+    expect headline(tab) == "67% 12 6 15" and narok_chances(tab) == [still_open]
+    expect tab.texts(css(".in-view")) == ["1 Jun 2026 to 29 Jun 2026"]
+  }
+}
+
+test "if no quote has a weight, the page still asks for the weights" {
+  set_time_limit(120s)
+  var survey = june_survey()
+  editing.remove_town(edit survey, "Narok")
+  for measure in ["bag", "tin"] { editing.set_usual_weight(edit survey, measure, none) }
+  editing.set_local_weight(edit survey, "Kisii", "tin", none)
+  tab = open_with(survey)
+  expect tab.texts(css(".alert span"))
+    == ["10 quotes can’t be converted, for want of a measure’s weight."]
+  expect not tab.is_visible("Begin with some quotes")
+
+  tab.click("Enter the weights")
+  expect tab.attribute("Fri in Kisii", "aria-pressed") == "true"
+  enter(tab, "Usual kg per bag", "90")
+  enter(tab, "Usual kg per tin", "2")
+  expect headline(tab) == "14% 1 6 7"
 }
 
 test "only the sample is marked as invented" {
