@@ -199,13 +199,16 @@ fn add(batch: [Heard], edit survey: Survey, edit ledger: Ledger) {
   editing.add_reports(edit survey, reports)
 }
 
-// Until the analyst sets them, a town's market days are those on which it has quotes now.
+// Until the analyst sets them, a town's market days are those on which it has weighed quotes now,
+// or any quotes if none is weighed.
 fn Ledger.follow_quotes(edit self) {
   for place in @towns {
     if @has_set_days.has(place) or not @quotes.any((key, _) => key.0 == place) { continue }
     @market_days.retain(key => key.0 != place)
-    for date in 0..=3 {
-      if @quotes.has((place, date)) { @market_days.add((place, date)) }
+    quoted = @quotes.keys().filter(key => key.0 == place)
+    weighed = quoted.filter(key => @weight(place, @quotes[key].1) is not none)
+    for (_, date) in if weighed.is_empty() { quoted } else { weighed } {
+      @market_days.add((place, date))
     }
   }
 }
@@ -214,8 +217,9 @@ fn expect_town(survey: Survey, town: Town, ledger: Ledger, place: Place) {
   expect town.cess_per_bag == (ledger.cess.get(place) else 0)
   expect town.closures
     == Set.of(ledger.shut_markets.keys().filter(key => key.0 == place).map(key => key.1))
+  held = survey.market(town).days
   for weekday in 0..7 {
-    expect town.market_days.weekdays.has(weekday) == ledger.market_days.has((place, weekday))
+    expect held.weekdays.has(weekday) == ledger.market_days.has((place, weekday))
   }
 
   for other in Place.all {

@@ -335,12 +335,17 @@ spec fn Road.is_in_force<T: Copy + Equal>(
   }
 }
 
-// The days from the first quote to the last.
+// The days from the first quote that has a weight to the last.
 pub fn Survey.span(self) -> Period? {
-  claim (result is none) == (every town in @towns { town.entries.is_empty() })
+  claim (result is none) == every town in @towns {
+    every _, entry in town.entries { @weight(town, entry.measure) is none }
+  }
+
   claim if result is some(period) {
     (every town in @towns {
-      every date, _ in town.entries { period.first <= date.day_number() <= period.last }
+      every date, entry in town.entries {
+        @weight(town, entry.measure) is none or period.first <= date.day_number() <= period.last
+      }
     })
       and @has_quote_on(period.first)
       and @has_quote_on(period.last)
@@ -352,7 +357,9 @@ pub fn Survey.span(self) -> Period? {
 
 spec fn Survey.has_quote_on(self, day: Int) -> Bool {
   any town in @towns {
-    any date, _ in town.entries { date.day_number() == day }
+    any date, entry in town.entries {
+      date.day_number() == day and @weight(town, entry.measure) is not none
+    }
   }
 }
 
@@ -556,6 +563,29 @@ pub proof fn nothing_later_alters_a_promise(
   }
 
   trip.no_hindsight(one, other, farmer, day)
+}
+
+// Whatever is done to the quotes that have no weight, every day's promise and result stay the same.
+pub proof fn a_quote_with_no_weight_alters_no_gain(
+  before: Survey,
+  home: Town,
+  away: Town,
+  after: Survey,
+  new_home: Town,
+  new_away: Town,
+  farmer: Farmer,
+  day: Day,
+) {
+  require every last: Day { have_same_quotes(before, home, after, new_home, last) }
+  require every last: Day { have_same_quotes(before, away, after, new_away, last) }
+  require identical(before.road(home.name, away.name), after.road(new_home.name, new_away.name))
+  require identical((away.cess_per_bag, away.closures), (new_away.cess_per_bag, new_away.closures))
+  require have_same_set_days(away, new_away)
+  claim if before.route(home, away) returns some(one)
+      and after.route(new_home, new_away) returns some(other) {
+    one.trip(farmer, day)?.promised == other.trip(farmer, day)?.promised
+      and one.trip(farmer, day)?.actual == other.trip(farmer, day)?.actual
+  }
 }
 
 proof fn Road.same_figure<T: Copy + Equal>(

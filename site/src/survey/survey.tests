@@ -1,7 +1,9 @@
 // The whole way from a quote to a day's gains, against a plain model that works straight from what
 // the analyst entered.
+import ../rules/chances { Chance }
 import ../rules/history { History, Reading }
 import ../rules/trip { Farmer }
+import ./destinations { destinations_from }
 import ./editing { Report }
 import ./sample
 
@@ -236,6 +238,27 @@ test "adding or removing a quote alters no promise from before it's heard" (
   for day in date_in_june(1).day_number()..date.day_number() + news_delay {
     expect after.trip(farmer, day)?.promised == before.trip(farmer, day)?.promised
   }
+}
+
+// The days that are studied, and each day's gains and every chance, from each end of the road.
+fn findings_of(survey: Survey) -> List<(History, List<Chance>)> {
+  span = survey.span() else panic("it has quotes")
+  survey.towns
+    .flat_map(home => destinations_from(home, survey, Farmer { night_cost: 300 }, span))
+    .map(to => (to.history, to.chances))
+}
+
+test "quotes count just while they have a weight" (days: List<DayOfJune>, more: List<DayOfJune>) {
+  without = with_narok_quoted(days)
+  added = more.filter(day => not without.has_quote("Narok", date_in_june(day)))
+  var survey = copy without
+  add_to_narok(edit survey, added, "debe")
+  expect findings_of(survey) == findings_of(without)
+
+  editing.set_local_weight(edit survey, "Narok", "debe", 1)
+  expect findings_of(survey) == findings_of(with_narok_quoted(days + added))
+  editing.set_local_weight(edit survey, "Narok", "debe", none)
+  expect findings_of(survey) == findings_of(without)
 }
 
 test "a road needs all three of its own figures, whatever its changes give" {
