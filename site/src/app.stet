@@ -9,7 +9,7 @@ import ./state/screen { Screen }
 import ./state/shown
 import ./state/study
 import ./views/findings { Findings }
-import ./views/notices { NoQuotes, SampleBadge, UnreadSurveys, Unstored }
+import ./views/notices { NoQuotes, NoWeights, SampleBadge, UnreadSurveys, Unstored }
 import ./views/quotes { Quotes }
 import ./views/setup { Setup }
 
@@ -23,6 +23,7 @@ view Page() {
           (:quotes, _) => <Quotes/>
           (:setup, some(home)) => <Setup home={home}/>
           (:findings, some(home)) if study.span is not none => <Findings home={home}/>
+          (:findings, some(home)) if saved.survey.count_quotes() > 0 => <NoWeights home={home}/>
           else => <NoQuotes/>
         }
       </tabs.Panel>

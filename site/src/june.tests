@@ -91,8 +91,9 @@ pub fn enter(tab: BrowserTab, field: Str, text: Str) {
 
 pub const night_field = "Cost of a night away, KSh"
 
-pub const not_stored = "This survey isn’t stored in this browser, so a reload would lose its changes. "
-  + "“Save survey”, on the Quotes screen, keeps them in a file."
+pub const not_stored =
+  "This survey isn’t stored in this browser, so a reload would lose its changes. "
+    + "“Save survey”, on the Quotes screen, keeps them in a file."
 
 // The trips that gained, didn't gain and are unjudged, and then the mean promise and result.
 pub fn figures(tab: BrowserTab) -> List<Text> { tab.texts(test_tabs.css(".headline dd")) }

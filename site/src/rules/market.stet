@@ -34,18 +34,24 @@ pub type Market {
   claim every later in 0..@quotes.size {
     every earlier in 0..later { @quotes[earlier].day < @quotes[later].day }
   }
+  claim @guesses.is_empty() or @days == @guesses[@guesses.size - 1]
   claim @guesses.size == if @has_guessed_days { @quotes.size } else { 0 }
   claim every i, guess in @guesses { is_guess_from(guess, @quotes[..i + 1]) }
 
-// The quotes may be in any order. Of several on one day, the first is kept.
+// The quotes may be in any order. Of several on one day, the first is kept. With
+// `has_guessed_days`, `days` only stands in if there are no quotes to guess from.
 pub fn Market.new(
   days: MarketDays,
   closures: Closures,
   quotes: [Quote],
   has_guessed_days: Bool = false,
 ) -> Market {
-  claim result.days == days and result.closures == closures
-  claim result.has_guessed_days == has_guessed_days
+  claim result.closures == closures and result.has_guessed_days == has_guessed_days
+  claim if has_guessed_days and not quotes.is_empty() {
+    is_guess_from(result.days, result.quotes)
+  } else {
+    result.days == days
+  }
 
   // No quote is made up or altered, and no day loses its quote.
   claim every quote in result.quotes { quotes.has(quote) }
@@ -68,7 +74,7 @@ pub fn Market.new(
   }
 
   guesses = if has_guessed_days { guess_after_each(kept) } else { [] }
-  Market { days, has_guessed_days, closures, quotes: kept, guesses }
+  Market { days: guesses.last() else days, has_guessed_days, closures, quotes: kept, guesses }
 }
 
 fn guess_after_each(quotes: [Quote]) -> List<MarketDays> {
@@ -87,7 +93,7 @@ fn guess_after_each(quotes: [Quote]) -> List<MarketDays> {
 }
 
 // Whether the days are just the weekdays with at least a quarter as many quotes as the busiest.
-spec fn is_guess_from(days: MarketDays, quotes: [Quote]) -> Bool {
+pub spec fn is_guess_from(days: MarketDays, quotes: [Quote]) -> Bool {
   every weekday: Weekday {
     days.weekdays.has(weekday)
       == every other: Weekday { 4 * count_on(weekday, quotes) >= count_on(other, quotes) }
@@ -212,4 +218,15 @@ proof fn same_first_quotes(a: Market, b: Market, day: Day, count: Int) {
   decreases count
 
   if count > 0 { same_first_quotes(a, b, day, count - 1) }
+}
+
+pub proof fn same_quotes(a: Market, b: Market) {
+  require every day: Day { agree_until(a, b, day) }
+  claim a.quotes == b.quotes
+
+  if a.quotes.last() is some(last) { same_first_quotes(a, b, last.day, a.quotes.size) }
+  if b.quotes.last() is some(last) {
+    prove agree_until(a, b, last.day)
+    same_first_quotes(b, a, last.day, b.quotes.size)
+  }
 }

@@ -1,7 +1,7 @@
 // One trip to another town: what the news promised as the farmer left, and what really came of it.
 import json { Json }
 
-import ./calendar { Day }
+import ./calendar { Day, Weekday }
 import ./closures { Closures }
 import ./market { Market, News, Quote }
 import ./money { Account, Bags, Charge, Tariff }
@@ -227,6 +227,30 @@ pub proof fn no_hindsight(a: Route, b: Route, farmer: Farmer, day: Day) {
 
   prove farmer.night_cost == 0 or one.expected_nights == other.expected_nights
   prove one.expected_nights * farmer.night_cost == other.expected_nights * farmer.night_cost
+}
+
+// A town with no quotes has no gains, so it doesn't matter which days stand in for its guess.
+pub proof fn same_quotes_give_the_same_gains(a: Route, b: Route, farmer: Farmer, day: Day) {
+  require identical(b, Route { ..a, home: b.home, away: b.away })
+  require a.home.quotes == b.home.quotes and a.away.quotes == b.away.quotes
+  require every it: Day { a.away.closures.has(it) == b.away.closures.has(it) }
+  require a.away.closures.shut_until(day) == b.away.closures.shut_until(day)
+  require market.have_same_set_days(a.away, b.away)
+  claim a.trip(farmer, day)?.promised == b.trip(farmer, day)?.promised
+  claim a.trip(farmer, day)?.actual == b.trip(farmer, day)?.actual
+
+  no_hindsight(a, b, farmer, day)
+  (some(one), some(other)) = (a.trip(farmer, day), b.trip(farmer, day)) else return
+  if a.away.quotes.is_empty() { return }
+  market.news_ignores_the_unheard(a.home, b.home, day, 0, farmer.shelf_life)
+  prove every weekday: Weekday {
+    a.away.days.weekdays.has(weekday) == b.away.days.weekdays.has(weekday)
+  }
+
+  prove every it: Day { a.away.days.has(it) == b.away.days.has(it) }
+  prove one.arrives == other.arrives
+  prove one.sells == other.sells
+  prove one.sale == other.sale
 }
 
 // Free nights add nothing to the books. A cost for them moves no day, and takes just the nights off

@@ -25,7 +25,7 @@ pub fn add_reports(edit survey: Survey, reports: [Report]) {
       survey.towns[place].entries[report.date] = Entry { price: report.price, measure }
     }
 
-    guess_market_days(edit survey.towns[place])
+    guess_stand_in_days(edit survey.towns[place])
   }
 
   drop_idle_measures(edit survey)
@@ -50,8 +50,9 @@ pub fn count_repeats(survey: Survey, reports: [Report]) -> Int {
   reports.size - Set.of(reports.map(report => (towns[report.town], report.date))).size
 }
 
-// A town with no quotes left keeps the last guess.
-fn guess_market_days(edit town: Town) {
+// This guess is from all of a town's quotes, and is used only while none of them has a weight. A
+// town with no quotes left keeps the last one.
+fn guess_stand_in_days(edit town: Town) {
   // Days that the analyst has set are never guessed over.
   claim identical(town, Town { ..old town, market_days: town.market_days })
   claim town.has_guessed_days or town.market_days == old town.market_days
@@ -87,7 +88,7 @@ fn drop_idle_measures(edit survey: Survey) {
 pub fn remove_quote(edit survey: Survey, town: Str, date: QuoteDate) {
   place = survey.find_town(town) else return
   _ = survey.towns[place].entries.swap_remove(date)
-  guess_market_days(edit survey.towns[place])
+  guess_stand_in_days(edit survey.towns[place])
   drop_idle_measures(edit survey)
 }
 
@@ -109,12 +110,13 @@ pub fn set_market_day(edit survey: Survey, town: Str, weekday: Weekday, is_held:
   claim survey.towns.size == (old survey.towns).size
   claim every place, before in old survey.towns {
     if (old survey).find_town(town) == place {
+      held = (old survey).market(before).days.weekdays
       every other: Weekday {
-        survey.towns[place].market_days.weekdays.has(other)
+        survey.market(survey.towns[place]).days.weekdays.has(other)
           == if other == weekday {
-            is_held or every day in before.market_days.weekdays { day == weekday }
+            is_held or every day in held { day == weekday }
           } else {
-            before.market_days.weekdays.has(other)
+            held.has(other)
           }
       }
     } else {
@@ -123,8 +125,10 @@ pub fn set_market_day(edit survey: Survey, town: Str, weekday: Weekday, is_held:
   }
 
   place = survey.find_town(town) else return
-  edit found = survey.towns[place]
-  if found.market_days.set(weekday, is_held) { found.has_guessed_days = false }
+  var days = survey.market(survey.towns[place]).days
+  if not days.set(weekday, is_held) { return }
+  survey.towns[place].market_days = days
+  survey.towns[place].has_guessed_days = false
 }
 
 pub fn set_cess(edit survey: Survey, town: Str, cess: Charge) {

@@ -23,7 +23,7 @@ pub fn Closure.period(self) -> Period {
   Period { first: @first.day_number(), last: @last.day_number() }
 }
 
-pub fn merged(entered: Set<Closure>) -> Closures {
+fn merged(entered: Set<Closure>) -> Closures {
   claim every day: Day { result.has(day) == is_shut(entered, day) }
   claim every day: Day { is_known_end(result.shut_until(day), entered, day) }
 
@@ -50,8 +50,9 @@ spec fn is_known_end(last: Int, entered: Set<Closure>, today: Int) -> Bool {
 // A quote as it was written down, before its measure is turned into kilograms.
 pub data Entry is Json { price: Price, measure: Text }
 
-// While `has_guessed_days`, the market days follow the quotes. A town that was saved without that
-// field keeps its days, since the analyst may have set them.
+// Ask `Survey.market` for a town's market days. While `has_guessed_days`, it guesses them from the
+// weighed quotes, and `market_days` only stands in if there are none. A town that was saved without
+// that field keeps its days, since the analyst may have set them.
 pub data Town is Json {
   key name: Text,
   market_days: MarketDays,
@@ -79,6 +80,10 @@ pub data Road is Json {
   fare: Charge? = none,
   changes: Map<QuoteDate, Change> = Map(),
   closures: Set<Closure> = Set(),
+}
+
+pub fn Road.is_complete(self) -> Bool {
+  @travel_days is not none and @haul_per_bag is not none and @fare is not none
 }
 
 pub data Survey is Json {
@@ -194,7 +199,13 @@ spec fn Survey.is_quote_for(self, quote: Quote, town: Town, date: QuoteDate, ent
 }
 
 pub fn Survey.market(self, town: Town) -> Market {
-  claim result.days == town.market_days and result.has_guessed_days == town.has_guessed_days
+  claim result.has_guessed_days == town.has_guessed_days
+  claim if town.has_guessed_days and not result.quotes.is_empty() {
+    market.is_guess_from(result.days, result.quotes)
+  } else {
+    result.days == town.market_days
+  }
+
   claim every day: Day { result.closures.has(day) == is_shut(town.closures, day) }
   claim every day: Day {
     is_known_end(result.closures.shut_until(day), town.closures, day)
@@ -236,6 +247,7 @@ pub fn Survey.route(self, home: Town, away: Town) -> Route? {
   spec entered = @road(home.name, away.name)
   claim (result is none)
     == (entered.travel_days is none or entered.haul_per_bag is none or entered.fare is none)
+  claim (result is not none) == entered.is_complete()
   claim if result is some(route) {
     every day: Day {
       entered.is_in_force(route.travel_days.on(day), day, entered.travel_days, it => it.travel_days)
@@ -351,8 +363,27 @@ pub fn Survey.span(self) -> Period? {
       and @has_quote_on(period.last)
   }
 
-  days = @towns.flat_map(town => town.entries.map((date, _) => Int(date.day_number())))
+  days = @towns.flat_map(town => @days_quoted(town))
   Period.between(try days.min(), try days.max())
+}
+
+fn Survey.days_quoted(self, town: Town) -> List<Day> {
+  claim every date, entry in town.entries {
+    @weight(town, entry.measure) is none or result.has(date.day_number())
+  }
+
+  claim every day in result {
+    any date, entry in town.entries {
+      date.day_number() == day and @weight(town, entry.measure) is not none
+    }
+  }
+
+  var days = List<Day>()
+  for date, entry in town.entries {
+    if @weight(town, entry.measure) is not none { days.push(date.day_number()) }
+  }
+
+  days
 }
 
 spec fn Survey.has_quote_on(self, day: Int) -> Bool {
@@ -586,6 +617,27 @@ pub proof fn a_quote_with_no_weight_alters_no_gain(
     one.trip(farmer, day)?.promised == other.trip(farmer, day)?.promised
       and one.trip(farmer, day)?.actual == other.trip(farmer, day)?.actual
   }
+
+  one = before.route(home, away) else return
+  other = after.route(new_home, new_away) else return
+  prove every last: Day { market.agree_until(one.home, other.home, last) } by {
+    markets_agree(before, home, after, new_home, last)
+  }
+
+  prove every last: Day { market.agree_until(one.away, other.away, last) } by {
+    markets_agree(before, away, after, new_away, last)
+  }
+
+  market.same_quotes(one.home, other.home)
+  market.same_quotes(one.away, other.away)
+  same_known_end(
+    away.closures,
+    new_away.closures,
+    one.away.closures.shut_until(day),
+    other.away.closures.shut_until(day),
+    day,
+  )
+  trip.same_quotes_give_the_same_gains(one, other, farmer, day)
 }
 
 proof fn Road.same_figure<T: Copy + Equal>(

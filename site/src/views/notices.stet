@@ -10,8 +10,7 @@ import ./files { save_survey }
 
 pub view Notices(home: Str) {
   live unweighed = saved.survey.count_unweighed()
-  live roadless =
-    study.other_towns.filter(name => not study.destinations.any(to => to.name == name))
+  live roadless = study.other_towns.filter(name => not saved.survey.road(home, name).is_complete())
 
   if @unweighed > 0 {
     <p class="alert warning">
@@ -95,6 +94,14 @@ pub view NoQuotes() {
     <h2>"Begin with some quotes"</h2>
     <p>"The towns and the measures come from them."</p>
     <button class="primary" on.click={screen.open(:quotes)}>"Add quotes"</button>
+  </div>
+}
+
+pub view NoWeights(home: Str) {
+  <Notices home={home}/>
+  <div class="panel empty">
+    <h2>"No quote has a weight yet"</h2>
+    <p>"The chart has just the quotes that can be turned into kilograms."</p>
   </div>
 }
 

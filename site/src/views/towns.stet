@@ -8,7 +8,7 @@ import ../rules/calendar { Weekday }
 import ../rules/money { Charge }
 import ../state/saved
 import ../survey/editing
-import ../survey/survey { Town, merged }
+import ../survey/survey { Town }
 import ../words
 
 data Row is fields.Fields {
@@ -20,15 +20,13 @@ data Row is fields.Fields {
 }
 
 fn row_for(town: Town) -> Row {
-  shut = merged(town.closures)
+  market = saved.survey.market(town)
   Row {
     town: town.name,
-    weekdays: town.market_days.weekdays,
+    weekdays: market.days.weekdays,
     cess: town.cess_per_bag,
     quotes: town.entries.size,
-    off_days: town.entries.count(
-      (date, _) => not town.market_days.has(date.day_number()) or shut.has(date.day_number())
-    ),
+    off_days: town.entries.count((date, _) => not market.is_held(date.day_number())),
   }
 }
 
