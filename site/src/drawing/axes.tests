@@ -12,6 +12,11 @@ test "the dates go from days to years" {
   expect labels(9000) == ["2030", "2035", "2040", "2045", "2050"]
 }
 
+test "every second date has twice the room, and every fourth has four times" {
+  days = Period.between(first_of_june - 1, first_of_june + 7)
+  expect ticks(days).map(tick => tick.room) == [4, 1, 2, 1, 9, 1, 2, 1, 4]
+}
+
 test "a scale has round ends, and some height even with nothing to show" {
   expect Scale.holding([-2400, 6100]) == Scale { low: -3000, high: 7000 }
   expect Scale.holding([]) == Scale { low: 0, high: 10 }

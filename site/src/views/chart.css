@@ -6,17 +6,25 @@
   margin-bottom: 0.6rem;
 }
 
-.frame { position: relative; margin: 0 0.25rem 0 2.9rem }
+.frame { --dates-height: 1.4rem; position: relative; margin: 0 0.25rem 0 2.9rem }
 
-.dates { position: relative; height: 1.4rem; overflow: hidden; border-top: 1px solid var(--border) }
+.dates { position: relative; height: var(--dates-height); border-top: 1px solid var(--border) }
+.dates div { position: absolute; container-type: inline-size; font-size: 0.75rem }
 
 .dates span {
   position: absolute;
-  padding: 0.15rem 0.3rem 0;
+  padding: 0.15rem 0 0 0.25rem;
   border-left: 1px solid var(--muted-foreground);
-  background: var(--card);
-  font-size: 0.75rem;
   white-space: nowrap;
+}
+
+/* The widest labels are "Wed 28", and "2026" among months and years. */
+@container (width < calc(6.5ch + 0.4rem)) {
+  .dates:not(.brief) span { display: none }
+}
+
+@container (width < calc(4ch + 0.5rem)) {
+  .dates.brief span { display: none }
 }
 
 .legend {
@@ -55,7 +63,3 @@
 .key-unjudged { background: var(--unjudged) }
 .key-quoted { background: currentColor }
 .key-missed { border: 1px solid }
-
-@media (max-width: 40rem) {
-  .dates:has(span:nth-child(7)) span:nth-child(even) { display: none }
-}

@@ -37,10 +37,19 @@ pub view Chart() {
   </section>
 }
 
+// Each date is in a box as wide as its room, and the style sheet leaves it out if that's too
+// narrow.
 view Dates() {
-  <div class="dates">
-    for tick in axes.ticks(focus.visible) {
-      <span style.left="{100.0 * focus.viewport.edge(tick.day)}%">{tick.label}</span>
+  live ticks = axes.ticks(focus.visible)
+
+  <div class="dates" class.brief={@ticks.all(tick => tick.label.size <= 4)}>
+    for tick in @ticks {
+      left = focus.viewport.edge(tick.day)
+      right = min(focus.viewport.edge(tick.day + tick.room), 1.0)
+      if left < 0.0 { continue }
+      <div style.left="{100.0 * left}%" style.width="{100.0 * (right - left)}%">
+        <span>{tick.label}</span>
+      </div>
     }
   </div>
 }

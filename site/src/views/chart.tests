@@ -53,3 +53,11 @@ test "some dates are shown and all are whole, at any width, zoom and place" {
     }
   }
 }
+
+test "a phone's chart of several years keeps its years" {
+  set_time_limit(120s)
+  tab = open_tab("/")
+  tab.resize(390, 800)
+  tab.click("Zoom in")
+  expect ["2022", "2023", "2024"].all(year => tab.texts(css(".dates span")).has(year))
+}

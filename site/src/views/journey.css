@@ -1,6 +1,6 @@
 .departure {
   position: absolute;
-  inset-block: 0 1.4rem;
+  inset-block: 0 var(--dates-height);
   border-left: 1px dashed var(--foreground);
   pointer-events: none;
 }

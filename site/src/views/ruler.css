@@ -36,7 +36,7 @@
 
 .veil {
   position: absolute;
-  inset-block: 0;
+  inset-block: var(--dates-height);
   border: 0 solid var(--cursor);
   background: color-mix(in srgb, var(--card) 60%, transparent);
   pointer-events: none;
