@@ -26,7 +26,7 @@ test "the sample's market days have at least three whole dates, from a phone to 
   tab.click("Market days")
   for width in [320, 390, 700, 1024, 1280] {
     tab.resize(width, 800)
-    expect count_whole_dates(tab) >= 3
+    expect count_whole_dates(tab) >= 3 and not tab.overflows_horizontally(css("html"))
   }
 }
 
