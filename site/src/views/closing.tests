@@ -182,3 +182,35 @@ test "a chance that a long closure ends isn't gone, and the chart still ends wit
   tab.type("Chances in", "Narok")
   expect still_open_after(tab, 8) == "100%" and still_open_after(tab, 9) == "—"
 }
+
+fn note(tab: BrowserTab) -> Text { tab.texts(css(".closing .note")).join("") }
+
+test "a closure isn't blamed for a chance that would have ended anyway" {
+  var survey = june.june_survey()
+  lost = ". 1 chance was lost to view through stale news or a shut road."
+  expect note(open_with(survey)).ends_with(lost)
+
+  editing.add_closure(edit survey, :road("Bomet", "Kisii"), june.closure(24, 24))
+  tab = open_with(survey)
+  expect note(tab).ends_with(lost)
+  expect rows(tab).has("Kisii | 17 Jun 2026 | 7 | +6,500 | Unjudged | Road shut")
+}
+
+test "stale news isn't blamed for a chance that a closure cut short" {
+  var survey = Survey {}
+  for week in 0..12 {
+    date = words.date_of(june.june(1 + 7 * week))
+    editing.add_reports(edit survey, [
+      Report { date, town: "A", price: 30, measure: "kg" },
+      Report { date, town: "B", price: 50, measure: "kg" },
+    ])
+  }
+
+  editing.set_road(edit survey, "A", "B", Road { travel_days: 1, haul_per_bag: 100, fare: 100 })
+  editing.add_closure(edit survey, :road("A", "B"), june.closure(9, 50))
+  tab = open_with(survey)
+  enter(tab, "Days a quote stays fresh", "6")
+  expect note(tab)
+    == "2 chances opened between the cursors. Fewer than half were seen to close. "
+      + "2 chances were lost to view through stale news or a shut road."
+}
