@@ -1,3 +1,5 @@
+import json
+import random
 import test_tabs { BrowserTab, css }
 
 import ../june { enter, figures, headline, open_june, open_with, trip_to, with_narok_road_shut }
@@ -213,4 +215,32 @@ test "stale news isn't blamed for a chance that a closure cut short" {
   expect note(tab)
     == "2 chances opened between the cursors. Fewer than half were seen to close. "
       + "2 chances were lost to view through stale news or a shut road."
+}
+
+test "whatever is shut, the note counts the chances that weren't seen to end, and picks no cause" {
+  set_time_limit(120s)
+  tab = open_june()
+  var rng = random.new(2026), counts = Set<Int>()
+  for _ in 0..40 {
+    var survey = june.june_survey()
+    for town in ["Kisii", "Narok"] {
+      first = 1 + rng.below(29)
+      closure = june.closure(first, first + rng.below(40))
+      editing.add_closure(edit survey, :road("Bomet", town), closure)
+    }
+
+    tab.store(:local, "survey", json.encode(survey))
+    lost = rows(tab).count(row => row.ends_with("News went stale") or row.ends_with("Road shut"))
+    said =
+      note(tab).split_text(". ").list().filter(it => it.contains("stale") or it.contains("shut"))
+    expect said.join(". ") == match lost {
+      0 => ""
+      1 => "1 chance was lost to view through stale news or a shut road."
+      else => "{lost} chances were lost to view through stale news or a shut road."
+    }
+
+    counts.add(lost)
+  }
+
+  expect counts.keys().sorted() == [0, 1, 2]
 }
