@@ -17,7 +17,7 @@ pub table Ending | label: Str {
 }
 
 // Nobody saw what became of such a chance's gap.
-fn Ending.is_unseen(self) -> Bool { self is :went_stale | :road_shut }
+pub fn Ending.is_unseen(self) -> Bool { self is :went_stale | :road_shut }
 
 // A route's gap, followed through stale news, so its `period` may hold days that aren't open.
 // `aftermath` has the readings from its first day to `longest_wait` days later, whether or not it

@@ -23,14 +23,12 @@ pub view Closing() {
     </header>
     <p class="note">
       {summary(@counted)}
-      // Their gaps may well have lasted, so these don't count as gone.
-      stale = @counted.count(chance => chance.ending == :went_stale)
-      if stale > 0 {
-        " {words.counted(stale, "chance")} ended only because the news went stale."
-      }
-      shut = @counted.count(chance => chance.ending == :road_shut)
-      if shut > 0 {
-        " {words.counted(shut, "chance")} ended only because the road was shut."
+      // Their gaps may well have lasted, so these don't count as gone. An ending only tells of the
+      // next day, which needn't have been the cause.
+      unseen = @counted.count(chance => chance.ending.is_unseen())
+      if unseen > 0 {
+        verb = if unseen == 1 { "was" } else { "were" }
+        " {words.counted(unseen, "chance")} {verb} lost to view through stale news or a shut road."
       }
     </p>
     if not @counted.is_empty() {

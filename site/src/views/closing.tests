@@ -70,7 +70,7 @@ test "the chances that ended for want of news are owned up to" {
   tab = open_june()
   expect tab.texts(css(".closing .note")) == [
     "3 chances opened between the cursors. At least half were gone within 14 days. "
-      + "1 chance ended only because the news went stale.",
+      + "1 chance was lost to view through stale news or a shut road.",
   ]
   tab.type("Chances in", "Narok")
   expect tab.texts(css(".closing .note"))
@@ -123,7 +123,7 @@ test "a gap that's quoted fortnightly all year is one chance, and is never said 
   tab = open_2026(fortnightly(30), fortnightly(50))
   expect tab.texts(css(".closing .note")) == [
     "1 chance opened between the cursors. Fewer than half were seen to close. "
-      + "1 chance ended only because the news went stale.",
+      + "1 chance was lost to view through stale news or a shut road.",
   ]
   expect rows(tab) == ["Kisii | 6 Jan 2026 | 343 | +15,500 | 50 of 50 | News went stale"]
   expect still_open_after(tab, 7) == "100%" and still_open_after(tab, 21) == "100%"
@@ -175,8 +175,7 @@ test "a chance that a long closure ends isn't gone, and the chart still ends wit
   expect rows(tab).has("Narok | 11 Jun 2026 | 9 | +4,500 | 4 of 7 | Road shut")
   expect tab.texts(css(".closing .note")) == [
     "3 chances opened between the cursors. Fewer than half were seen to close. "
-      + "1 chance ended only because the news went stale. "
-      + "1 chance ended only because the road was shut.",
+      + "2 chances were lost to view through stale news or a shut road.",
   ]
   expect headline(tab) == "36% 5 9 9"
   expect tab.texts(css(".in-view")) == ["1 Jun 2026 to 29 Jun 2026"]
