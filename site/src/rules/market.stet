@@ -61,6 +61,22 @@ pub fn Market.new(
 
   claim every quote in result.quotes { quotes.first_where(it => it.day == quote.day) == quote }
 
+  kept = first_of_each_day(quotes)
+  guesses = if has_guessed_days { guess_after_each(kept) } else { [] }
+  Market { days: guesses.last() else days, has_guessed_days, closures, quotes: kept, guesses }
+}
+
+fn first_of_each_day(quotes: [Quote]) -> List<Quote> {
+  claim every later in 0..result.size {
+    every earlier in 0..later { result[earlier].day < result[later].day }
+  }
+
+  claim every quote in quotes {
+    any other in result { other.day == quote.day }
+  }
+
+  claim every quote in result { quotes.first_where(it => it.day == quote.day) == quote }
+
   var kept = List<Quote>()
   by_day = quotes.sorted_by(quote => quote.day)
   for at, quote in by_day {
@@ -73,8 +89,7 @@ pub fn Market.new(
     if kept.is_empty() or kept[kept.size - 1].day < quote.day { kept.push(quote) }
   }
 
-  guesses = if has_guessed_days { guess_after_each(kept) } else { [] }
-  Market { days: guesses.last() else days, has_guessed_days, closures, quotes: kept, guesses }
+  kept
 }
 
 fn guess_after_each(quotes: [Quote]) -> List<MarketDays> {

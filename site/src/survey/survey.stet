@@ -663,4 +663,32 @@ proof fn same_known_end(a: Set<Closure>, b: Set<Closure>, in_a: Day, in_b: Day, 
 proof fn markets_agree(before: Survey, town: Town, after: Survey, new: Town, day: Day) {
   require have_same_quotes(before, town, after, new, day)
   claim market.agree_until(before.market(town), after.market(new), day)
+
+  prove every quote in before.market(town).quotes {
+    quote.day > day or after.market(new).quotes.has(quote)
+  } by {
+    quote_is_in_both(before, town, after, new, day, quote)
+  }
+
+  prove every quote in after.market(new).quotes {
+    quote.day > day or before.market(town).quotes.has(quote)
+  } by {
+    quote_is_in_both(after, new, before, town, day, quote)
+  }
+}
+
+proof fn quote_is_in_both(
+  before: Survey,
+  town: Town,
+  after: Survey,
+  new: Town,
+  day: Day,
+  quote: Quote,
+) {
+  require have_same_quotes(before, town, after, new, day)
+  require any date, entry in town.entries { before.is_quote_for(quote, town, date, entry) }
+  claim quote.day > day or after.market(new).quotes.has(quote)
+
+  if quote.day > day { return }
+  prove any date, entry in new.entries { after.is_quote_for(quote, new, date, entry) }
 }
