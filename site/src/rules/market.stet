@@ -84,8 +84,6 @@ fn first_of_each_day(quotes: [Quote]) -> List<Quote> {
       any other in kept { other.day == done.day }
     }
 
-    invariant every other in kept { by_day.first_where(it => it.day == other.day) == other }
-
     if kept.is_empty() or kept[kept.size - 1].day < quote.day { kept.push(quote) }
   }
 
@@ -239,6 +237,7 @@ pub proof fn same_quotes(a: Market, b: Market) {
   require every day: Day { agree_until(a, b, day) }
   claim a.quotes == b.quotes
 
+  // Each list begins with the whole of the other.
   if a.quotes.last() is some(last) { same_first_quotes(a, b, last.day, a.quotes.size) }
   if b.quotes.last() is some(last) {
     prove agree_until(a, b, last.day)

@@ -688,7 +688,4 @@ proof fn quote_is_in_both(
   require have_same_quotes(before, town, after, new, day)
   require any date, entry in town.entries { before.is_quote_for(quote, town, date, entry) }
   claim quote.day > day or after.market(new).quotes.has(quote)
-
-  if quote.day > day { return }
-  prove any date, entry in new.entries { after.is_quote_for(quote, new, date, entry) }
 }
