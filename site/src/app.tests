@@ -1,6 +1,7 @@
 import test_tabs { css, open_tab }
 
-import ./june { enter, figures, june_survey, night_field, open_june }
+import ./june { june_survey }
+import ./steps { enter, figures, night_field, open_june }
 
 with test_tabs
 

@@ -19,20 +19,18 @@
 //
 //     Leaves      1-7    8-14   15-21    22-29
 //     Made      +5,500  +1,800   -900   no quote
-import json
-import test_tabs { BrowserTab, open_blank_tab }
+import time
 
-import ./rules/calendar { Day }
-import ./survey/editing { Report }
-import ./survey/survey { Closure, Road, Survey }
 import ./rules/money { Price }
-import ./words
+import ./survey/editing { Report }
+import ./survey/survey { Closure, QuoteDate, Road, Survey }
 
-pub fn june(day: Int) -> Day { 20_604 + day }
+// The days run on past either end of the month, so 0 is 31 May and 31 is 1 July.
+pub fn date_in_june(day: Int) -> QuoteDate { time.Date.from_day_number(20_604 + day) }
 
 fn add_quotes(edit survey: Survey, town: Str, measure: Str, prices: [(Int, Price)]) {
   editing.add_reports(edit survey, prices.map(((day, price)) => Report {
-    date: words.date_of(june(day)),
+    date: date_in_june(day),
     town,
     price,
     measure,
@@ -66,113 +64,11 @@ pub fn june_survey() -> Survey {
 }
 
 pub fn closure(first: Int, last: Int) -> Closure {
-  Closure { first: words.date_of(june(first)), last: words.date_of(june(last)) }
+  Closure { first: date_in_june(first), last: date_in_june(last) }
 }
 
 pub fn with_narok_road_shut(first: Int, last: Int) -> Survey {
   var survey = june_survey()
   editing.add_closure(edit survey, :road("Narok", "Bomet"), closure(first, last))
   survey
-}
-
-pub fn open_with(survey: Survey) -> BrowserTab {
-  tab = open_blank_tab()
-  tab.store(:local, "survey", json.encode(survey))
-  tab.visit("/")
-  tab
-}
-
-pub fn open_june() -> BrowserTab { open_with(june_survey()) }
-
-pub fn enter(tab: BrowserTab, field: Str, text: Str) {
-  tab.type(field, text)
-  tab.press("tab")
-}
-
-pub const night_field = "Cost of a night away, KSh"
-
-pub const not_stored =
-  "This survey isn’t stored in this browser, so a reload would lose its changes. "
-    + "“Save survey”, on the Quotes screen, keeps them in a file."
-
-// The trips that gained, didn't gain and are unjudged, and then the mean promise and result.
-pub fn figures(tab: BrowserTab) -> List<Text> { tab.texts(test_tabs.css(".headline dd")) }
-
-pub const surface = "Gaps by day"
-
-// How many pixels into the chart the middle of a day is, while all of June is in view.
-pub fn x_of(tab: BrowserTab, day: Int) -> F64 {
-  tab.bounding_box(surface).width * (F64(day) - 0.5) / 29.0
-}
-
-// The headline's rate, and the trips that gained, didn't gain and are unjudged.
-pub fn headline(tab: BrowserTab) -> Text {
-  tab.click("Chart")
-  (tab.texts(test_tabs.css(".headline strong")) + figures(tab)[..3]).join(" ")
-}
-
-// Each row of a panel's table, as its first `width` cells.
-pub fn rows_of(tab: BrowserTab, panel: Str, width: Int) -> List<Text> {
-  List.filled_by(tab.count(test_tabs.css(".{panel} tbody tr:has(td + td)")), i => {
-    tab.texts(test_tabs.css(".{panel} tbody tr:nth-child({i + 1}) td"))[..width].join(" | ")
-  })
-}
-
-pub fn pick_trip(tab: BrowserTab, town: Str, day: Int) {
-  tab.click("Chart")
-  tab.type("Destination", town)
-  shown = tab.texts(test_tabs.css(".ticket h2"))[0].cut(' ').0.to_int() else panic("it's a date")
-  for _ in day..shown { tab.click("Leave a day earlier") }
-  for _ in shown..day { tab.click("Leave a day later") }
-}
-
-// The days on which a trip arrives and sells, and then what it was promised and what it made.
-pub fn trip_to(tab: BrowserTab, town: Str, day: Int) -> Text {
-  pick_trip(tab, town, day)
-  days = tab.texts(test_tabs.css(".story b"))[1..].map(step => Text(step.cut(':').0))
-  (days + tab.texts(test_tabs.css(".line-gain td"))).join(", ")
-}
-
-pub fn fill_in(tab: BrowserTab, entries: [(Str, Str)]) {
-  for (label, text) in entries { tab.type(label, text) }
-}
-
-pub fn add_quote(tab: BrowserTab, date: Str, town: Str, price: Str, measure: Str) {
-  tab.click("Quotes")
-  fill_in(tab, [("Date", date), ("Market town", town), ("Per", measure), ("Price, KSh", price)])
-  tab.click("Add quote")
-}
-
-// Adds a change to the road between Bomet and Narok.
-pub fn add_change(tab: BrowserTab, date: Str, days: Str, hauling: Str, fare: Str) {
-  tab.click("Roads and measures")
-  tab.click("Add a change")
-  fill_in(tab, [
-    ("And", "Narok"),
-    ("From", date),
-    ("Days", days),
-    ("Hauling per 90 kg, KSh", hauling),
-    ("Fare, KSh", fare),
-  ])
-  tab.click("Save change")
-}
-
-fn save_closure(tab: BrowserTab, first: Str, last: Str) {
-  fill_in(tab, [("First day shut", first), ("Last day shut", last)])
-  tab.click("Save closure")
-}
-
-// Shuts the road between Bomet and Narok, from its far end.
-pub fn shut_road(tab: BrowserTab, first: Str, last: Str) {
-  tab.click("Roads and measures")
-  tab.click("Shut a road")
-  fill_in(tab, [("Between", "Narok"), ("And", "Bomet")])
-  save_closure(tab, first, last)
-}
-
-pub fn shut_market(tab: BrowserTab, town: Str, first: Str, last: Str) {
-  tab.click("Roads and measures")
-  tab.click("Shut a market")
-  tab.type("Market", town)
-  save_closure(tab, first, last)
 }

@@ -3,19 +3,14 @@ import json
 import random
 import test_tabs { BrowserTab, open_tab }
 
-import ../june { enter, headline, night_field, not_stored, open_june }
+import ../june { june_survey }
 import ../rules/money { Charge }
 import ../rules/trip { Days }
+import ../steps { enter, headline, night_field, not_stored, open_june, open_setup }
 import ../survey/editing
 import ../survey/survey { Road }
 
 with test_tabs
-
-fn open_setup() -> BrowserTab {
-  tab = open_june()
-  tab.click("Roads and measures")
-  tab
-}
 
 fn stored_survey(tab: BrowserTab) -> Survey {
   json.decode<Survey>(tab.stored(:local, "survey") else panic("it's saved"))
@@ -169,7 +164,7 @@ fn bring_about(tab: BrowserTab, happening: Happening, number: Int) {
     :fill => tab.set_storage_full(true)
     :make_room => tab.set_storage_full(false)
     :other_tab => {
-      var theirs = june.june_survey()
+      var theirs = june_survey()
       editing.set_cess(edit theirs, "Narok", Charge(number))
       tab.store(:local, "survey", json.encode(theirs))
     }

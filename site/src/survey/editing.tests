@@ -1,14 +1,12 @@
 import json
-import time
 
+import ../june { date_in_june }
 import ../rules/calendar { Period }
 import ../rules/money { Tariff }
 
 // June 2026 begins on a Monday.
-fn june(day: Int) -> QuoteDate { time.Date.of(2026, 6, day) else panic("June has that day") }
-
 fn report(day: Int, town: Str, price: Price, measure: Str) -> Report {
-  Report { date: june(day), town, price, measure }
+  Report { date: date_in_june(day), town, price, measure }
 }
 
 fn survey_of(reports: [Report]) -> Survey {
@@ -47,7 +45,8 @@ test "names are matched however they're typed, and the later of a day's quotes i
 test "a stray date doesn't make a market day" {
   survey = survey_of([29, 8, 15, 22, 1, 4, 11, 6].map(day => report(day, "Bomet", 40, "kg")))
   expect survey.towns[0].market_days.weekdays == [0, 3]
-  expect survey.span() == Period.between(june(1).day_number(), june(29).day_number())
+  expect survey.span()
+    == Period.between(date_in_june(1).day_number(), date_in_june(29).day_number())
 }
 
 type DayInJune = Int where 1 <= it <= 30
@@ -61,7 +60,7 @@ test "the market days depend on a town's quotes, and not on how they came" (
     add_reports(edit survey, days.map(day => report(day, "Bomet", 40, "kg")))
   }
 
-  for day in deleted { remove_quote(edit survey, "Bomet", june(day)) }
+  for day in deleted { remove_quote(edit survey, "Bomet", date_in_june(day)) }
 
   left = Set.of(batches.flat_map(days => days)).filter(day => not deleted.has(day))
   at_once = survey_of(left.map(day => report(day, "Bomet", 40, "kg")))
@@ -100,7 +99,7 @@ test "a road to a town that has gone isn't kept for when it comes back" {
 
 test "a survey whose last quote is removed has no span" {
   var survey = survey_of([report(1, "Bomet", 40, "kg")])
-  remove_quote(edit survey, "Bomet", june(1))
+  remove_quote(edit survey, "Bomet", date_in_june(1))
   expect survey.span() is none
 }
 
@@ -110,14 +109,14 @@ test "a measure that has no quotes left is dropped, unless it has a weight" {
   expect survey.measures.map(it => it.name) == ["bga", "tin"]
 
   set_local_weight(edit survey, "Bomet", "tin", 2)
-  for day in 1..=2 { remove_quote(edit survey, "Bomet", june(day)) }
+  for day in 1..=2 { remove_quote(edit survey, "Bomet", date_in_june(day)) }
   expect survey.measures.map(it => it.name) == ["tin"]
 }
 
 test "an edit to a town that has gone doesn't land on one with another apostrophe" {
   before = survey_of([report(1, "Murang'a", 40, "kg")])
   var survey = copy before
-  remove_quote(edit survey, "Murang’a", june(1))
+  remove_quote(edit survey, "Murang’a", date_in_june(1))
   set_cess(edit survey, "Murang’a", 30)
   expect survey == before
 }

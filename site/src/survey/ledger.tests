@@ -1,9 +1,9 @@
 // Any run of edits, against a plain model that keeps each thing that was entered under its own key.
-import time
-
+import ../june { date_in_june }
 import ../rules/calendar { Weekday }
 import ../rules/money { Charge, Kilos, Price }
 import ../rules/trip { Farmer }
+import ../steps { shut_market }
 import ./editing { Report, RoadChange, Site }
 import ./survey { Change, Closure, Entry, QuoteDate, Road, Survey, Town }
 import ./survey_file { SurveyFile }
@@ -59,7 +59,7 @@ data Ledger {
   local: Map<(Place, Unit), Kilos> = Map(),
 }
 
-fn date_of(date: Date) -> QuoteDate { time.Date.from_day_number(20_605 + date) }
+fn date_of(date: Date) -> QuoteDate { date_in_june(1 + date) }
 
 // A measure can be weighed once a quote has used it, and until nothing refers to it.
 fn Ledger.lists(self, unit: Unit) -> Bool {

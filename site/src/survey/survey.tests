@@ -1,5 +1,6 @@
 // The whole way from a quote to a day's gains, against a plain model that works straight from what
 // the analyst entered.
+import ../june { date_in_june }
 import ../rules/chances { Chance }
 import ../rules/history { History, Reading }
 import ../rules/trip { Farmer }
@@ -123,8 +124,6 @@ test "every day of the sample matches a plain model" {
 
 // A day in June 2026, or in the week before or after it.
 type DayOfJune = Int where -6 <= it <= 37
-
-fn date_in_june(day: DayOfJune) -> QuoteDate { time.Date.from_day_number(20_604 + day) }
 
 // The towns are quoted daily, at prices that show which day's quote was used.
 fn quoted_all_june(name: Str, base: Int, closures: Set<Closure> = Set()) -> Town {

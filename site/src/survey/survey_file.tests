@@ -1,7 +1,6 @@
-import time
-
+import ../june { date_in_june }
 import ../rules/calendar { MarketDays }
-import ./survey { Change, Closure, Entry, Measure, QuoteDate, Road, Town }
+import ./survey { Change, Closure, Entry, Measure, Road, Town }
 
 // People keep these files, so all of these have to go on opening. A field that's added later will
 // be missing from them, and `read` then has to allow for that.
@@ -26,8 +25,6 @@ const second_format = first_format
 
 const third_format = second_format.replace(`"shelf_life":9`, `"shelf_life":9,"night_cost":300`)
 
-fn june(day: Int) -> QuoteDate { time.Date.from_day_number(20_604 + day) }
-
 fn two_towns() -> SurveyFile {
   var bomet = Town {
     name: "Bomet",
@@ -36,8 +33,8 @@ fn two_towns() -> SurveyFile {
   }
 
   var kisii = Town { name: "Kisii", market_days: MarketDays { weekdays: [1, 4] }, cess_per_bag: 40 }
-  bomet.entries[time.Date.from_day_number(20_605)] = Entry { price: 42.5, measure: "kg" }
-  kisii.entries[time.Date.from_day_number(20_606)] = Entry { price: 80, measure: "tin" }
+  bomet.entries[date_in_june(1)] = Entry { price: 42.5, measure: "kg" }
+  kisii.entries[date_in_june(2)] = Entry { price: 80, measure: "tin" }
   kisii.local_weights["tin"] = 2
 
   var survey = Survey {
@@ -52,10 +49,10 @@ fn two_towns() -> SurveyFile {
 
 fn two_changing_towns() -> SurveyFile {
   var file = two_towns()
-  file.survey.towns[1].closures.add(Closure { first: june(12), last: june(12) })
+  file.survey.towns[1].closures.add(Closure { first: date_in_june(12), last: date_in_june(12) })
   edit road = file.survey.roads[("Bomet", "Kisii")]
-  road.changes[june(14)] = Change { travel_days: 3, fare: 850 }
-  road.closures.add(Closure { first: june(15), last: june(16) })
+  road.changes[date_in_june(14)] = Change { travel_days: 3, fare: 850 }
+  road.closures.add(Closure { first: date_in_june(15), last: date_in_june(16) })
   file
 }
 

@@ -1,12 +1,12 @@
 import test_tabs { css }
 
-import ../june { open_june }
+import ../steps { chances_listed, open_june }
 
 with test_tabs
 
 test "the chances are listed with the best first" {
   tab = open_june()
-  expect tab.texts(css(".chances tbody td")).chunks(6).map(row => row.join(" | ")) == [
+  expect chances_listed(tab) == [
     "Kisii | 17 Jun 2026 | 7 | +6,500 | Unjudged | News went stale",
     "Narok | 11 Jun 2026 | 14 | +4,500 | 4 of 11 | Gap closed",
     "Kisii | 3 Jun 2026 | 7 | +3,000 | 1 of 7 | Gap closed",

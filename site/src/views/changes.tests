@@ -1,7 +1,11 @@
 import json
 import test_tabs { BrowserTab, css }
 
-import ../june { add_change, enter, fill_in, headline, june_survey, open_june, rows_of, trip_to }
+import ../june { date_in_june, june_survey }
+import ../steps {
+  add_narok_change, chances_listed, drop_file, enter, fill_in, headline, open_june, rows_of,
+  trip_to,
+}
 
 with test_tabs
 
@@ -12,7 +16,7 @@ fn listed(tab: BrowserTab) -> List<Text> {
 
 fn open_with_dearer_hauling() -> BrowserTab {
   tab = open_june()
-  add_change(tab, "2026-06-14", "", "600", "")
+  add_narok_change(tab, "2026-06-14", "", "600", "")
   tab
 }
 
@@ -23,14 +27,14 @@ test "a trip pays the hauling of the day that it leaves" {
   expect tab.texts(css(".line-haul td")) == ["4,000", "4,000"]
   expect trip_to(tab, "Narok", 14) == "Tue 16 Jun, Wed 17 Jun, +2,500, −200"
   expect tab.texts(css(".line-haul td")) == ["6,000", "6,000"]
-  expect rows_of(tab, "chances", 6).has("Narok | 11 Jun 2026 | 7 | +4,500 | 3 of 7 | Gap closed")
+  expect chances_listed(tab).has("Narok | 11 Jun 2026 | 7 | +4,500 | 3 of 7 | Gap closed")
   expect headline(tab) == "29% 4 10 7"
 }
 
 test "changes are listed by date, and each figure holds until it's next changed" {
   set_time_limit(120s)
   tab = open_with_dearer_hauling()
-  add_change(tab, "2026-06-12", "5", "", "500")
+  add_narok_change(tab, "2026-06-12", "5", "", "500")
   tab.reload()
   expect listed(tab) == [
     "12 Jun 2026 | Bomet – Narok | 5 | As before | 500",
@@ -50,7 +54,7 @@ test "a lane's heading has every travel time that's in force on the chart" {
     ("2026-06-30", "2 days"),
   )
   tab = open_june()
-  add_change(tab, date, "5", "", "")
+  add_narok_change(tab, date, "5", "", "")
   tab.click("Chart")
   expect tab.texts(css(".distance")) == ["1 day", wanted].map(it => "{it} away · KSh on the load")
   expect tab.texts(css(".in-view")) == ["1 Jun 2026 to 29 Jun 2026"]
@@ -89,7 +93,7 @@ test "a change that can't be used is refused with a reason, and stays to be put 
     ("2100-01-01", "3", "The date has to be"),
     ("", "3", "The date has to be"),
   ] {
-    add_change(tab, date, days, "", "")
+    add_narok_change(tab, date, days, "", "")
     expect tab.has_text(css("dialog [role='alert']"), reason) and tab.value("Days") == days
     tab.click("Cancel")
   }
@@ -114,30 +118,24 @@ test "a road's changes outlast an edit of its own figures, and go with a removed
 test "a change doesn't erase one that another tab has only just saved" {
   tab = open_june()
   var theirs = june_survey()
-  date = words.date_of(june.june(20))
+  date = date_in_june(20)
   editing.add_changes(edit theirs, [
     RoadChange { ends: ("Bomet", "Narok"), date, change: Change { fare: 7 } },
   ])
   tab.store(:local, "survey", json.encode(theirs), is_heard: false)
-  add_change(tab, "2026-06-14", "", "600", "")
+  add_narok_change(tab, "2026-06-14", "", "600", "")
   expect rows_of(tab, "changes", 1) == ["14 Jun 2026", "20 Jun 2026"]
 }
 
-fn drop_file(tab: BrowserTab, rows: [Str]) {
-  tab.click("Roads and measures")
-  tab.add_file("roads.csv", "text/csv", rows.join("\n").bytes)
-  tab.drop_files(css(".changes"), ["roads.csv"])
-}
-
-const header = "date,from,to,days,hauling,fare"
+fn with_header(rows: [Str]) -> Text { "date,from,to,days,hauling,fare\n" + rows.join("\n") }
 
 test "a file of changes is previewed, and added as one step of Undo" {
   set_time_limit(120s)
   tab = open_june()
-  drop_file(tab, [
-    header, "2026-06-14,narok,Bomet,,600,", "2026-06-12,Bomet,Narok,5,,500",
+  drop_file(tab, :changes, with_header([
+    "2026-06-14,narok,Bomet,,600,", "2026-06-12,Bomet,Narok,5,,500",
     "2026-06-12,Bomet,Voi,1,1,1", "2026-06-20,Bomet,Kisii,,,",
-  ])
+  ]))
   expect tab.texts(css("dialog :is(h2, p, li)")) == [
     "2 changes found",
     "2 rows will be skipped.",
@@ -154,12 +152,11 @@ test "a file of changes is previewed, and added as one step of Undo" {
 
 test "the preview says what gives way, and a road that isn't from home is listed too" {
   tab = open_with_dearer_hauling()
-  drop_file(tab, [
-    header,
+  drop_file(tab, :changes, with_header([
     "2026-06-14,Bomet,Narok,3,,",
     "2026-06-13,Kisii,Narok,1,,",
     "2026-06-13,NAROK,Kisii,,2,",
-  ])
+  ]))
   expect tab.texts(css("dialog p")) == [
     "A road has one change for a date, so 1 row will give way to a later one.",
     "Adding replaces what’s here for 1 row.",
@@ -173,9 +170,9 @@ test "the preview says what gives way, and a road that isn't from home is listed
 
 test "a file with no usable change adds nothing, and every row has its reason" {
   tab = open_june()
-  drop_file(tab, ["date,town,price,measure"])
+  drop_file(tab, :changes, "date,town,price,measure")
   expect tab.has_text(css(".changes [role='alert']"), "date, from, to, days, hauling and fare.")
-  drop_file(tab, [header, "June,Bomet,Narok,1,,\n".repeat(8)])
+  drop_file(tab, :changes, with_header(["June,Bomet,Narok,1,,\n".repeat(8)]))
   expect tab.count(css("dialog li")) == 8 and tab.is_disabled("Add these changes")
   tab.click("Cancel")
   expect tab.is_disabled("Undo") and tab.count(css(".changes [role='alert']")) == 0

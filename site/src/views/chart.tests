@@ -2,7 +2,7 @@
 import random
 import test_tabs { BrowserTab, css, open_tab }
 
-import ../june { surface }
+import ../steps { surface }
 
 with test_tabs
 

@@ -2,8 +2,9 @@ import json
 import random
 import test_tabs { BrowserTab, css }
 
-import ../june { enter, figures, headline, open_june, open_with, trip_to, with_narok_road_shut }
+import ../june { closure, date_in_june, june_survey, with_narok_road_shut }
 import ../rules/money { Price }
+import ../steps { chances_listed, enter, figures, headline, open_june, open_with, trip_to }
 import ../survey/editing { Report }
 import ../survey/survey { Road, Survey }
 
@@ -52,8 +53,7 @@ test "a chance that runs to the last quote hasn't closed" {
   for _ in 1..10 { tab.press_in("First cursor", "right") }
   expect tab.texts(css(".closing .note"))
     == ["1 chance opened between the cursors. Fewer than half were seen to close."]
-  expect tab.texts(css(".chances tbody td"))[..6].join(" | ")
-    == "Kisii | 17 Jun 2026 | 13 | +6,500 | Unjudged | Still open"
+  expect chances_listed(tab)[0] == "Kisii | 17 Jun 2026 | 13 | +6,500 | Unjudged | Still open"
 }
 
 test "a chance that's still open isn't among the half that were gone" {
@@ -110,10 +110,6 @@ fn open_2026(bomet: [(Int, Price)], kisii: [(Int, Price)]) -> BrowserTab {
 
 fn fortnightly(price: Price) -> List<(Int, Price)> { List.filled_by(26, i => (5 + 14 * i, price)) }
 
-fn rows(tab: BrowserTab) -> List<Text> {
-  tab.texts(css(".chances tbody td")).chunks(6).map(row => row.join(" | "))
-}
-
 fn still_open_after(tab: BrowserTab, days: Int) -> Text {
   tab.type("Days waited before leaving", "{days}")
   tab.texts(css(".readout b"))[1]
@@ -125,7 +121,7 @@ test "a gap that's quoted fortnightly all year is one chance, and is never said 
     "1 chance opened between the cursors. Fewer than half were seen to close. "
       + "1 chance was lost to view through stale news or a shut road.",
   ]
-  expect rows(tab) == ["Kisii | 6 Jan 2026 | 343 | +15,500 | 50 of 50 | News went stale"]
+  expect chances_listed(tab) == ["Kisii | 6 Jan 2026 | 343 | +15,500 | 50 of 50 | News went stale"]
   expect still_open_after(tab, 7) == "100%" and still_open_after(tab, 21) == "100%"
   expect figures(tab)[..3] == ["50", "0", "125"]
 
@@ -136,7 +132,7 @@ test "a gap that's quoted fortnightly all year is one chance, and is never said 
 
 test "a chance that closes after stale days has those among its days, but no trips on them" {
   tab = open_2026([(5, 30), (19, 30), (33, 30), (40, 30)], [(5, 50), (19, 50), (33, 30)])
-  expect rows(tab) == ["Kisii | 6 Jan 2026 | 28 | +15,500 | 2 of 4 | Gap closed"]
+  expect chances_listed(tab) == ["Kisii | 6 Jan 2026 | 28 | +15,500 | 2 of 4 | Gap closed"]
   expect tab.texts(css(".closing .note"))
     == ["1 chance opened between the cursors. At least half were gone within 28 days."]
 }
@@ -146,12 +142,12 @@ fn daily(price: Price) -> List<(Int, Price)> { List.filled_by(41, i => (5 + i, p
 
 test "a chance carries on through 30 stale days" {
   tab = open_2026(daily(30), [(5, 50), (42, 50)])
-  expect rows(tab) == ["Kisii | 6 Jan 2026 | 40 | +15,500 | Unjudged | Still open"]
+  expect chances_listed(tab) == ["Kisii | 6 Jan 2026 | 40 | +15,500 | Unjudged | Still open"]
 }
 
 test "31 stale days end a chance, which is then left out of those that were still open" {
   tab = open_2026(daily(30), [(5, 50), (43, 50)])
-  expect rows(tab) == [
+  expect chances_listed(tab) == [
     "Kisii | 6 Jan 2026 | 7 | +15,500 | Unjudged | News went stale",
     "Kisii | 13 Feb 2026 | 2 | +15,500 | Unjudged | Still open",
   ]
@@ -160,7 +156,7 @@ test "31 stale days end a chance, which is then left out of those that were stil
 
 test "a chance carries on through a short closure, whose days have no trips and no results" {
   tab = open_with(with_narok_road_shut(14, 16))
-  expect rows(tab).filter(row => row.starts_with("Narok"))
+  expect chances_listed(tab, town: "Narok")
     == ["Narok | 11 Jun 2026 | 14 | +4,500 | 1 of 8 | Gap closed"]
 
   // Leaving on the 14th would have gained.
@@ -172,7 +168,7 @@ test "a chance that a long closure ends isn't gone, and the chart still ends wit
   set_time_limit(120s)
   tab = open_with(with_narok_road_shut(20, 61))
   expect trip_to(tab, "Narok", 18) == "Sat 1 Aug, Wed 5 Aug, +1,800, —"
-  expect rows(tab).has("Narok | 11 Jun 2026 | 9 | +4,500 | 4 of 7 | Road shut")
+  expect chances_listed(tab).has("Narok | 11 Jun 2026 | 9 | +4,500 | 4 of 7 | Road shut")
   expect tab.texts(css(".closing .note")) == [
     "3 chances opened between the cursors. Fewer than half were seen to close. "
       + "2 chances were lost to view through stale news or a shut road.",
@@ -187,20 +183,20 @@ test "a chance that a long closure ends isn't gone, and the chart still ends wit
 fn note(tab: BrowserTab) -> Text { tab.texts(css(".closing .note")).join("") }
 
 test "a closure isn't blamed for a chance that would have ended anyway" {
-  var survey = june.june_survey()
+  var survey = june_survey()
   lost = ". 1 chance was lost to view through stale news or a shut road."
   expect note(open_with(survey)).ends_with(lost)
 
-  editing.add_closure(edit survey, :road("Bomet", "Kisii"), june.closure(24, 24))
+  editing.add_closure(edit survey, :road("Bomet", "Kisii"), closure(24, 24))
   tab = open_with(survey)
   expect note(tab).ends_with(lost)
-  expect rows(tab).has("Kisii | 17 Jun 2026 | 7 | +6,500 | Unjudged | Road shut")
+  expect chances_listed(tab).has("Kisii | 17 Jun 2026 | 7 | +6,500 | Unjudged | Road shut")
 }
 
 test "stale news isn't blamed for a chance that a closure cut short" {
   var survey = Survey {}
   for week in 0..12 {
-    date = words.date_of(june.june(1 + 7 * week))
+    date = date_in_june(1 + 7 * week)
     editing.add_reports(edit survey, [
       Report { date, town: "A", price: 30, measure: "kg" },
       Report { date, town: "B", price: 50, measure: "kg" },
@@ -208,7 +204,7 @@ test "stale news isn't blamed for a chance that a closure cut short" {
   }
 
   editing.set_road(edit survey, "A", "B", Road { travel_days: 1, haul_per_bag: 100, fare: 100 })
-  editing.add_closure(edit survey, :road("A", "B"), june.closure(9, 50))
+  editing.add_closure(edit survey, :road("A", "B"), closure(9, 50))
   tab = open_with(survey)
   enter(tab, "Days a quote stays fresh", "6")
   expect note(tab)
@@ -221,15 +217,16 @@ test "whatever is shut, the note counts the chances that weren't seen to end, an
   tab = open_june()
   var rng = random.new(2026), counts = Set<Int>()
   for _ in 0..40 {
-    var survey = june.june_survey()
+    var survey = june_survey()
     for town in ["Kisii", "Narok"] {
       first = 1 + rng.below(29)
-      closure = june.closure(first, first + rng.below(40))
+      closure = closure(first, first + rng.below(40))
       editing.add_closure(edit survey, :road("Bomet", town), closure)
     }
 
     tab.store(:local, "survey", json.encode(survey))
-    lost = rows(tab).count(row => row.ends_with("News went stale") or row.ends_with("Road shut"))
+    lost = chances_listed(tab)
+      .count(row => row.ends_with("News went stale") or row.ends_with("Road shut"))
     said =
       note(tab).split_text(". ").list().filter(it => it.contains("stale") or it.contains("shut"))
     expect said.join(". ") == match lost {

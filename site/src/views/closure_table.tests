@@ -1,7 +1,8 @@
 import test_tabs { BrowserTab, css }
 
-import ../june {
-  add_change, headline, open_june, pick_trip, rows_of, shut_market, shut_road, trip_to,
+import ../steps {
+  add_narok_change, chances_listed, headline, open_june, pick_trip, rows_of, shut_market,
+  shut_narok_road, trip_to,
 }
 
 with test_tabs
@@ -15,10 +16,10 @@ test "a shut road holds up those who have left, whether it's one closure or two 
   set_time_limit(120s)
   tab = open_june()
   if each(false, true) {
-    shut_road(tab, "2026-06-14", "2026-06-15")
-    shut_road(tab, "2026-06-15", "2026-06-16")
+    shut_narok_road(tab, "2026-06-14", "2026-06-15")
+    shut_narok_road(tab, "2026-06-15", "2026-06-16")
   } else {
-    shut_road(tab, "2026-06-14", "2026-06-16")
+    shut_narok_road(tab, "2026-06-14", "2026-06-16")
   }
 
   tab.reload()
@@ -29,7 +30,7 @@ test "a shut road holds up those who have left, whether it's one closure or two 
     expect tab.is_visible("The road was shut.") == (14 <= day <= 16)
   }
 
-  expect rows_of(tab, "chances", 6).filter(row => row.starts_with("Narok"))
+  expect chances_listed(tab, town: "Narok")
     == ["Narok | 11 Jun 2026 | 14 | +4,500 | 1 of 8 | Gap closed"]
   expect headline(tab) == "13% 2 13 10"
 }
@@ -37,9 +38,9 @@ test "a shut road holds up those who have left, whether it's one closure or two 
 test "closures are listed by date, and removing one leaves the days of another" {
   set_time_limit(120s)
   tab = open_june()
-  shut_road(tab, "2026-06-15", "2026-06-16")
+  shut_narok_road(tab, "2026-06-15", "2026-06-16")
   shut_market(tab, "Kisii", "2026-06-12", "2026-06-12")
-  for _ in 0..2 { shut_road(tab, "2026-06-14", "2026-06-16") }
+  for _ in 0..2 { shut_narok_road(tab, "2026-06-14", "2026-06-16") }
 
   expect listed(tab) == [
     "Kisii market | 12 Jun 2026 | 12 Jun 2026",
@@ -71,7 +72,7 @@ test "a closure that can't be is refused with a reason" {
     ("2026-06-16", "2100-01-01", "Enter a first and a last day, from 1970 to 2099."),
     ("2026-06-16", "", "Enter a first and a last day, from 1970 to 2099."),
   ] {
-    shut_road(tab, first, last)
+    shut_narok_road(tab, first, last)
     expect tab.texts(css("dialog [role='alert']")) == [reason]
     tab.click("Cancel")
   }
@@ -87,7 +88,7 @@ test "a closure that can't be is refused with a reason" {
 test "closures go with a removed town" {
   set_time_limit(120s)
   tab = open_june()
-  shut_road(tab, "2026-06-14", "2026-06-16")
+  shut_narok_road(tab, "2026-06-14", "2026-06-16")
   for town in ["Narok", "Kisii"] { shut_market(tab, town, "2026-06-12", "2026-06-12") }
 
   tab.click("Remove Narok")
@@ -99,8 +100,8 @@ test "changes and closures can be entered, corrected and removed on a phone" {
   set_time_limit(120s)
   tab = open_june()
   tab.resize(360, 800)
-  add_change(tab, "2026-06-14", "90", "1,000,000", "1,000,000")
-  shut_road(tab, "2026-06-14", "2026-06-16")
+  add_narok_change(tab, "2026-06-14", "90", "1,000,000", "1,000,000")
+  shut_narok_road(tab, "2026-06-14", "2026-06-16")
   expect not tab.overflows_horizontally(css("html"))
 
   (correct, remove) = ("Correct Bomet – Narok, 14 Jun 2026", "Remove Bomet – Narok, 14 Jun 2026")

@@ -1,9 +1,9 @@
 // What the cost of a night away does to the page.
 import test_tabs { BrowserTab, css, open_tab }
 
-import ../june {
-  add_quote, closure, enter, figures, headline, june_survey, night_field, open_june, open_with,
-  pick_trip, rows_of, with_narok_road_shut,
+import ../june { closure, june_survey, with_narok_road_shut }
+import ../steps {
+  add_quote, chances_listed, enter, figures, headline, night_field, open_with, pick_trip, rows_of,
 }
 import ../survey/survey { Survey }
 
@@ -40,7 +40,7 @@ test "a day whose nights use up the promised gain splits a chance" {
   expect tab.is_visible("Wed 24 Jun: sells at the next market")
   expect nights_to(tab, "Narok", 18) == "Away for 6 nights. 1,800 1,800, 0 −2,700"
   expect tab.is_visible("The news said stay.")
-  expect rows_of(tab, "chances", 6).filter(row => row.starts_with("Narok")) == [
+  expect chances_listed(tab, town: "Narok") == [
     "Narok | 11 Jun 2026 | 7 | +3,600 | 3 of 7 | Gap closed",
     "Narok | 19 Jun 2026 | 3 | +900 | 0 of 3 | Gap closed",
   ]

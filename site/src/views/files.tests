@@ -1,10 +1,11 @@
 import test_tabs { BrowserTab, css, open_blank_tab, open_tab }
 
-import ../june {
-  add_change, enter, figures, headline, june_survey, night_field, open_june, open_with, rows_of,
-  shut_market, shut_road,
-}
+import ../june { june_survey }
 import ../rules/calendar { MarketDays }
+import ../steps {
+  add_narok_change, add_quote, drop_file, drop_survey, enter, figures, headline, night_field,
+  open_june, open_with, rows_of, saved_survey, shut_market, shut_narok_road,
+}
 import ../survey/survey { Town }
 
 with test_tabs
@@ -12,19 +13,11 @@ with test_tabs
 const july =
   "date,town,price,measure\n2026-07-01,Narok,50,kg\n2026-06-17,narok,30,kg\nJuly,Narok,1,kg"
 
-fn drop_file(tab: BrowserTab, text: Str) {
-  tab.click("Quotes")
-  tab.add_file("prices.csv", "text/csv", text.bytes)
-  tab.drop_files(css(".files"), ["prices.csv"])
-}
-
-fn quotes_listed(tab: BrowserTab) -> List<Text> {
-  tab.texts(css("tbody td")).chunks(7).map(row => row[..3].join(" | "))
-}
+fn quotes_listed(tab: BrowserTab) -> List<Text> { rows_of(tab, "quotes", 3) }
 
 test "a file is described before anything changes" {
   tab = open_june()
-  drop_file(tab, july)
+  drop_file(tab, :quotes, july)
   expect tab.is_visible("2 quotes found") and tab.is_visible("1 row will be skipped.")
   expect tab.has_text(css("dialog li"), "Row 4: The date")
   expect tab.is_visible("Adding replaces what’s here for 1 row.")
@@ -36,7 +29,7 @@ test "added quotes join the survey, and the chart opens on all of it" {
   tab = open_june()
   tab.click("Market days")
   tab.click("Cursors to this view")
-  drop_file(tab, july)
+  drop_file(tab, :quotes, july)
   tab.click("Add to this one")
   expect tab.texts(css(".in-view")) == ["1 Jun 2026 to 1 Jul 2026"]
 
@@ -46,7 +39,7 @@ test "added quotes join the survey, and the chart opens on all of it" {
 
 test "a new survey has just the file's quotes, until that's undone" {
   tab = open_june()
-  drop_file(tab, july)
+  drop_file(tab, :quotes, july)
   tab.click("Start a new survey")
   tab.click("Quotes")
   tab.click("Save quotes")
@@ -58,7 +51,7 @@ test "a new survey has just the file's quotes, until that's undone" {
 
 test "a saved file starts with the mark that tells a spreadsheet it's UTF-8" {
   tab = open_june()
-  drop_file(tab, "date,town,price,measure\n2026-07-01,Murang’a,50,kg")
+  drop_file(tab, :quotes, "date,town,price,measure\n2026-07-01,Murang’a,50,kg")
   tab.click("Start a new survey")
   tab.click("Quotes")
   tab.click("Save quotes")
@@ -68,7 +61,7 @@ test "a saved file starts with the mark that tells a spreadsheet it's UTF-8" {
 
 test "of a file's two quotes for a day the later is kept, and the preview says so" {
   tab = open_june()
-  drop_file(tab, "date,town,price,measure\n2026-07-01,Narok,50,kg\n2026-07-01,NAROK,45,kg")
+  drop_file(tab, :quotes, "date,town,price,measure\n2026-07-01,Narok,50,kg\n2026-07-01,NAROK,45,kg")
   expect tab.is_visible("A town has one quote a day, so 1 row will give way to a later one.")
   tab.click("Start a new survey")
   tab.click("Quotes")
@@ -78,32 +71,32 @@ test "of a file's two quotes for a day the later is kept, and the preview says s
 test "the sample is marked as invented until a new survey replaces it" {
   set_time_limit(120s)
   tab = open_tab("/")
-  drop_file(tab, july)
+  drop_file(tab, :quotes, july)
   tab.click("Add to this one")
   expect tab.is_visible("Invented sample prices")
-  drop_file(tab, july)
+  drop_file(tab, :quotes, july)
   tab.click("Start a new survey")
   expect not tab.is_visible("Invented sample prices")
 }
 
 test "a file that isn't quotes is refused with a reason" {
   tab = open_june()
-  drop_file(tab, "Dear Wanjiru,")
+  drop_file(tab, :quotes, "Dear Wanjiru,")
   expect tab.is_visible("The first row has to name the columns date, town, price and measure.")
 }
 
 test "a file with two price columns is refused, and one with two notes is read" {
   tab = open_june()
-  drop_file(tab, "date,town,price,measure,Price\n2026-07-01,Narok,50,kg,45")
+  drop_file(tab, :quotes, "date,town,price,measure,Price\n2026-07-01,Narok,50,kg,45")
   expect tab.is_visible("That file has more than one price column. Rename or remove all but one.")
   expect not tab.is_visible("1 quote found")
-  drop_file(tab, "date,town,price,measure,note,note\n2026-07-01,Narok,50,kg,wet,late")
+  drop_file(tab, :quotes, "date,town,price,measure,note,note\n2026-07-01,Narok,50,kg,wet,late")
   expect tab.is_visible("1 quote found")
 }
 
 test "a file with no usable row can't wipe the survey" {
   tab = open_june()
-  drop_file(tab, "date,town,price,measure")
+  drop_file(tab, :quotes, "date,town,price,measure")
   expect tab.is_disabled("Start a new survey")
 }
 
@@ -121,18 +114,16 @@ test "the survey can be cleared, and the sample brought back" {
 
 test "a town is one town however its apostrophe is typed" {
   tab = open_june()
-  drop_file(tab, "date,town,price,measure\n2026-06-02,Murang'a,40,kg\n2026-06-09,Murang’a,41,kg")
+  drop_file(
+    tab,
+    :quotes,
+    "date,town,price,measure\n2026-06-02,Murang'a,40,kg\n2026-06-09,Murang’a,41,kg",
+  )
   tab.click("Start a new survey")
   tab.click("Quotes")
   expect quotes_listed(tab) == ["9 Jun 2026 | Murang'a | 41", "2 Jun 2026 | Murang'a | 40"]
 
-  for (field, text) in [
-    ("Date", "2026-06-09"), ("Market town", "Murang‘a"), ("Per", "kg"), ("Price, KSh", "42"),
-  ] {
-    tab.type(field, text)
-  }
-
-  tab.click("Add quote")
+  add_quote(tab, "2026-06-09", "Murang‘a", "42", "kg")
   expect tab.is_visible("Replaced the quote for Murang‘a on 9 Jun 2026.")
   expect quotes_listed(tab) == ["9 Jun 2026 | Murang'a | 42", "2 Jun 2026 | Murang'a | 40"]
 }
@@ -151,7 +142,7 @@ fn open_with_both_spellings() -> BrowserTab {
 
 test "a survey that was saved with both spellings keeps both, and each takes its own" {
   tab = open_with_both_spellings()
-  drop_file(tab, both_spellings)
+  drop_file(tab, :quotes, both_spellings)
   expect tab.is_visible(
     "A town has one quote a day, so 1 row will give way to a later one. "
       + "The survey that’s here keeps two spellings apart, so adding to it makes that 0."
@@ -166,24 +157,12 @@ test "a survey that was saved with both spellings keeps both, and each takes its
 
 test "home is still home in a new survey that spells it with another apostrophe" {
   tab = open_with_both_spellings()
-  drop_file(tab, both_spellings)
+  drop_file(tab, :quotes, both_spellings)
   tab.click("Add to this one")
   tab.type("Home market", "Murang’a")
-  drop_file(tab, "{july}\n2026-06-09,Murang'a,40,kg")
+  drop_file(tab, :quotes, "{july}\n2026-06-09,Murang'a,40,kg")
   tab.click("Start a new survey")
   expect tab.value("Home market") == "Murang'a"
-}
-
-fn saved_survey(tab: BrowserTab) -> Text {
-  tab.click("Quotes")
-  tab.click("Save survey")
-  (tab.downloads().last() else panic("it was saved")).text()
-}
-
-fn drop_survey(tab: BrowserTab, text: Str) {
-  tab.click("Quotes")
-  tab.add_file("survey.json", "application/json", text.bytes)
-  tab.drop_files(css(".files"), ["survey.json"])
 }
 
 // June's survey with no fare to Narok, a Saturday market in Kisii and a load of 7 bags.
@@ -247,7 +226,11 @@ test "an opened survey has its home and farmer, and takes further edits the same
 
   // Narok's days are still guessed, so they follow a Thursday's quote. Kisii's were set.
   for tab in [first, other] {
-    drop_file(tab, "date,town,price,measure\n2026-06-25,Narok,40,kg\n2026-06-25,Kisii,80,tin")
+    drop_file(
+      tab,
+      :quotes,
+      "date,town,price,measure\n2026-06-25,Narok,40,kg\n2026-06-25,Kisii,80,tin",
+    )
     tab.click("Add to this one")
     tab.click("Roads and measures")
     expect tab.attribute("Thu in Narok", "aria-pressed") == "true"
@@ -301,9 +284,9 @@ test "names that mean something to a browser's JSON come back from a survey file
 test "changes and closures come back from a survey file in another browser" {
   set_time_limit(120s)
   first = open_june()
-  add_change(first, "2026-06-14", "", "600", "")
-  add_change(first, "2026-06-12", "5", "", "500")
-  shut_road(first, "2026-06-14", "2026-06-16")
+  add_narok_change(first, "2026-06-14", "", "600", "")
+  add_narok_change(first, "2026-06-12", "5", "", "500")
+  shut_narok_road(first, "2026-06-14", "2026-06-16")
   shut_market(first, "Kisii", "2026-06-12", "2026-06-12")
 
   other = open_tab("/", browser: "other")

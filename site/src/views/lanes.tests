@@ -1,6 +1,7 @@
 import test_tabs { BrowserTab, css, open_tab }
 
-import ../june { add_change, figures, open_june, open_with, with_narok_road_shut }
+import ../june { with_narok_road_shut }
+import ../steps { add_narok_change, figures, open_june, open_with }
 
 with test_tabs
 
@@ -116,10 +117,10 @@ test "a lane marks its own road's shut days, apart from the stale ones" {
 test "a lane has one pin for each of its own road's changes that's in view" {
   set_time_limit(120s)
   tab = open_june()
-  add_change(tab, "2026-06-14", "", "600", "")
-  add_change(tab, "2026-06-05", "5", "", "500")
-  add_change(tab, "2026-06-20", "", "", "0")
-  add_change(tab, "2026-06-30", "1", "", "")
+  add_narok_change(tab, "2026-06-14", "", "600", "")
+  add_narok_change(tab, "2026-06-05", "5", "", "500")
+  add_narok_change(tab, "2026-06-20", "", "", "0")
+  add_narok_change(tab, "2026-06-30", "1", "", "")
   tab.click("Chart")
   expect path(tab, "Gap to Narok", ".change-pins") == "M4 8V40M13 8V40M19 8V40"
   expect path(tab, "Gap to Kisii", ".change-pins") == ""

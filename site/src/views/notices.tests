@@ -1,10 +1,12 @@
 import json
 import test_tabs { BrowserTab, css, open_tab }
 
-import ../june {
-  add_quote, enter, figures, headline, june_survey, not_stored, open_june, open_with, rows_of,
-}
+import ../june { date_in_june, june_survey, with_narok_road_shut }
 import ../rules/trip { Farmer }
+import ../steps {
+  add_quote, chances_listed, drop_file, drop_survey, enter, figures, headline, not_stored,
+  open_june, open_with, saved_survey, text_saved_by,
+}
 import ../survey/editing
 import ../survey/quote_file
 import ../survey/survey { Survey }
@@ -15,8 +17,8 @@ with test_tabs
 test "the notices lead an analyst from an empty page to a full chart" {
   tab = open_with(Survey {})
   tab.click("Add quotes")
-  tab.add_file("june.csv", "text/csv", quote_file.write(june_survey()).bytes)
-  tab.drop_files(css(".files"), ["june.csv"])
+  expect tab.is_visible("Bring your own quotes")
+  drop_file(tab, :quotes, quote_file.write(june_survey()))
   tab.click("Start a new survey")
   expect tab.texts(css(".alert span")) == [
     "10 quotes can’t be converted, for want of a measure’s weight.",
@@ -89,18 +91,10 @@ test "a survey that was saved with a day guessed from an unweighed quote opens w
   expect headline(open_with(survey)) == "28% 5 13 10"
 
   tab = open_tab("/", browser: "other")
-  tab.click("Quotes")
-  text = survey_file.write(SurveyFile { survey, home: "", farmer: Farmer {} })
-  tab.add_file("survey.json", "application/json", text.bytes)
-  tab.drop_files(css(".files"), ["survey.json"])
+  drop_survey(tab, survey_file.write(SurveyFile { survey, home: "", farmer: Farmer {} }))
   tab.click("Go ahead")
   expect headline(tab) == "28% 5 13 10"
-  tab.click("Quotes")
-  expect survey_file.read(text_saved_by(tab, "Save survey")).survey.count_unweighed() == 1
-}
-
-fn narok_chances(tab: BrowserTab) -> List<Text> {
-  rows_of(tab, "chances", 6).filter(row => row.starts_with("Narok"))
+  expect survey_file.read(saved_survey(tab)).survey.count_unweighed() == 1
 }
 
 test "a quote with no weight doesn't lengthen the days that are studied" {
@@ -108,10 +102,10 @@ test "a quote with no weight doesn't lengthen the days that are studied" {
   tab = open_june()
   add_quote(tab, "2026-06-24", "Narok", "50", "kg")
   still_open = "Narok | 11 Jun 2026 | 19 | +9,000 | 11 of 11 | Still open"
-  expect headline(tab) == "67% 12 6 15" and narok_chances(tab) == [still_open]
+  expect headline(tab) == "67% 12 6 15" and chances_listed(tab, town: "Narok") == [still_open]
   for date in ["2026-07-29", "2026-05-06"] {
     add_quote(tab, date, "Narok", "700", "debe")
-    expect headline(tab) == "67% 12 6 15" and narok_chances(tab) == [still_open]
+    expect headline(tab) == "67% 12 6 15" and chances_listed(tab, town: "Narok") == [still_open]
     expect tab.texts(css(".in-view")) == ["1 Jun 2026 to 29 Jun 2026"]
   }
 }
@@ -144,11 +138,6 @@ test "a damaged survey isn't quietly swapped for the sample" {
   tab.store(:local, "survey", "not JSON")
   tab.reload()
   expect tab.is_visible("The saved survey couldn’t be read, so this is the sample.")
-}
-
-fn text_saved_by(tab: BrowserTab, button: Str) -> Text {
-  tab.click(button)
-  (tab.downloads().last() else panic("it was saved")).text()
 }
 
 fn clear_everything(tab: BrowserTab) {
@@ -207,10 +196,9 @@ test "the notice says that it's showing the sample just when it is" {
 
 test "opening a survey file mends the storage, even if it's the survey that's showing" {
   tab = open_june()
-  tab.click("Quotes")
-  tab.add_file("survey.json", "application/json", text_saved_by(tab, "Save survey").bytes)
+  text = saved_survey(tab)
   tab.store(:local, "survey", cut_short)
-  tab.drop_files(css(".files"), ["survey.json"])
+  drop_survey(tab, text)
   tab.click("Go ahead")
   tab.reload()
   expect figures(tab) == ["5", "13", "10", "+2,806", "−294"]
@@ -291,7 +279,7 @@ test "discarding doesn't erase a survey that another tab saved while it was aski
   tab = open_june()
   tab.store(:local, "survey", cut_short)
   tab.click("Discard its text")
-  theirs = json.encode(june.with_narok_road_shut(14, 16))
+  theirs = json.encode(with_narok_road_shut(14, 16))
   tab.store(:local, "survey.unread", cut_short, is_heard: false)
   tab.store(:local, "survey", theirs, is_heard: each(false, true))
   tab.click("Go ahead")
@@ -322,7 +310,7 @@ fn ten_years_in_40_towns() -> Text {
   var text = "date,town,price,measure\n"
   for town in 1..=40 {
     for day in 0..3650 {
-      text.add("{words.date_of(june.june(-day))},Town {town},{30 + (day + town) % 20},kg\n")
+      text.add("{date_in_june(-day)},Town {town},{30 + (day + town) % 20},kg\n")
     }
   }
 
@@ -332,9 +320,7 @@ fn ten_years_in_40_towns() -> Text {
 test "every screen warns of a survey that's too large to store, until that's undone" {
   set_time_limit(10m)
   tab = open_june()
-  tab.click("Quotes")
-  tab.add_file("daily.csv", "text/csv", ten_years_in_40_towns().bytes)
-  tab.drop_files(css(".files"), ["daily.csv"])
+  drop_file(tab, :quotes, ten_years_in_40_towns())
   tab.click("Add to this one")
   if tab.is_visible("Dismiss") { tab.click("Dismiss") }
   tab.click("Roads and measures")
@@ -344,7 +330,7 @@ test "every screen warns of a survey that's too large to store, until that's und
     expect tab.is_visible(not_stored) and not tab.is_visible("Dismiss")
   }
 
-  kept = survey_file.read(text_saved_by(tab, "Save survey")).survey
+  kept = survey_file.read(saved_survey(tab)).survey
   expect kept.road("Bomet", "Kisii").fare == 777 and kept.count_quotes() == 146_014
 
   tab.click("Undo")

@@ -1,6 +1,6 @@
 import test_tabs { BrowserTab, css }
 
-import ../june { figures, open_june, x_of }
+import ../steps { figures, open_june, x_of }
 
 with test_tabs
 

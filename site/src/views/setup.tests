@@ -1,14 +1,8 @@
 import test_tabs { BrowserTab, css, open_tab }
 
-import ../june { enter, figures, open_june }
+import ../steps { enter, figures, open_setup }
 
 with test_tabs
-
-fn open_setup() -> BrowserTab {
-  tab = open_june()
-  tab.click("Roads and measures")
-  tab
-}
 
 fn charted_figures(tab: BrowserTab) -> List<Text> {
   tab.click("Chart")

@@ -1,21 +1,18 @@
 import test_tabs { BrowserTab, css }
 
-import ../june {
-  closure, enter, figures, headline, june_survey, open_june, open_with, trip_to,
-  with_narok_road_shut, x_of,
-}
+import ../june { closure, june_survey, with_narok_road_shut }
 import ../rules/money { Charge }
+import ../steps { enter, figures, headline, open_june, open_with, pick_trip, trip_to, x_of }
 import ../survey/editing
 import ../survey/survey { Road, Survey }
 
 with test_tabs
 
-// The ticket starts at the 17th.
+// The ticket starts at the day when the best chance opened.
 fn open_trip(town: Str, day: Int, survey: Survey = june_survey()) -> BrowserTab {
   tab = open_with(survey)
-  tab.type("Destination", town)
-  for _ in day..17 { tab.click("Leave a day earlier") }
-  for _ in 17..day { tab.click("Leave a day later") }
+  expect tab.texts(css(".ticket h2")) == ["17 Jun 2026"]
+  pick_trip(tab, town, day)
   tab
 }
 

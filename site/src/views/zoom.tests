@@ -1,6 +1,6 @@
 import test_tabs { BrowserTab, css, open_tab }
 
-import ../june { open_june, surface, x_of }
+import ../steps { open_june, surface, x_of }
 
 with test_tabs
 
