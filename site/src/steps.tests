@@ -1,5 +1,6 @@
 // What the page tests share: ways to open the page, to work it and to read it back.
 import json
+import random
 import test_tabs { BrowserTab, css, open_blank_tab }
 
 import ./june { june_survey }
@@ -27,9 +28,11 @@ pub fn enter(tab: BrowserTab, field: Str, text: Str) {
 
 pub const night_field = "Cost of a night away, KSh"
 
-pub const not_stored =
-  "This survey isn’t stored in this browser, so a reload would lose its changes. "
-    + "“Save survey”, on the Quotes screen, keeps them in a file."
+pub fn open_at_300(survey: Survey = june_survey()) -> BrowserTab {
+  tab = open_with(survey)
+  enter(tab, night_field, "300")
+  tab
+}
 
 // The trips that gained, didn't gain and are unjudged, and then the mean promise and result.
 pub fn figures(tab: BrowserTab) -> List<Text> { tab.texts(css(".headline dd")) }
@@ -72,6 +75,17 @@ pub fn trip_to(tab: BrowserTab, town: Str, day: Int) -> Text {
   pick_trip(tab, town, day)
   days = tab.texts(css(".story b"))[1..].map(step => Text(step.cut(':').0))
   (days + tab.texts(css(".line-gain td"))).join(", ")
+}
+
+pub fn books_line(tab: BrowserTab, name: Str) -> Text {
+  tab.texts(css(".line-{name} td")).join(" ")
+}
+
+// The end of a trip's story, and then its nights and its gain, as promised and on arrival.
+pub fn nights_to(tab: BrowserTab, town: Str, day: Int) -> Text {
+  pick_trip(tab, town, day)
+  told = tab.texts(css(".story p")).last() else panic("there's a trip")
+  "{told} {books_line(tab, "nights_away")}, {books_line(tab, "gain")}"
 }
 
 pub fn fill_in(tab: BrowserTab, entries: [(Str, Str)]) {
@@ -149,4 +163,23 @@ pub fn text_saved_by(tab: BrowserTab, button: Str) -> Text {
 pub fn saved_survey(tab: BrowserTab) -> Text {
   tab.click("Quotes")
   text_saved_by(tab, "Save survey")
+}
+
+pub fn stored_survey(tab: BrowserTab) -> Survey {
+  json.decode<Survey>(tab.stored(:local, "survey") else panic("it's saved"))
+}
+
+// Saves an edit as another tab would, which this one may not hear of.
+pub fn change_elsewhere(tab: BrowserTab, make_change: fn(edit Survey), is_heard: Bool = false) {
+  var theirs = stored_survey(tab)
+  make_change(edit theirs)
+  tab.store(:local, "survey", json.encode(theirs), is_heard: is_heard)
+}
+
+// One long run is drawn, since opening a tab for each of many short ones takes minutes.
+pub fn draw<T: Copy + Owned>(count: Size, possible: [T]) -> List<T> {
+  var rng = random.new(2026), steps = List<T>()
+  for _ in 0..count { steps.push(possible[rng.below(possible.size)]) }
+
+  steps
 }

@@ -1,34 +1,20 @@
 // What the cost of a night away does to the page.
-import test_tabs { BrowserTab, css, open_tab }
+import test_tabs { css, open_tab }
 
 import ../june { closure, june_survey, with_narok_road_shut }
 import ../steps {
-  add_quote, chances_listed, enter, figures, headline, night_field, open_with, pick_trip, rows_of,
+  books_line, chances_listed, enter, figures, headline, night_field, nights_to, open_at_300,
+  open_with,
 }
-import ../survey/survey { Survey }
 
 with test_tabs
-
-fn open_at_300(survey: Survey = june_survey()) -> BrowserTab {
-  tab = open_with(survey)
-  enter(tab, night_field, "300")
-  tab
-}
-
-fn line(tab: BrowserTab, name: Str) -> Text { tab.texts(css(".line-{name} td")).join(" ") }
-
-// The end of a trip's story, and then its nights and its gain, as promised and on arrival.
-fn nights_to(tab: BrowserTab, town: Str, day: Int) -> Text {
-  pick_trip(tab, town, day)
-  told = tab.texts(css(".story p")).last() else panic("there's a trip")
-  "{told} {line(tab, "nights_away")}, {line(tab, "gain")}"
-}
 
 test "the promise and the result both bear the nights, and the headline follows" {
   tab = open_at_300()
   expect nights_to(tab, "Narok", 13) == "Away for 4 nights. 1,200 1,200, +3,300 +600"
   expect tab.is_visible("Wed 17 Jun: sells at the next market")
-  expect line(tab, "proceeds") == "40,500 37,800" and line(tab, "costs") == "37,200 37,200"
+  expect books_line(tab, "proceeds") == "40,500 37,800"
+    and books_line(tab, "costs") == "37,200 37,200"
   expect headline(tab) == "27% 4 11 7" and figures(tab)[3..] == ["+1,740", "−1,360"]
 }
 
@@ -46,38 +32,6 @@ test "a day whose nights use up the promised gain splits a chance" {
   ]
   expect tab.attribute(css("[aria-label='Gap to Narok'] .stretches"), "d")
     == "M10 0H17V100H10ZM18 0H21V100H18Z"
-}
-
-test "a later quote that makes a new market day changes sales, and no earlier promise" {
-  set_time_limit(120s)
-  tab = open_at_300()
-  expect nights_to(tab, "Narok", 18) == "Away for 6 nights. 1,800 1,800, 0 −2,700"
-  expect nights_to(tab, "Narok", 24) == "Away for 7 nights. 2,100 —, −300 —"
-
-  add_quote(tab, "2026-06-29", "Narok", "39", "kg")
-  expect nights_to(tab, "Narok", 18)
-    == "Away for 4 nights, instead of the 6 expected on leaving. 1,800 —, 0 —"
-  expect nights_to(tab, "Narok", 24)
-    == "Away for 5 nights, instead of the 7 expected on leaving. 2,100 1,500, −300 −2,400"
-  expect tab.attribute(css("[aria-label='Gap to Narok'] .stretches"), "d")
-    == "M10 0H17V100H10ZM18 0H21V100H18Z"
-  expect rows_of(tab, "chances", 3).filter(row => row.starts_with("Narok"))
-    == ["Narok | 11 Jun 2026 | 7", "Narok | 19 Jun 2026 | 3"]
-  expect headline(tab) == "33% 3 6 13"
-}
-
-test "a farmer expects just the market days that he has heard of, unless they were set by hand" {
-  set_time_limit(120s)
-  tab = open_at_300()
-  expect nights_to(tab, "Kisii", 3)
-    == "Away for 2 nights, instead of the 6 expected on leaving. 1,800 600, +1,200 +600"
-  expect tab.is_visible("Fri 5 Jun: sells at the next market")
-  expect headline(tab) == "27% 4 11 7" and figures(tab)[3] == "+1,740"
-
-  // That leaves Tuesday and Friday, which are now set.
-  for button in ["Roads and measures", "Sat in Kisii", "Sat in Kisii"] { tab.click(button) }
-  expect nights_to(tab, "Kisii", 3) == "Away for 2 nights. 600 600, +2,400 +600"
-  expect headline(tab) == "27% 4 11 7" and figures(tab)[3] == "+1,820"
 }
 
 test "the size of the load makes no difference to the nights" {

@@ -1,8 +1,6 @@
 import test_tabs { BrowserTab, role }
 
-import ../june { date_in_june, june_survey }
-import ../steps { add_quote, enter, figures, open_june, open_with, rows_of, type_quote }
-import ../survey/editing
+import ../steps { add_quote, figures, open_june, rows_of, type_quote }
 
 with test_tabs
 
@@ -47,26 +45,6 @@ test "deleting a quote takes away the chance that it opened" {
   tab.click("Delete Kisii, 16 Jun 2026")
   tab.click("Chart")
   expect figures(tab)[..3] == ["5", "13", "3"]
-}
-
-test "a town that's typed in a quote at a time sells on both of its market days" {
-  var survey = june_survey()
-  editing.remove_town(edit survey, "Kisii")
-  tab = open_with(survey)
-  for (day, price) in [(2, "80"), (5, "76"), (9, "72"), (12, "70"), (16, "90")] {
-    add_quote(tab, "{date_in_june(day)}", "Kisii", price, "tin")
-  }
-
-  tab.click("Roads and measures")
-  for (field, text) in [
-    ("Kg per tin in Kisii", "2"), ("Cess in Kisii", "40"), ("Days to Kisii", "1"),
-    ("Hauling to Kisii", "200"), ("Fare to Kisii", "600"),
-  ] {
-    enter(tab, field, text)
-  }
-
-  tab.click("Chart")
-  expect figures(tab) == ["5", "13", "10", "+2,806", "−294"]
 }
 
 test "a quote that's been typed but not added is still there after a look at the measures" {

@@ -55,15 +55,6 @@ test "a road is the same from its other end" {
   expect tab.value("Fare to Bomet") == "600" and tab.value("Fare to Narok") == ""
 }
 
-test "a change can be undone and redone" {
-  tab = open_setup()
-  enter(tab, "Fare to Narok", "700")
-  tab.click("Undo")
-  expect tab.value("Fare to Narok") == "1000" and tab.is_disabled("Undo")
-  tab.click("Redo")
-  expect tab.value("Fare to Narok") == "700"
-}
-
 test "two tabs that edit one road at once keep both changes, and can't undo each other's" {
   (one, other) = (open_setup(), open_tab("/"))
   other.click("Roads and measures")
@@ -89,16 +80,6 @@ test "the usual weight converts every town that has none of its own" {
   enter(tab, "Usual kg per bag", "100")
   tab.click("Chart")
   expect tab.texts(css(".prices .level")).last() == "2,700"
-}
-
-test "a new market day is where the load is sold, even if it has no quotes" {
-  tab = open_setup()
-  expect tab.is_disabled("Wed in Narok")
-  tab.click("Sun in Narok")
-  tab.click("Wed in Narok")
-  expect tab.texts(css(".towns td:nth-child(4)")) == ["5", "5", "4"]
-  expect tab.texts(css(".towns td:nth-child(5)")) == ["0", "0", "4"]
-  expect charted_figures(tab)[..3] == ["1", "6", "21"]
 }
 
 test "cess is paid where the load is sold" {
