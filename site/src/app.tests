@@ -1,7 +1,7 @@
 import test_tabs { css, open_tab }
 
 import ./june { june_survey }
-import ./steps { enter, figures, night_field, open_june }
+import ./steps { chances_listed, drop_file, enter, figures, headline, night_field, open_june }
 
 with test_tabs
 
@@ -9,6 +9,40 @@ test "the first visit shows the sample" {
   tab = open_tab("/")
   expect tab.value("Home market") == "Kitale"
   expect tab.has_text(css(".headline h2"), "Acting on the news still gained")
+}
+
+test "a first survey goes from four quotes to its headline and a trip's books" {
+  set_time_limit(120s)
+  tab = open_tab("/")
+  drop_file(tab, :quotes, """
+    date,town,price,measure
+    2026-06-01,Bomet,3000,bag
+    2026-06-02,Kisii,80,tin
+    2026-06-08,Bomet,3100,bag
+    2026-06-09,Kisii,72,tin
+    """)
+  tab.click("Start a new survey")
+  expect tab.is_visible("No quote has a weight yet")
+
+  tab.click("Enter the weights")
+  for (field, text) in [
+    ("Usual kg per bag", "90"), ("Usual kg per tin", "2"),
+    ("Days to Kisii", "1"), ("Hauling to Kisii", "100"), ("Fare to Kisii", "600"),
+  ] {
+    enter(tab, field, text)
+  }
+
+  expect headline(tab) == "100% 5 0 2" and figures(tab)[3..] == ["+4,400", "+800"]
+  expect tab.texts(css(".story b")) == [
+    "Wed 3 Jun: leaves Bomet",
+    "Thu 4 Jun: reaches Kisii",
+    "Tue 9 Jun: sells at the next market",
+  ]
+  expect tab.texts(css(".books tbody :is(th, td)")).chunks(3).map(row => row.join(" ")) == [
+    "Proceeds 36,000 32,400", "Home sale given up 30,000 30,000", "Hauling 1,000 1,000",
+    "Market cess 0 0", "Fare 600 600", "Nights away 0 0", "Costs 31,600 31,600", "Gain +4,400 +800",
+  ]
+  expect chances_listed(tab) == ["Kisii | 3 Jun 2026 | 7 | +4,400 | 5 of 5 | Still open"]
 }
 
 test "the headline counts the trips to every town" {

@@ -42,3 +42,11 @@ test "changes that couldn't be saved can still be undone, one at a time" {
     expect tab.value("Fare to Narok") == fare
   }
 }
+
+test "Undo goes back 50 edits, and no further" {
+  set_time_limit(120s)
+  tab = open_setup()
+  for fare in 1..=52 { enter(tab, "Fare to Narok", "{fare}") }
+  for _ in 0..50 { tab.click("Undo") }
+  expect tab.is_disabled("Undo") and tab.value("Fare to Narok") == "2"
+}

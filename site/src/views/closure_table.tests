@@ -1,8 +1,8 @@
-import test_tabs { BrowserTab, css }
+import test_tabs { BrowserTab, css, open_tab }
 
 import ../steps {
-  add_narok_change, chances_listed, headline, open_june, pick_trip, rows_of, shut_market,
-  shut_narok_road, trip_to,
+  add_narok_change, chances_listed, fill_in, headline, open_june, open_setup, pick_trip, rows_of,
+  shut_market, shut_narok_road, trip_to,
 }
 
 with test_tabs
@@ -94,6 +94,27 @@ test "closures go with a removed town" {
   tab.click("Remove Narok")
   tab.click("Remove")
   expect listed(tab) == ["Kisii market | 12 Jun 2026 | 12 Jun 2026"]
+}
+
+test "a closure is refused if another tab has removed its town, and one town has no road" {
+  set_time_limit(120s)
+  (tab, other) = (open_setup(), open_tab("/"))
+  tab.click("Shut a market")
+  fill_in(tab, [
+    ("Market", "Narok"), ("First day shut", "2026-06-10"), ("Last day shut", "2026-06-12"),
+  ])
+  for button in ["Roads and measures", "Remove Narok", "Remove"] { other.click(button) }
+  tab.click("Save closure")
+  expect tab.texts(css("dialog [role='alert']")) == ["That town has been removed."]
+  tab.click("Cancel")
+  expect listed(tab).is_empty()
+
+  for button in ["Remove Kisii", "Remove"] { tab.click(button) }
+  expect tab.is_disabled("Add a change") and tab.is_disabled("Shut a road")
+  expect tab.is_enabled("Shut a market")
+  tab.click("Chart")
+  expect tab.is_visible("There’s no other town to compare with Bomet.")
+  expect tab.is_visible("There’s nowhere to go yet.")
 }
 
 test "changes and closures can be entered, corrected and removed on a phone" {

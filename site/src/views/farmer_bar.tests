@@ -2,10 +2,7 @@
 import test_tabs { css, open_tab }
 
 import ../june { closure, june_survey, with_narok_road_shut }
-import ../steps {
-  books_line, chances_listed, enter, figures, headline, night_field, nights_to, open_at_300,
-  open_with,
-}
+import ../steps { books_line, chances_listed, enter, figures, headline, night_field, nights_to, open_at_300, open_with }
 
 with test_tabs
 

@@ -25,6 +25,15 @@ test "a file is described before anything changes" {
   expect tab.is_disabled("Undo")
 }
 
+test "the preview counts all the rows that it skips, and explains the first five" {
+  tab = open_june()
+  bad_rows = "June,Narok,40,kg\n".repeat(8)
+  drop_file(tab, :quotes, "date,town,price,measure\n{bad_rows}2026-06-30,Bomet,35,kg")
+  expect tab.is_visible("1 quote found") and tab.is_visible("8 rows will be skipped.")
+  reason = "The date has to be from 1970 to 2099, and written like 2026-06-30."
+  expect tab.texts(css("dialog li")) == [2, 3, 4, 5, 6].map(row => "Row {row}: {reason}")
+}
+
 test "added quotes join the survey, and the chart opens on all of it" {
   tab = open_june()
   tab.click("Market days")
@@ -372,4 +381,21 @@ test "opening a file replaces the cost of a night, and Undo leaves it alone" {
   drop_survey(other, june_without_nights)
   other.click("Go ahead")
   expect other.value(night_field) == "0" and headline(other) == "28% 5 13 10"
+}
+
+test "a file has to lack all that an older format lacks, or none of it" {
+  set_time_limit(120s)
+  tab = open_june()
+  no_changes = saved_survey(tab).replace(`,"changes":{}`, "")
+  no_closures_either = no_changes.replace(`,"closures":[]`, "")
+  night = `,"night_cost":0`
+  for damaged in [no_closures_either, no_changes.replace(night, "")] {
+    drop_survey(tab, damaged)
+    expect tab.texts(css(".files [role='alert']"))
+      == ["That survey file can’t be opened. A part of it is missing."]
+  }
+
+  drop_survey(tab, no_closures_either.replace(night, ""))
+  tab.click("Go ahead")
+  expect headline(tab) == "28% 5 13 10"
 }

@@ -13,9 +13,9 @@ import ../survey/survey_file { SurveyFile }
 
 with test_tabs
 
-fn days_in_narok(tab: BrowserTab) -> List<Text> {
+fn days_in(tab: BrowserTab, town: Str) -> List<Text> {
   tab.click("Roads and measures")
-  tab.texts(css("[aria-label$=' in Narok'][aria-pressed='true']"))
+  tab.texts(css("[aria-label$=' in {town}'][aria-pressed='true']"))
 }
 
 test "a new market day is where the load is sold, even if it has no quotes" {
@@ -55,17 +55,34 @@ test "a quote makes a market day only while it has a weight" {
   expect tab.is_visible("Not weighed") and headline(tab) == "28% 5 13 10"
   expect tab.texts(css(".alert span"))
     == ["1 quote can’t be converted, for want of a measure’s weight."]
-  expect days_in_narok(tab) == ["Wed"]
+  expect days_in(tab, "Narok") == ["Wed"]
 
   enter(tab, "Usual kg per debe", "18")
-  expect days_in_narok(tab) == ["Mon", "Wed"] and headline(tab) == "21% 3 11 14"
+  expect days_in(tab, "Narok") == ["Mon", "Wed"] and headline(tab) == "21% 3 11 14"
   tab.click("Roads and measures")
   enter(tab, "Usual kg per debe", "")
-  expect headline(tab) == "28% 5 13 10" and days_in_narok(tab) == ["Wed"]
+  expect headline(tab) == "28% 5 13 10" and days_in(tab, "Narok") == ["Wed"]
 
   // Setting a day by hand starts from the days that are shown.
   tab.click("Sat in Narok")
-  expect days_in_narok(tab) == ["Wed", "Sat"]
+  expect days_in(tab, "Narok") == ["Wed", "Sat"]
+}
+
+test "days guessed from all of a town's quotes are saved, and stand in while none has a weight" {
+  set_time_limit(120s)
+  tab = open_june()
+  add_quote(tab, "2026-06-29", "Kisii", "700", "debe")
+  expect saved_survey(tab).contains(`"name":"Kisii","market_days":{"weekdays":[0,1,4]}`)
+  expect headline(tab) == "28% 5 13 10" and days_in(tab, "Kisii") == ["Tue", "Fri"]
+
+  for field in ["Usual kg per tin", "Kg per tin in Kisii"] { enter(tab, field, "") }
+  expect days_in(tab, "Kisii") == ["Mon", "Tue", "Fri"] and headline(tab) == "36% 4 7 3"
+  expect tab.texts(css(".alert span"))
+    == ["6 quotes can’t be converted, for want of a measure’s weight."]
+
+  tab.click("Quotes")
+  for day in [2, 5, 9, 12, 16, 29] { tab.click("Delete Kisii, {day} Jun 2026") }
+  expect days_in(tab, "Kisii") == ["Mon"] and headline(tab) == "36% 4 7 3"
 }
 
 test "a survey that was saved with a day guessed from an unweighed quote opens without it" {
