@@ -38,7 +38,7 @@ test "a market day with no quote is told apart" {
 
 test "a shut day isn't drawn as a market day" {
   open = market_of([0], [(4, 10), (18, 20)])
-  market = Market(open.days, Closures([Period.between(11, 18)]), open.quotes)
+  market = Market(:set(open.days), Closures([Period.between(11, 18)]), open.quotes)
   expect market_days(market, Period.between(4, 18), true) == "M0.5 50h0"
   expect market_days(market, Period.between(4, 18), false) == ""
 }

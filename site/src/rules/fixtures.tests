@@ -12,7 +12,7 @@ pub fn by_the_bag(day: Day, price: Price) -> Quote {
 
 pub fn market_of(weekdays: List<Weekday>, prices: [(Day, Price)]) -> Market {
   Market(
-    MarketDays { weekdays },
+    :set(MarketDays { weekdays }),
     Closures([]),
     prices.map(((day, price)) => by_the_bag(day, price)),
   )

@@ -23,7 +23,12 @@ pub fn News.quote(self) -> Quote? {
   }
 }
 
-// While `has_guessed_days`, `guesses` has the market days as they seemed after each quote.
+// Where a market's days come from. Those that are set are used as they are. Otherwise they're
+// guessed from its quotes, and `stand_in` is used only if there are none.
+pub type Schedule = set(MarketDays) | guessed(stand_in: MarketDays)
+
+// `days` are the real market days, on which loads are sold, wherever they came from. While
+// `has_guessed_days`, `guesses` has the market days as they seemed after each quote.
 pub type Market {
   pub readonly days: MarketDays,
   pub readonly has_guessed_days: Bool,
@@ -38,19 +43,13 @@ pub type Market {
   claim @guesses.size == if @has_guessed_days { @quotes.size } else { 0 }
   claim every i, guess in @guesses { is_guess_from(guess, @quotes[..i + 1]) }
 
-// The quotes may be in any order. Of several on one day, the first is kept. With
-// `has_guessed_days`, `days` only stands in if there are no quotes to guess from.
-pub fn Market.new(
-  days: MarketDays,
-  closures: Closures,
-  quotes: [Quote],
-  has_guessed_days: Bool = false,
-) -> Market {
-  claim result.closures == closures and result.has_guessed_days == has_guessed_days
-  claim if has_guessed_days and not quotes.is_empty() {
-    is_guess_from(result.days, result.quotes)
-  } else {
-    result.days == days
+// The quotes may be in any order. Of several on one day, the first is kept.
+pub fn Market.new(schedule: Schedule, closures: Closures, quotes: [Quote]) -> Market {
+  claim result.closures == closures and result.has_guessed_days == (schedule is :guessed(_))
+  claim match schedule {
+    :set(days) => result.days == days
+    :guessed(stand_in) if quotes.is_empty() => result.days == stand_in
+    :guessed(_) => is_guess_from(result.days, result.quotes)
   }
 
   // No quote is made up or altered, and no day loses its quote.
@@ -62,8 +61,14 @@ pub fn Market.new(
   claim every quote in result.quotes { quotes.first_where(it => it.day == quote.day) == quote }
 
   kept = first_of_each_day(quotes)
-  guesses = if has_guessed_days { guess_after_each(kept) } else { [] }
-  Market { days: guesses.last() else days, has_guessed_days, closures, quotes: kept, guesses }
+  match schedule {
+    :set(days) => Market { days, has_guessed_days: false, closures, quotes: kept, guesses: [] }
+    :guessed(stand_in) => {
+      guesses = guess_after_each(kept)
+      days = guesses.last() else stand_in
+      Market { days, has_guessed_days: true, closures, quotes: kept, guesses }
+    }
+  }
 }
 
 fn first_of_each_day(quotes: [Quote]) -> List<Quote> {

@@ -16,6 +16,6 @@ test "news that's slower than its shelf life arrives stale" {
 
 test "each day has the first quote that was given for it" (days: List<u8>, wanted: u8) {
   quotes = List.filled_by(days.size, i => by_the_bag(days[i] % 8, Price.units(i + 1)))
-  market = Market(MarketDays { weekdays: [0] }, Closures([]), quotes)
+  market = Market(:set(MarketDays { weekdays: [0] }), Closures([]), quotes)
   expect market.quote_on(wanted % 8) == quotes.first_where(quote => quote.day == wanted % 8)
 }

@@ -78,7 +78,7 @@ test "nobody leaves on a shut day, and a farmer who has left is held up" {
 test "a load waits for the next market that isn't shut, and a shut day's quote is still news" {
   open = route_with([(4, 3000), (11, 3000)], [(5, 4000), (8, 3400), (12, 3800), (15, 4100)])
   shut = Closures([Period.between(8, 8), Period.between(12, 14)])
-  route = Route { ..open, away: Market(open.away.days, shut, open.away.quotes) }
+  route = Route { ..open, away: Market(:set(open.away.days), shut, open.away.quotes) }
   trip = trip_on(route, 6)
   expect (trip.arrives, trip.sells) == (7, 15) and trip.missed_market == 8
   expect trip.actual?.gain == 1200
@@ -98,7 +98,7 @@ test "a farmer expects to wait for just the closures that have begun when he lea
   )
   open = route_with([], [])
   closures = Closures(shut.map(((first, last)) => Period.between(first, last)))
-  trip = trip_on(Route { ..open, away: Market(open.away.days, closures, []) }, 6)
+  trip = trip_on(Route { ..open, away: Market(:set(open.away.days), closures, []) }, 6)
   expect (trip.expected_nights, trip.nights) == (expected, spent)
 }
 

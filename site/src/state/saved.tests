@@ -3,7 +3,9 @@ import json
 import test_tabs { BrowserTab }
 
 import ../rules/trip { Days }
-import ../steps { change_elsewhere, draw, enter, headline, night_field, open_june, open_setup, stored_survey }
+import ../steps {
+  change_elsewhere, draw, enter, headline, night_field, open_june, open_setup, stored_survey,
+}
 import ../survey/editing
 import ../survey/survey { Road }
 

@@ -25,7 +25,7 @@ pub fn add_reports(edit survey: Survey, reports: [Report]) {
       survey.towns[place].entries[report.date] = Entry { price: report.price, measure }
     }
 
-    guess_stand_in_days(edit survey.towns[place])
+    survey.towns[place].guess_stand_in_days()
   }
 
   drop_idle_measures(edit survey)
@@ -34,12 +34,8 @@ pub fn add_reports(edit survey: Survey, reports: [Report]) {
 // Returns the place of a report's town, which is added if it's new.
 fn adopt_town(edit survey: Survey, report: Report) -> Size {
   if survey.town_meant_by(report.town) is some(place) { return place }
-  survey.towns.push(Town {
-    name: unicode.trim(report.town),
-    market_days: MarketDays { weekdays: [weekday_of(report.date.day_number())] },
-    has_guessed_days: true,
-  })
-
+  stand_in = MarketDays { weekdays: [weekday_of(report.date.day_number())] }
+  survey.towns.push(Town(unicode.trim(report.town), :guessed(stand_in)))
   survey.towns.size - 1
 }
 
@@ -48,20 +44,6 @@ pub fn count_repeats(survey: Survey, reports: [Report]) -> Int {
   names = Set.of(reports.map(report => report.town))
   towns = Map.of(names.keys(), name => (name, (survey.town_meant_by(name), town_key(name))))
   reports.size - Set.of(reports.map(report => (towns[report.town], report.date))).size
-}
-
-// This guess is from all of a town's quotes, and is used only while none of them has a weight. A
-// town with no quotes left keeps the last one.
-fn guess_stand_in_days(edit town: Town) {
-  // Days that the analyst has set are never guessed over.
-  claim identical(town, Town { ..old town, market_days: town.market_days })
-  claim town.has_guessed_days or town.market_days == old town.market_days
-
-  if not town.has_guessed_days or town.entries.is_empty() { return }
-  var counts: [Size; 7] = [0; 7]
-  for date, _ in town.entries { counts[weekday_of(date.day_number())] += 1 }
-
-  town.market_days = MarketDays.guess(counts)
 }
 
 // Returns the survey's own spelling of a measure, which is added if it's new.
@@ -88,7 +70,7 @@ fn drop_idle_measures(edit survey: Survey) {
 pub fn remove_quote(edit survey: Survey, town: Str, date: QuoteDate) {
   place = survey.find_town(town) else return
   _ = survey.towns[place].entries.swap_remove(date)
-  guess_stand_in_days(edit survey.towns[place])
+  survey.towns[place].guess_stand_in_days()
   drop_idle_measures(edit survey)
 }
 
@@ -126,9 +108,7 @@ pub fn set_market_day(edit survey: Survey, town: Str, weekday: Weekday, is_held:
 
   place = survey.find_town(town) else return
   var days = survey.market(survey.towns[place]).days
-  if not days.set(weekday, is_held) { return }
-  survey.towns[place].market_days = days
-  survey.towns[place].has_guessed_days = false
+  if days.set(weekday, is_held) { survey.towns[place].set_market_days(days) }
 }
 
 pub fn set_cess(edit survey: Survey, town: Str, cess: Charge) {

@@ -42,9 +42,17 @@ test "names are matched however they're typed, and the later of a day's quotes i
   expect survey.towns[0].entries.values() == [Entry { price: 110, measure: "tin" }]
 }
 
-test "a stray date doesn't make a market day" {
-  survey = survey_of([29, 8, 15, 22, 1, 4, 11, 6].map(day => report(day, "Bomet", 40, "kg")))
-  expect survey.towns[0].market_days.weekdays == [0, 3]
+fn market_days(survey: Survey, place: Int) -> List<Weekday> {
+  survey.market(survey.towns[place]).days.weekdays
+}
+
+test "a stray date doesn't make a market day, whether the days are guessed or standing in" {
+  days = [29, 8, 15, 22, 1, 4, 11, 6]
+  var survey = survey_of(days.map(day => report(day, "Bomet", 90, "tin")))
+  expect market_days(survey, 0) == [0, 3]
+
+  set_usual_weight(edit survey, "tin", 2)
+  expect market_days(survey, 0) == [0, 3]
   expect survey.span()
     == Period.between(date_in_june(1).day_number(), date_in_june(29).day_number())
 }
@@ -64,13 +72,16 @@ test "the market days depend on a town's quotes, and not on how they came" (
 
   left = Set.of(batches.flat_map(days => days)).filter(day => not deleted.has(day))
   at_once = survey_of(left.map(day => report(day, "Bomet", 40, "kg")))
-  for i, town in at_once.towns { expect survey.towns[i].market_days == town.market_days }
+  for i, town in at_once.towns {
+    expect market_days(survey, i) == market_days(at_once, i)
+    expect survey.towns[i].schedule() == town.schedule()
+  }
 }
 
 test "a town that was saved with just its market days keeps them" {
   var survey = json.decode<Survey>(`{"towns":[{"name":"Bomet","market_days":{"weekdays":[4]}}]}`)
   add_reports(edit survey, [report(1, "Bomet", 40, "kg")])
-  expect survey.towns[0].market_days.weekdays == [4]
+  expect market_days(survey, 0) == [4]
 }
 
 test "a road is used once it's complete, and goes both ways with the far town's cess" {

@@ -206,7 +206,7 @@ test "a quote goes to the town with its spelling, or else the first that differs
   for spelling in saved_before {
     if towns.any(it => it.has_same_marks(spelling)) { continue }
     towns.push(spelling)
-    survey.towns.push(Town { name: spelling.text(), market_days: MarketDays { weekdays: [0] } })
+    survey.towns.push(Town(spelling.text(), :set(MarketDays { weekdays: [0] })))
   }
 
   for rows in files {

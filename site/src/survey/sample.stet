@@ -67,11 +67,9 @@ fn road_between(a: Place, b: Place) -> Road {
 
 fn make_town(place: Place) -> Town {
   var rng = random.stream(2021, Int(place))
-  var town = Town {
-    name: place.title,
-    market_days: MarketDays { weekdays: market_days_of(place) },
-    cess_per_bag: place.cess,
-  }
+  market_days = MarketDays { weekdays: market_days_of(place) }
+  var town = Town(place.title, :set(market_days))
+  town.cess_per_bag = place.cess
 
   var shortage = 0.0, collector_returns = 0
   for day in first_day..=last_day {
@@ -81,7 +79,7 @@ fn make_town(place: Place) -> Town {
 
     // A collector misses the odd market, and now and then several weeks of them.
     if rng.chance(0.0012) { collector_returns = day + rng.between(18, 45) }
-    if not town.market_days.has(day) or day < collector_returns or rng.chance(0.04) { continue }
+    if not market_days.has(day) or day < collector_returns or rng.chance(0.04) { continue }
 
     price = quoted_price(place, usual_bag_price(place, F64(day - first_day)) + shortage)
     town.entries[time.Date.from_day_number(day)] = Entry { price, measure: place.measure }

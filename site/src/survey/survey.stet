@@ -3,12 +3,14 @@ import json { Json }
 import time
 import unicode
 
-import ../rules/calendar { Day, MarketDays, Period }
+import ../rules/calendar { Day, MarketDays, Period, weekday_of }
 import ../rules/closures { Closures }
-import ../rules/market { Market, Quote }
+import ../rules/market { Market, Quote, Schedule }
 import ../rules/money { Charge, Kilos, Price }
 import ../rules/timeline { Step, Timeline }
 import ../rules/trip { Days, Farmer, Route }
+
+part market_days
 
 // The one measure that weighs the same everywhere, and so isn't among a survey's `measures`.
 pub const kilogram = "kg"
@@ -50,18 +52,20 @@ spec fn is_known_end(last: Int, entered: Set<Closure>, today: Int) -> Bool {
 // A quote as it was written down, before its measure is turned into kilograms.
 pub data Entry is Json { price: Price, measure: Text }
 
-// Ask `Survey.market` for a town's market days. While `has_guessed_days`, it guesses them from the
-// weighed quotes, and `market_days` only stands in if there are none. A town that was saved without
-// that field keeps its days, since the analyst may have set them.
-pub data Town is Json {
-  key name: Text,
-  market_days: MarketDays,
+// The market days that are stored here aren't always the ones in use, so they're private. Ask
+// `Survey.market` for a town's real market days, and `schedule` for where they come from. A town
+// that was saved without `has_guessed_days` has set days, since the analyst may have set them.
+pub type Town {
+  pub key name: Text,
+  set_or_stand_in_days: MarketDays,
   has_guessed_days: Bool = false,
-  cess_per_bag: Charge = 0,
-  local_weights: Map<Text, Kilos> = Map(),
-  entries: Map<QuoteDate, Entry> = Map(),
-  closures: Set<Closure> = Set(),
+  pub cess_per_bag: Charge = 0,
+  pub local_weights: Map<Text, Kilos> = Map(),
+  pub entries: Map<QuoteDate, Entry> = Map(),
+  pub closures: Set<Closure> = Set(),
 }
+
+pub Town is Json { set_or_stand_in_days as "market_days" }
 
 pub data Measure is Json { key name: Text, usual_weight: Kilos? = none }
 
@@ -203,7 +207,7 @@ pub fn Survey.market(self, town: Town) -> Market {
   claim if town.has_guessed_days and not result.quotes.is_empty() {
     market.is_guess_from(result.days, result.quotes)
   } else {
-    result.days == town.market_days
+    result.days == town.set_or_stand_in_days
   }
 
   claim every day: Day { result.closures.has(day) == is_shut(town.closures, day) }
@@ -239,7 +243,7 @@ pub fn Survey.market(self, town: Town) -> Market {
   // No two dates share a day, so the market has no reason to drop any of these.
   proof each_date_has_its_own_day(town)
 
-  Market(town.market_days, merged(town.closures), quotes, has_guessed_days: town.has_guessed_days)
+  Market(town.schedule(), merged(town.closures), quotes)
 }
 
 pub fn Survey.route(self, home: Town, away: Town) -> Route? {
@@ -531,7 +535,7 @@ spec fn Survey.quote_on(self, town: Town, date: QuoteDate) -> Quote? {
 // Days that are guessed may differ, since they follow quotes that the farmer hasn't heard.
 spec fn have_same_set_days(town: Town, new: Town) -> Bool {
   town.has_guessed_days == new.has_guessed_days
-    and (town.has_guessed_days or town.market_days == new.market_days)
+    and (town.has_guessed_days or town.set_or_stand_in_days == new.set_or_stand_in_days)
 }
 
 // Whatever is done to the quotes that a farmer hasn't heard, whatever changes or closures begin on

@@ -58,7 +58,7 @@ fn begun_by(closures: Set<Closure>, day: Int) -> Set<Closure> {
 
 // The weekdays on which a town is thought to sell, by someone who has its quotes up to `last`.
 fn weekdays_known(town: Town, last: Int) -> List<Int> {
-  if not town.has_guessed_days { return town.market_days.weekdays.map(it => Int(it)) }
+  if not town.has_guessed_days { return town.set_or_stand_in_days.weekdays.map(it => Int(it)) }
   known = town.entries.keys().filter(date => date.day_number() <= last)
   counts = List.filled_by(7, weekday => known.count(date => date.weekday() - 1 == weekday))
   List.filled_by(7, it => Int(it)).filter(weekday => counts.all(it => 4 * counts[weekday] >= it))
@@ -127,7 +127,12 @@ type DayOfJune = Int where -6 <= it <= 37
 
 // The towns are quoted daily, at prices that show which day's quote was used.
 fn quoted_all_june(name: Str, base: Int, closures: Set<Closure> = Set()) -> Town {
-  var town = Town { name, market_days: MarketDays { weekdays: [1, 4] }, cess_per_bag: 40, closures }
+  var town = Town {
+    ..Town(name, :set(MarketDays { weekdays: [1, 4] })),
+    cess_per_bag: 40,
+    closures,
+  }
+
   for day in 1..=30 {
     town.entries[date_in_june(day)] = Entry { price: Price.units(base + 10 * day), measure: "kg" }
   }

@@ -26,13 +26,9 @@ const second_format = first_format
 const third_format = second_format.replace(`"shelf_life":9`, `"shelf_life":9,"night_cost":300`)
 
 fn two_towns() -> SurveyFile {
-  var bomet = Town {
-    name: "Bomet",
-    market_days: MarketDays { weekdays: [0] },
-    has_guessed_days: true,
-  }
-
-  var kisii = Town { name: "Kisii", market_days: MarketDays { weekdays: [1, 4] }, cess_per_bag: 40 }
+  var bomet = Town("Bomet", :guessed(MarketDays { weekdays: [0] }))
+  var kisii = Town("Kisii", :set(MarketDays { weekdays: [1, 4] }))
+  kisii.cess_per_bag = 40
   bomet.entries[date_in_june(1)] = Entry { price: 42.5, measure: "kg" }
   kisii.entries[date_in_june(2)] = Entry { price: 80, measure: "tin" }
   kisii.local_weights["tin"] = 2
@@ -186,7 +182,9 @@ test "other JSON isn't taken for an empty survey" {
 test "what an older page saved still gives a file that opens" {
   var file = two_towns()
   for name in ["Murang'a", "Murang’a"] {
-    file.survey.towns.push(Town { ..file.survey.towns[0], name })
+    var twin = copy file.survey.towns[0]
+    twin.name = name
+    file.survey.towns.push(twin)
   }
 
   var with_stray_road = copy file

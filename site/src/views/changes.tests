@@ -2,7 +2,10 @@ import json
 import test_tabs { BrowserTab, css }
 
 import ../june { date_in_june, june_survey }
-import ../steps { add_narok_change, chances_listed, drop_file, enter, fill_in, headline, open_june, rows_of, trip_to }
+import ../steps {
+  add_narok_change, chances_listed, drop_file, enter, fill_in, headline, open_june, rows_of,
+  trip_to,
+}
 
 with test_tabs
 

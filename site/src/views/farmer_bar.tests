@@ -2,7 +2,11 @@
 import test_tabs { css, open_tab }
 
 import ../june { closure, june_survey, with_narok_road_shut }
-import ../steps { books_line, chances_listed, enter, figures, headline, night_field, nights_to, open_at_300, open_with }
+import ../rules/calendar { MarketDays }
+import ../steps {
+  books_line, chances_listed, enter, figures, headline, night_field, nights_to, open_at_300,
+  open_with,
+}
 
 with test_tabs
 
@@ -41,7 +45,7 @@ test "the size of the load makes no difference to the nights" {
 test "a town that's 0 days away still takes the nights until its next market" {
   var survey = june_survey()
   survey.roads[("Bomet", "Kisii")].travel_days = 0
-  survey.towns[1].has_guessed_days = false
+  survey.towns[1].set_market_days(MarketDays { weekdays: [1, 4] })
   tab = open_at_300(survey: survey)
   expect nights_to(tab, "Kisii", 17) == "Away for 2 nights. 600 —, +5,900 —"
   expect nights_to(tab, "Kisii", 5) == "Away for 4 nights. 1,200 1,200, +1,800 −1,800"

@@ -141,11 +141,8 @@ const both_spellings =
   "date,town,price,measure\n2026-06-09,Murang’a,41,kg\n2026-06-09,Murang'a,40,kg"
 
 fn open_with_both_spellings() -> BrowserTab {
-  towns = ["Bomet", "Murang'a", "Murang’a"].map(name => Town {
-    name,
-    market_days: MarketDays { weekdays: [1] },
-  })
-
+  tuesdays = MarketDays { weekdays: [1] }
+  towns = ["Bomet", "Murang'a", "Murang’a"].map(name => Town(name, :set(tuesdays)))
   open_with(Survey { towns })
 }
 

@@ -2,6 +2,7 @@
 import test_tabs { BrowserTab, css, open_tab }
 
 import ../june { date_in_june, june_survey }
+import ../rules/calendar { MarketDays }
 import ../rules/trip { Farmer }
 import ../steps {
   add_quote, drop_survey, enter, figures, headline, nights_to, open_at_300, open_june, open_setup,
@@ -89,7 +90,7 @@ test "a survey that was saved with a day guessed from an unweighed quote opens w
   set_time_limit(120s)
   var survey = june_survey()
   editing.add_reports(edit survey, [quote_file.read_report("2026-06-29", "Narok", "700", "debe")])
-  survey.towns[2].market_days.weekdays = [0, 2]
+  expect survey.towns[2].schedule() == :guessed(MarketDays { weekdays: [0, 2] })
   expect headline(open_with(survey)) == "28% 5 13 10"
 
   tab = open_tab("/", browser: "other")

@@ -1,7 +1,9 @@
 import test_tabs { css, open_tab }
 
 import ../june { june_survey }
-import ../steps { add_quote, chances_listed, drop_file, enter, figures, headline, open_june, open_with }
+import ../steps {
+  add_quote, chances_listed, drop_file, enter, figures, headline, open_june, open_with,
+}
 import ../survey/editing
 import ../survey/quote_file
 import ../survey/survey { Survey }
