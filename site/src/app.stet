@@ -54,7 +54,7 @@ view Masthead() {
         aria-label="Undo"
         data-tip="Undo a change to the data"
         disabled={not saved.can_undo}
-        on.click={saved.undo_change()}
+        on.click={saved.undo_edit()}
       >
         <Icon name={icons.undo_2}/>
       </button>
@@ -63,7 +63,7 @@ view Masthead() {
         aria-label="Redo"
         data-tip="Redo it"
         disabled={not saved.can_redo}
-        on.click={saved.redo_change()}
+        on.click={saved.redo_edit()}
       >
         <Icon name={icons.redo_2}/>
       </button>

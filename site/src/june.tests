@@ -23,10 +23,10 @@ import time
 
 import ./rules/money { Price }
 import ./survey/editing { Report }
-import ./survey/survey { Closure, QuoteDate, Road, Survey }
+import ./survey/survey { Closure, Road, Survey, SurveyDate }
 
 // The days run on past either end of the month, so 0 is 31 May and 31 is 1 July.
-pub fn date_in_june(day: Int) -> QuoteDate { time.Date.from_day_number(20_604 + day) }
+pub fn date_in_june(day: Int) -> SurveyDate { time.Date.from_day_number(20_604 + day) }
 
 fn add_quotes(edit survey: Survey, town: Str, measure: Str, prices: [(Int, Price)]) {
   editing.add_reports(edit survey, prices.map(((day, price)) => Report {

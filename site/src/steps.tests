@@ -170,9 +170,9 @@ pub fn stored_survey(tab: BrowserTab) -> Survey {
 }
 
 // Saves an edit as another tab would, which this one may not hear of.
-pub fn change_elsewhere(tab: BrowserTab, make_change: fn(edit Survey), is_heard: Bool = false) {
+pub fn edit_elsewhere(tab: BrowserTab, make_edit: fn(edit Survey), is_heard: Bool = false) {
   var theirs = stored_survey(tab)
-  make_change(edit theirs)
+  make_edit(edit theirs)
   tab.store(:local, "survey", json.encode(theirs), is_heard: is_heard)
 }
 

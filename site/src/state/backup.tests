@@ -13,7 +13,7 @@ with test_tabs
 const not_stored = "This survey isn’t stored in this browser, so a reload would lose its changes. "
   + "“Save survey”, on the Quotes screen, keeps them in a file."
 
-test "a change that can't be saved is reported in sight, and can be kept in a file" {
+test "an edit that can't be saved is reported in sight, and can be kept in a file" {
   set_time_limit(120s)
   tab = open_june()
   tab.resize(360, 640)

@@ -1,5 +1,5 @@
 // What the analyst is looking at. Each choice is fitted to the quotes as it's read, so it survives
-// any change to them.
+// any edit to them.
 import ../drawing/viewport { Viewport }
 import ../rules/calendar { Day, Period }
 import ./study

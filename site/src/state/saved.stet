@@ -1,5 +1,5 @@
 // What the browser keeps between visits. A tab that was frozen may not have heard of another's
-// save, so every change is made to the newest saved value, and not to the one on the screen.
+// save, so every edit is made to the newest saved value, and not to the one on the screen.
 import json { Json }
 import storage
 import extra/undo
@@ -86,14 +86,14 @@ pub fn discard_unread_text(text: Str) {
 
 pub fn set_home(name: Str) { @choices.change(it => it.home = name) }
 
-pub fn change_farmer(make_change: pure fn(edit Farmer)) {
-  @choices.change(it => make_change(edit it.farmer))
+pub fn edit_farmer(make_edit: pure fn(edit Farmer)) {
+  @choices.change(it => make_edit(edit it.farmer))
 }
 
-pub fn change(make_change: pure fn(edit Survey)) {
+pub fn edit_survey(make_edit: pure fn(edit Survey)) {
   before = @survey_slot.change(it => {
     newest = copy it
-    make_change(edit it)
+    make_edit(edit it)
     newest
   })
 
@@ -106,7 +106,7 @@ pub fn as_file() -> SurveyFile {
 
 // Undo brings back the survey, but not the home market or the farmer.
 pub fn replace_with(file: SurveyFile) {
-  change(it => it = copy file.survey)
+  edit_survey(it => it = copy file.survey)
 
   // The slot doesn't save the value that it already has, even over text that it can't read.
   if @is_unreadable {
@@ -120,12 +120,12 @@ pub fn replace_with(file: SurveyFile) {
 pub live can_undo = @history.can_undo()
 pub live can_redo = @history.can_redo()
 
-pub fn undo_change() {
+pub fn undo_edit() {
   var restored = copy @survey
   if @history.undo(edit restored) { restore(restored) }
 }
 
-pub fn redo_change() {
+pub fn redo_edit() {
   var restored = copy @survey
   if @history.redo(edit restored) { restore(restored) }
 }

@@ -4,7 +4,7 @@ import test_tabs { BrowserTab }
 
 import ../rules/trip { Days }
 import ../steps {
-  change_elsewhere, draw, enter, headline, night_field, open_june, open_setup, stored_survey,
+  draw, edit_elsewhere, enter, headline, night_field, open_june, open_setup, stored_survey,
 }
 import ../survey/editing
 import ../survey/survey { Road }
@@ -18,7 +18,7 @@ fn stored_farmer(tab: BrowserTab) -> Farmer {
 test "one of a road's figures doesn't bring back the old values of the others" {
   tab = open_setup()
   slower = Road { travel_days: 3, haul_per_bag: 400, fare: 1000 }
-  change_elsewhere(tab, it => editing.set_road(edit it, "Bomet", "Narok", slower))
+  edit_elsewhere(tab, it => editing.set_road(edit it, "Bomet", "Narok", slower))
   enter(tab, "Fare to Narok", "20")
   expect stored_survey(tab).road("Bomet", "Narok") == Road { ..slower, fare: 20 }
 }
@@ -50,7 +50,7 @@ fn draw_steps() -> List<Step> {
 }
 
 fn enter_elsewhere(tab: BrowserTab, days: Days, is_heard: Bool) {
-  change_elsewhere(tab, is_heard: is_heard, it => {
+  edit_elsewhere(tab, is_heard: is_heard, it => {
     road = Road { ..it.road("Bomet", "Narok"), travel_days: days }
     editing.set_road(edit it, "Bomet", "Narok", road)
   })

@@ -8,9 +8,9 @@ var held: Farmer? = none
 
 pub live farmer = @held else saved.farmer
 
-pub fn change_farmer(make_change: pure fn(edit Farmer)) {
+pub fn edit_farmer(make_edit: pure fn(edit Farmer)) {
   hold_during_press()
-  saved.change_farmer(make_change)
+  saved.edit_farmer(make_edit)
 }
 
 pub action follow_press() {

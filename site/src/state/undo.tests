@@ -1,11 +1,11 @@
 import test_tabs
 
-import ../steps { change_elsewhere, enter, open_setup }
+import ../steps { edit_elsewhere, enter, open_setup }
 import ../survey/editing
 
 with test_tabs
 
-test "a change can be undone and redone" {
+test "an edit can be undone and redone" {
   tab = open_setup()
   enter(tab, "Fare to Narok", "700")
   tab.click("Undo")
@@ -17,7 +17,7 @@ test "a change can be undone and redone" {
 test "Undo doesn't erase what another tab saved just before an edit" {
   tab = open_setup()
   enter(tab, "Fare to Kisii", "10")
-  change_elsewhere(tab, it => editing.set_cess(edit it, "Narok", 77))
+  edit_elsewhere(tab, it => editing.set_cess(edit it, "Narok", 77))
   enter(tab, "Fare to Narok", "20")
   tab.click("Undo")
   expect tab.value("Fare to Narok") == "1000"
@@ -27,12 +27,12 @@ test "Undo doesn't erase what another tab saved just before an edit" {
 test "Undo doesn't erase what another tab has only just saved" {
   tab = open_setup()
   enter(tab, "Fare to Narok", "20")
-  change_elsewhere(tab, it => editing.set_cess(edit it, "Narok", 77))
+  edit_elsewhere(tab, it => editing.set_cess(edit it, "Narok", 77))
   tab.click("Undo")
   expect tab.value("Cess in Narok") == "77" and tab.is_disabled("Undo")
 }
 
-test "changes that couldn't be saved can still be undone, one at a time" {
+test "edits that couldn't be saved can still be undone, one at a time" {
   tab = open_setup()
   tab.set_storage_full(true)
   enter(tab, "Fare to Narok", "20")

@@ -134,7 +134,7 @@ test "discarding doesn't erase a survey that another tab saved while it was aski
   expect tab.count(css(".alert")) == 0
 }
 
-test "discarding keeps a change that there was no room to save, and saves it if there now is" {
+test "discarding keeps an edit that there was no room to save, and saves it if there now is" {
   set_time_limit(120s)
   tab = open_june()
   tab.store(:local, "survey", cut_short)

@@ -1,15 +1,15 @@
-// The changes that an analyst can make to a survey. Each names its town, and does nothing if that
+// The edits that an analyst can make to a survey. Each names its town, and does nothing if that
 // has gone, as it may have in another tab.
 import unicode
 
 import ../rules/calendar { MarketDays, Weekday, weekday_of }
 import ../rules/money { Charge, Kilos, Price }
 import ./survey {
-  Change, Closure, Entry, Measure, QuoteDate, Road, Survey, Town, kilogram, road_key, town_key,
+  Change, Closure, Entry, Measure, Road, Survey, SurveyDate, Town, kilogram, road_key, town_key,
 }
 
 // A quote as it arrives, from a file or from the form.
-pub data Report { date: QuoteDate, town: Text, price: Price, measure: Text }
+pub data Report { date: SurveyDate, town: Text, price: Price, measure: Text }
 
 // A report replaces any earlier quote for its town and day. New towns and measures are added.
 pub fn add_reports(edit survey: Survey, reports: [Report]) {
@@ -67,7 +67,7 @@ fn drop_idle_measures(edit survey: Survey) {
   survey.measures.retain(it => it.usual_weight is not none or in_use.has(it.name))
 }
 
-pub fn remove_quote(edit survey: Survey, town: Str, date: QuoteDate) {
+pub fn remove_quote(edit survey: Survey, town: Str, date: SurveyDate) {
   place = survey.find_town(town) else return
   _ = survey.towns[place].entries.swap_remove(date)
   survey.towns[place].guess_stand_in_days()
@@ -131,7 +131,7 @@ pub fn set_road(edit survey: Survey, a: Str, b: Str, road: Road) {
 }
 
 // A change as it arrives, from a file or from the form.
-pub data RoadChange { ends: (Text, Text), date: QuoteDate, change: Change }
+pub data RoadChange { ends: (Text, Text), date: SurveyDate, change: Change }
 
 // A change replaces any earlier one for its road and date, blanks and all.
 pub fn add_changes(edit survey: Survey, changes: [RoadChange]) {
@@ -145,7 +145,7 @@ pub fn add_changes(edit survey: Survey, changes: [RoadChange]) {
   }
 }
 
-pub fn remove_change(edit survey: Survey, a: Str, b: Str, date: QuoteDate) {
+pub fn remove_change(edit survey: Survey, a: Str, b: Str, date: SurveyDate) {
   ends = survey.find_road(a, b) else return
   if edit survey.roads.get(ends) is some(road) { _ = road.changes.swap_remove(date) }
 }

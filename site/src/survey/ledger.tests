@@ -5,7 +5,7 @@ import ../rules/money { Charge, Kilos, Price }
 import ../rules/trip { Farmer }
 import ../steps { shut_market }
 import ./editing { Report, RoadChange, Site }
-import ./survey { Change, Closure, Entry, QuoteDate, Road, Survey, Town }
+import ./survey { Change, Closure, Entry, Road, Survey, SurveyDate, Town }
 import ./survey_file { SurveyFile }
 
 // With so few towns, measures and days, the edits often meet.
@@ -59,7 +59,7 @@ data Ledger {
   local: Map<(Place, Unit), Kilos> = Map(),
 }
 
-fn date_of(date: Date) -> QuoteDate { date_in_june(1 + date) }
+fn date_of(date: Date) -> SurveyDate { date_in_june(1 + date) }
 
 // A measure can be weighed once a quote has used it, and until nothing refers to it.
 fn Ledger.lists(self, unit: Unit) -> Bool {
@@ -73,20 +73,20 @@ fn Ledger.weight(self, place: Place, unit: Unit) -> Kilos? {
   if unit == :kg { 1 } else { @local.get((place, unit)) else @usual.get(unit) }
 }
 
-fn Ledger.change_road(edit self, a: Place, b: Place, make_change: fn(edit Road)) {
+fn Ledger.edit_road(edit self, a: Place, b: Place, make_edit: fn(edit Road)) {
   if not @towns.has(a) or not @towns.has(b) { return }
   var road = @roads.get((a, b)) else Road {}
-  make_change(edit road)
+  make_edit(edit road)
   @roads[(a, b)] = road
   @roads[(b, a)] = road
 }
 
 fn Ledger.add_change(edit self, changed: Changed) {
-  @change_road(changed.a, changed.b, road => road.changes[date_of(changed.date)] = changed.change)
+  @edit_road(changed.a, changed.b, road => road.changes[date_of(changed.date)] = changed.change)
 }
 
 fn Ledger.remove_change(edit self, a: Place, b: Place, date: Date) {
-  @change_road(a, b, road => road.changes.retain((since, _) => since != date_of(date)))
+  @edit_road(a, b, road => road.changes.retain((since, _) => since != date_of(date)))
 }
 
 fn closure_between(a: Date, b: Date) -> Closure {
@@ -134,7 +134,7 @@ fn make(step: Edit, edit survey: Survey, edit ledger: Ledger) {
     }
     :road(a, b, road) => {
       editing.set_road(edit survey, a.title, b.title, road)
-      ledger.change_road(a, b, it => it = copy road)
+      ledger.edit_road(a, b, it => it = copy road)
     }
     :add_changes(batch) => {
       editing.add_changes(edit survey, batch.map(it => it.as_entered()))
@@ -154,7 +154,7 @@ fn make(step: Edit, edit survey: Survey, edit ledger: Ledger) {
     :shut_road(a, b, one, other, is_added) => {
       closure = closure_between(one, other)
       set_closure(edit survey, :road(a.title, b.title), closure, is_added)
-      ledger.change_road(a, b, road => {
+      ledger.edit_road(a, b, road => {
         road.closures.retain(it => it != closure)
         if is_added { road.closures.add(closure) }
       })

@@ -47,7 +47,7 @@ proof fn same_known_end(a: Set<Closure>, b: Set<Closure>, in_a: Day, in_b: Day, 
 }
 
 proof fn markets_agree(before: Survey, town: Town, after: Survey, new: Town, day: Day) {
-  require have_same_quotes(before, town, after, new, day)
+  require have_same_weighed_quotes(before, town, after, new, day)
   claim market.agree_until(before.market(town), after.market(new), day)
 
   prove every quote in before.market(town).quotes {
@@ -71,7 +71,7 @@ proof fn quote_is_in_both(
   day: Day,
   quote: Quote,
 ) {
-  require have_same_quotes(before, town, after, new, day)
+  require have_same_weighed_quotes(before, town, after, new, day)
   require any date, entry in town.entries { before.is_quote_for(quote, town, date, entry) }
   claim quote.day > day or after.market(new).quotes.has(quote)
 }

@@ -20,7 +20,7 @@ pub fn Survey.weight(self, town: Town, measure: Str) -> Kilos? {
 }
 
 // This is none while nobody has said what the measure weighs, since a guess could invent a gap.
-pub fn Survey.convert(self, town: Town, date: QuoteDate, entry: Entry) -> Quote? {
+pub fn Survey.convert(self, town: Town, date: SurveyDate, entry: Entry) -> Quote? {
   claim (result is none) == (@weight(town, entry.measure) is none)
   claim if result is some(quote) { @is_quote_for(quote, town, date, entry) }
 
@@ -29,7 +29,13 @@ pub fn Survey.convert(self, town: Town, date: QuoteDate, entry: Entry) -> Quote?
 }
 
 // Whether a quote is what was written down, on its own date and with its own town's weight.
-spec fn Survey.is_quote_for(self, quote: Quote, town: Town, date: QuoteDate, entry: Entry) -> Bool {
+spec fn Survey.is_quote_for(
+  self,
+  quote: Quote,
+  town: Town,
+  date: SurveyDate,
+  entry: Entry,
+) -> Bool {
   quote.day == date.day_number()
     and quote.price == entry.price
     and quote.measure == entry.measure
@@ -92,15 +98,15 @@ pub fn Survey.span(self) -> Period? {
         @weight(town, entry.measure) is none or period.first <= date.day_number() <= period.last
       }
     })
-      and @has_quote_on(period.first)
-      and @has_quote_on(period.last)
+      and @has_weighed_quote_on(period.first)
+      and @has_weighed_quote_on(period.last)
   }
 
-  days = @towns.flat_map(town => @days_quoted(town))
+  days = @towns.flat_map(town => @days_of_weighed_quotes(town))
   Period.between(try days.min(), try days.max())
 }
 
-fn Survey.days_quoted(self, town: Town) -> List<Day> {
+fn Survey.days_of_weighed_quotes(self, town: Town) -> List<Day> {
   claim every date, entry in town.entries {
     @weight(town, entry.measure) is none or result.has(date.day_number())
   }
@@ -119,7 +125,7 @@ fn Survey.days_quoted(self, town: Town) -> List<Day> {
   days
 }
 
-spec fn Survey.has_quote_on(self, day: Int) -> Bool {
+spec fn Survey.has_weighed_quote_on(self, day: Int) -> Bool {
   any town in @towns {
     any date, entry in town.entries {
       date.day_number() == day and @weight(town, entry.measure) is not none

@@ -3,7 +3,7 @@ import csv
 import time
 import unicode
 
-import ./survey { QuoteDate }
+import ./survey { SurveyDate }
 
 const separators: List<csv.Separator> = [',', ';', '\t', '|']
 
@@ -58,7 +58,7 @@ fn has_header(text: Str, separator: csv.Separator, column_names: [Text]) -> Bool
 }
 
 // Only this form is read, since 3/4/2026 is two different days in Nairobi and New York.
-pub fn read_date(text: Str) -> QuoteDate? { QuoteDate.of(try time.Date.parse(text.trim())) }
+pub fn read_date(text: Str) -> SurveyDate? { SurveyDate.of(try time.Date.parse(text.trim())) }
 
 // A comma may only separate thousands, so 4,50 isn't read as 450.
 pub fn read_whole_number(written: Str) -> Int? {

@@ -17,11 +17,12 @@ part names, market_days, markets, routes, theorems, lemmas
 // The one measure that weighs the same everywhere, and so isn't among a survey's `measures`.
 pub const kilogram = "kg"
 
-// The chart has every day from the first quote to the last, so a mistyped century is refused.
-pub type QuoteDate = time.Date where 1970 <= it.year <= 2099, "Enter a date from 1970 to 2099."
+// The date of a quote, a change or a closure. The chart has every day from the first quote to the
+// last, so a mistyped century is refused.
+pub type SurveyDate = time.Date where 1970 <= it.year <= 2099, "Enter a date from 1970 to 2099."
 
 // The days from `first` to `last`, both included, when a road or a market is shut.
-pub data Closure is Json { first: QuoteDate, last: QuoteDate } where first <= last
+pub data Closure is Json { first: SurveyDate, last: SurveyDate } where first <= last
 
 pub fn Closure.period(self) -> Period {
   Period { first: @first.day_number(), last: @last.day_number() }
@@ -39,7 +40,7 @@ pub type Town {
   has_guessed_days: Bool = false,
   pub cess_per_bag: Charge = 0,
   pub local_weights: Map<Text, Kilos> = Map(),
-  pub entries: Map<QuoteDate, Entry> = Map(),
+  pub entries: Map<SurveyDate, Entry> = Map(),
   pub closures: Set<Closure> = Set(),
 }
 
@@ -47,7 +48,8 @@ pub Town is Json { set_or_stand_in_days as "market_days" }
 
 pub data Measure is Json { key name: Text, usual_weight: Kilos? = none }
 
-// New figures for a road. One that's blank stays as it was before.
+// New figures for a road, from some date. One that's blank stays as it was before. Only this is
+// called a change, and anything that the analyst does to a survey is an edit.
 pub data Change is Json {
   travel_days: Days? = none,
   haul_per_bag: Charge? = none,
@@ -60,7 +62,7 @@ pub data Road is Json {
   travel_days: Days? = none,
   haul_per_bag: Charge? = none,
   fare: Charge? = none,
-  changes: Map<QuoteDate, Change> = Map(),
+  changes: Map<SurveyDate, Change> = Map(),
   closures: Set<Closure> = Set(),
 }
 
@@ -75,7 +77,8 @@ pub data Survey is Json {
   has_invented_quotes: Bool = false,
 }
 
-pub fn Survey.has_quote(self, town: Str, date: QuoteDate) -> Bool {
+// That may be a quote with no weight.
+pub fn Survey.has_quote(self, town: Str, date: SurveyDate) -> Bool {
   @town_meant_by(town) is some(place) and @towns[place].entries.has(date)
 }
 
@@ -93,7 +96,7 @@ pub fn Survey.road(self, a: Str, b: Str) -> Road {
   @roads.get(road_key(a, b)) else Road {}
 }
 
-pub fn Survey.has_change(self, ends: (Text, Text), date: QuoteDate) -> Bool {
+pub fn Survey.has_change(self, ends: (Text, Text), date: SurveyDate) -> Bool {
   @roads.get(ends) is some(road) and road.changes.has(date)
 }
 

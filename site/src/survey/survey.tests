@@ -225,16 +225,16 @@ test "guessed market days match the plain model" (
 
 test "adding or removing a quote alters no promise from before it's heard" (
   days: List<DayOfJune>,
-  changed: DayOfJune,
+  edited: DayOfJune,
   news_delay: FewDays,
 ) {
   var survey = with_narok_quoted(days)
   before = route_to_narok(survey)
-  date = date_in_june(changed)
+  date = date_in_june(edited)
   if survey.has_quote("Narok", date) {
     editing.remove_quote(edit survey, "Narok", date)
   } else {
-    add_to_narok(edit survey, [changed], "kg")
+    add_to_narok(edit survey, [edited], "kg")
   }
 
   after = route_to_narok(survey)

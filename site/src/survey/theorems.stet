@@ -105,8 +105,8 @@ pub proof fn nothing_later_alters_a_promise(
   farmer: Farmer,
   day: Day,
 ) {
-  require have_same_quotes(before, home, after, new_home, day)
-  require have_same_quotes(before, away, after, new_away, day - farmer.news_delay)
+  require have_same_weighed_quotes(before, home, after, new_home, day)
+  require have_same_weighed_quotes(before, away, after, new_away, day - farmer.news_delay)
   require before.road(home.name, away.name)
     .agrees_until(after.road(new_home.name, new_away.name), day)
   require away.cess_per_bag == new_away.cess_per_bag
@@ -165,8 +165,14 @@ pub proof fn a_quote_with_no_weight_alters_no_gain(
   farmer: Farmer,
   day: Day,
 ) {
-  require every last: Day { have_same_quotes(before, home, after, new_home, last) }
-  require every last: Day { have_same_quotes(before, away, after, new_away, last) }
+  require every last: Day {
+    have_same_weighed_quotes(before, home, after, new_home, last)
+  }
+
+  require every last: Day {
+    have_same_weighed_quotes(before, away, after, new_away, last)
+  }
+
   require identical(before.road(home.name, away.name), after.road(new_home.name, new_away.name))
   require identical((away.cess_per_bag, away.closures), (new_away.cess_per_bag, new_away.closures))
   require have_same_set_days(away, new_away)
@@ -210,7 +216,7 @@ spec fn none_begins(entered: Set<Closure>, after: Day, last: Day) -> Bool {
 // Whether two roads differ only by changes and closures that begin after `day`.
 spec fn Road.agrees_until(self, other: Road, day: Day) -> Bool {
   (@travel_days, @haul_per_bag, @fare) == (other.travel_days, other.haul_per_bag, other.fare)
-    and (every date: QuoteDate {
+    and (every date: SurveyDate {
       date.day_number() > day or @changes.get(date) == other.changes.get(date)
     })
     and have_same_begun(@closures, other.closures, day)
@@ -221,13 +227,20 @@ spec fn have_same_begun(a: Set<Closure>, b: Set<Closure>, day: Day) -> Bool {
 }
 
 // Whether two versions of a town have the same weighed quotes up to the end of `day`.
-spec fn have_same_quotes(before: Survey, town: Town, after: Survey, new: Town, day: Int) -> Bool {
-  every date: QuoteDate {
-    date.day_number() > day or before.quote_on(town, date) == after.quote_on(new, date)
+spec fn have_same_weighed_quotes(
+  before: Survey,
+  town: Town,
+  after: Survey,
+  new: Town,
+  day: Int,
+) -> Bool {
+  every date: SurveyDate {
+    date.day_number() > day
+      or before.weighed_quote_on(town, date) == after.weighed_quote_on(new, date)
   }
 }
 
-spec fn Survey.quote_on(self, town: Town, date: QuoteDate) -> Quote? {
+spec fn Survey.weighed_quote_on(self, town: Town, date: SurveyDate) -> Quote? {
   if town.entries.get(date) is some(entry) { @convert(town, date, entry) } else { none }
 }
 

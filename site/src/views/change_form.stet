@@ -65,7 +65,7 @@ fn save(mistaken: RoadChange?, entered: RoadChange) {
   is_in_place =
     mistaken is some(before) and (before.ends, before.date) == (entered.ends, entered.date)
   is_replacing = not is_in_place and saved.survey.has_change(entered.ends, entered.date)
-  saved.change(it => if mistaken is some(before) {
+  saved.edit_survey(it => if mistaken is some(before) {
     editing.correct_change(edit it, before, entered)
   } else {
     editing.add_changes(edit it, [entered])

@@ -12,7 +12,7 @@ pub view ChangePreview(contents: Contents, on.close) {
 
   fn add() {
     changes = contents.changes
-    saved.change(it => editing.add_changes(edit it, changes))
+    saved.edit_survey(it => editing.add_changes(edit it, changes))
     on.close()
   }
 

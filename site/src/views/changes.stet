@@ -10,13 +10,13 @@ import ../state/saved
 import ../survey/change_file { Contents, Mistake }
 import ../survey/editing { RoadChange }
 import ../survey/sheet { RepeatedColumn }
-import ../survey/survey { Change, QuoteDate, Road }
+import ../survey/survey { Change, Road, SurveyDate }
 import ../words
 import ./change_form { ChangeForm }
 import ./change_preview { ChangePreview }
 
 data Row is fields.Fields {
-  date: QuoteDate,
+  date: SurveyDate,
   road: Text,
   from: Text,
   to: Text,
@@ -132,7 +132,7 @@ view ChangeTable(on.correct: RoadChange) {
           <button
             class="small icon ghost"
             aria-label="Remove {row.road}, {day}"
-            on.click={saved.change(
+            on.click={saved.edit_survey(
               it => editing.remove_change(edit it, row.from, row.to, row.date)
             )}
           >

@@ -30,7 +30,7 @@ pub view ClosureForm(kind: Kind, home: Str, on.close) {
 
     site: Site = if kind == :road { :road(@near, @far) } else { :market(@far) }
     closure = Closure { first, last }
-    saved.change(it => editing.add_closure(edit it, site, closure))
+    saved.edit_survey(it => editing.add_closure(edit it, site, closure))
     on.close()
   }
 

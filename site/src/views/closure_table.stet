@@ -5,14 +5,14 @@ import extra/data_table
 
 import ../state/saved
 import ../survey/editing { Site }
-import ../survey/survey { Closure, QuoteDate, Survey }
+import ../survey/survey { Closure, Survey, SurveyDate }
 import ../words
 import ./closure_form { ClosureForm, Kind }
 
 // A market has no `other_end`.
 data Row is fields.Fields {
-  first: QuoteDate,
-  last: QuoteDate,
+  first: SurveyDate,
+  last: SurveyDate,
   what: Text,
   town: Text,
   other_end: Text?,
@@ -44,7 +44,7 @@ fn rows_for(survey: Survey) -> List<Row> {
 fn remove(row: Row) {
   site: Site = if row.other_end is some(other) { :road(row.town, other) } else { :market(row.town) }
   closure = Closure { first: row.first, last: row.last }
-  saved.change(it => editing.remove_closure(edit it, site, closure))
+  saved.edit_survey(it => editing.remove_closure(edit it, site, closure))
 }
 
 const columns = [

@@ -20,7 +20,7 @@ pub view FarmerBar() {
         min="1"
         max="1000"
         value={saved.farmer.bags}
-        on.change={shown.change_farmer(it => it.bags = value)}
+        on.change={shown.edit_farmer(it => it.bags = value)}
       />
     </label>
     <label>
@@ -38,7 +38,7 @@ pub view FarmerBar() {
         min="0"
         max="90"
         value={saved.farmer.news_delay}
-        on.change={shown.change_farmer(it => it.news_delay = value)}
+        on.change={shown.edit_farmer(it => it.news_delay = value)}
       />
     </label>
     <label>
@@ -48,7 +48,7 @@ pub view FarmerBar() {
         min="0"
         max="90"
         value={saved.farmer.shelf_life}
-        on.change={shown.change_farmer(it => it.shelf_life = value)}
+        on.change={shown.edit_farmer(it => it.shelf_life = value)}
       />
     </label>
   </div>
@@ -57,7 +57,7 @@ pub view FarmerBar() {
 // The field holds text, since one that holds a number gives no reason when it refuses an entry.
 fn enter_night_cost(text: Str) {
   if sheet.read_whole_number(text) is some(number) and Charge.of(number) is some(cost) {
-    shown.change_farmer(it => it.night_cost = cost)
+    shown.edit_farmer(it => it.night_cost = cost)
   } else {
     toasts.show("A night away has to cost from 0 to 1,000,000 whole shillings.", kind: :error)
   }

@@ -85,14 +85,14 @@ view Preview(contents: Contents, on.close) {
 
   fn add() {
     reports = contents.reports
-    saved.change(it => editing.add_reports(edit it, reports))
+    saved.edit_survey(it => editing.add_reports(edit it, reports))
     screen.open_whole_chart()
   }
 
   fn start_afresh() {
     var fresh = Survey {}
     editing.add_reports(edit fresh, contents.reports)
-    saved.change(it => it = copy fresh)
+    saved.edit_survey(it => it = copy fresh)
     screen.open_whole_chart()
   }
 
@@ -172,7 +172,7 @@ action start_over(question: Text, replacement: Survey) {
 
   detail = "This drops the quotes, measures and roads that are here now."
   if await dialog.confirm(question, detail, accept: "Go ahead", is_destructive: true) {
-    saved.change(it => it = copy replacement)
+    saved.edit_survey(it => it = copy replacement)
     screen.forget_zoom_and_cursors()
   }
 }

@@ -172,7 +172,7 @@ test "home is still home in a new survey that spells it with another apostrophe"
 }
 
 // June's survey with no fare to Narok, a Saturday market in Kisii and a load of 7 bags.
-fn open_changed_june() -> BrowserTab {
+fn open_edited_june() -> BrowserTab {
   tab = open_june()
   tab.click("Roads and measures")
   enter(tab, "Fare to Narok", "")
@@ -189,7 +189,7 @@ fn findings(tab: BrowserTab) -> List<Text> {
 
 test "a saved survey gives the same figures in another browser, until that's undone" {
   set_time_limit(120s)
-  first = open_changed_june()
+  first = open_edited_june()
   text = saved_survey(first)
   other = open_tab("/", browser: "other")
   drop_survey(other, text)
@@ -217,7 +217,7 @@ test "a saved survey gives the same figures in another browser, until that's und
 
 test "an opened survey has its home and farmer, and takes further edits the same way" {
   set_time_limit(120s)
-  first = open_changed_june()
+  first = open_edited_june()
   first.type("Home market", "Kisii")
   enter(first, "Days for news to arrive", "2")
   enter(first, "Days a quote stays fresh", "9")
@@ -258,7 +258,7 @@ test "the sample is still marked as invented when its file is opened" {
 }
 
 test "a damaged survey file is refused with a reason, and changes nothing" {
-  text = saved_survey(open_changed_june())
+  text = saved_survey(open_edited_june())
   tab = open_tab("/", browser: "other")
   for (damaged, reason) in [
     (text[..text.size / 2], "It’s cut short or garbled."),

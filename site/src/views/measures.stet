@@ -45,7 +45,7 @@ view UsualWeight(measure: Measure) {
     aria-label="Usual kg per {measure.name}"
     placeholder="Needed"
     value={measure.usual_weight}
-    on.change={saved.change(it => editing.set_usual_weight(edit it, measure.name, value))}
+    on.change={saved.edit_survey(it => editing.set_usual_weight(edit it, measure.name, value))}
   />
 }
 
@@ -55,7 +55,9 @@ view LocalWeight(measure: Measure, town: Str) {
     aria-label="Kg per {measure.name} in {town}"
     placeholder={measure.usual_weight.map(it => words.decimal(it)) else ""}
     value={local_weight(town, measure.name)}
-    on.change={saved.change(it => editing.set_local_weight(edit it, town, measure.name, value))}
+    on.change={saved.edit_survey(
+      it => editing.set_local_weight(edit it, town, measure.name, value)
+    )}
   />
 }
 

@@ -61,7 +61,7 @@ view NameField(label: Str, edit text: Text, known: [Text]) {
 
 fn save(report: Report) {
   is_replacing = saved.survey.has_quote(report.town, report.date)
-  saved.change(it => editing.add_reports(edit it, [report]))
+  saved.edit_survey(it => editing.add_reports(edit it, [report]))
   verb = if is_replacing { "Replaced" } else { "Added" }
   toasts.show("{verb} the quote for {report.town} on {words.with_year(report.date.day_number())}.")
 }

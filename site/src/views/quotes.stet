@@ -6,13 +6,13 @@ import extra/data_table { DataTable }
 import ../rules/money { Kilos, Price }
 import ../state/saved
 import ../survey/editing
-import ../survey/survey { QuoteDate, Survey, Town }
+import ../survey/survey { Survey, SurveyDate, Town }
 import ../words
 import ./files { FilePanel }
 import ./quote_form { QuoteForm }
 
 data Row is fields.Fields {
-  date: QuoteDate,
+  date: SurveyDate,
   town: Text,
   price: Price,
   measure: Text,
@@ -74,7 +74,7 @@ view QuoteTable() {
         "actions" => <button
           class="small icon ghost"
           aria-label="Delete {row.town}, {day}"
-          on.click={saved.change(it => editing.remove_quote(edit it, row.town, row.date))}
+          on.click={saved.edit_survey(it => editing.remove_quote(edit it, row.town, row.date))}
         >
           <Icon name={icons.trash_2}/>
         </button>

@@ -42,30 +42,30 @@ view Cell(home: Str, town: Str, field: Str) {
       aria-label="Days to {town}"
       placeholder="Needed"
       value={@road.travel_days}
-      on.change={change_road(home, town, it => it.travel_days = value)}
+      on.change={edit_road(home, town, it => it.travel_days = value)}
     />
     "haul" => <input
       inputmode="numeric"
       aria-label="Hauling to {town}"
       placeholder="Needed"
       value={@road.haul_per_bag}
-      on.change={change_road(home, town, it => it.haul_per_bag = value)}
+      on.change={edit_road(home, town, it => it.haul_per_bag = value)}
     />
     "fare" => <input
       inputmode="numeric"
       aria-label="Fare to {town}"
       placeholder="Needed"
       value={@road.fare}
-      on.change={change_road(home, town, it => it.fare = value)}
+      on.change={edit_road(home, town, it => it.fare = value)}
     />
     else => <b>{town}</b>
   }
 }
 
-fn change_road(home: Str, town: Str, make_change: pure fn(edit Road)) {
-  saved.change(it => {
+fn edit_road(home: Str, town: Str, make_edit: pure fn(edit Road)) {
+  saved.edit_survey(it => {
     var road = it.road(home, town)
-    make_change(edit road)
+    make_edit(edit road)
     editing.set_road(edit it, home, town, road)
   })
 }

@@ -55,7 +55,7 @@ test "a road is the same from its other end" {
   expect tab.value("Fare to Bomet") == "600" and tab.value("Fare to Narok") == ""
 }
 
-test "two tabs that edit one road at once keep both changes, and can't undo each other's" {
+test "two tabs that edit one road at once keep both edits, and can't undo each other's" {
   (one, other) = (open_setup(), open_tab("/"))
   other.click("Roads and measures")
   other.type("Days to Narok", "3")

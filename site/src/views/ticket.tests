@@ -30,9 +30,9 @@ fn tones(tab: BrowserTab) -> List<Text> {
 }
 
 fn with_fare_to_kisii(fare: Charge) -> Survey {
-  var changed = june_survey()
-  editing.set_road(edit changed, "Bomet", "Kisii", Road { travel_days: 1, haul_per_bag: 200, fare })
-  changed
+  var edited = june_survey()
+  editing.set_road(edit edited, "Bomet", "Kisii", Road { travel_days: 1, haul_per_bag: 200, fare })
+  edited
 }
 
 fn lane_of(town: Str) -> Text { css("[aria-label='Gap to {town}']") }

@@ -59,7 +59,7 @@ pub view Towns() {
             inputmode="numeric"
             aria-label="Cess in {row.town}"
             value={row.cess}
-            on.change={saved.change(it => editing.set_cess(edit it, row.town, value))}
+            on.change={saved.edit_survey(it => editing.set_cess(edit it, row.town, value))}
           />
           "actions" => <button
             class="small icon ghost"
@@ -85,7 +85,9 @@ view Week(town: Str, held: [Weekday]) {
         aria-label="{name} in {town}"
         aria-pressed={is_held}
         disabled={is_held and held.size == 1}
-        on.click={saved.change(it => editing.set_market_day(edit it, town, weekday, not is_held))}
+        on.click={saved.edit_survey(
+          it => editing.set_market_day(edit it, town, weekday, not is_held)
+        )}
       >
         {name}
       </button>
@@ -98,6 +100,6 @@ action remove(row: Row) {
 
   detail = "Its roads and its {words.counted(row.quotes, "quote")} go with it, as do their changes and closures."
   if await dialog.confirm("Remove {row.town}?", detail, accept: "Remove", is_destructive: true) {
-    saved.change(it => editing.remove_town(edit it, row.town))
+    saved.edit_survey(it => editing.remove_town(edit it, row.town))
   }
 }
