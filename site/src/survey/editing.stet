@@ -5,7 +5,7 @@ import unicode
 import ../rules/calendar { MarketDays, Weekday, weekday_of }
 import ../rules/money { Charge, Kilos, Price }
 import ./survey {
-  Change, Closure, Entry, Measure, Road, Survey, SurveyDate, Town, kilogram, road_key, town_key,
+  Change, Closure, Entry, Measure, Road, Survey, SurveyDate, Town, kilogram, road_key,
 }
 
 // A quote as it arrives, from a file or from the form.
@@ -37,13 +37,6 @@ fn adopt_town(edit survey: Survey, report: Report) -> Size {
   stand_in = MarketDays { weekdays: [weekday_of(report.date.day_number())] }
   survey.towns.push(Town(unicode.trim(report.town), :guessed(stand_in)))
   survey.towns.size - 1
-}
-
-// How many of the reports would give way to a later one, if they were added to the survey.
-pub fn count_repeats(survey: Survey, reports: [Report]) -> Int {
-  names = Set.of(reports.map(report => report.town))
-  towns = Map.of(names.keys(), name => (name, (survey.town_meant_by(name), town_key(name))))
-  reports.size - Set.of(reports.map(report => (towns[report.town], report.date))).size
 }
 
 // Returns the survey's own spelling of a measure, which is added if it's new.

@@ -2,14 +2,16 @@ import json
 import time
 
 import ../rules/calendar { MarketDays }
+import ../rules/money { Price }
 import ../rules/trip { Farmer }
-import ../words
+import ./sheet { Skipped }
 import ./survey { Town }
 import ./survey_file { SurveyFile }
+import ./written { Mistake }
 
 test "columns are found by name, in any order and among others" {
   contents = read("Measure;Notes; TOWN ;Date;Price\r\ntin;wet;Kisii;2026-06-02;1,080.5\r\n;;;;\r\n")
-  [report] = contents.reports else panic("there's one")
+  [report] = contents.found else panic("there's one")
   expect "{report.date} {report.town} {report.price} {report.measure}"
     == "2026-06-02 Kisii 1080.50 tin"
   expect contents.skipped.is_empty()
@@ -18,7 +20,7 @@ test "columns are found by name, in any order and among others" {
 test "the cells may be separated by commas, semicolons, tabs or bars" {
   text =
     "\"date\",town,price,measure\n2026-06-02,Kisii,42,kg".replace(",", each(",", ";", "\t", "|"))
-  expect read(text).reports.size == 1
+  expect read(text).found.size == 1
 }
 
 test "a row that could be misread is skipped, with its number" {
@@ -35,45 +37,20 @@ test "a row that could be misread is skipped, with its number" {
     ("2026-06-02, ,42,kg", Mistake.town),
     ("2026-06-02,Kisii,42,", Mistake.measure),
   )
-  expect read("date,town,price,measure\n\n{row}") == Contents { skipped: [(3, mistake)] }
-}
-
-test "a price and a date are read exactly, up to their limits and no further" {
-  (date, price, wanted) = each(
-    ("1970-01-01", "0.01", "1970-01-01 0.01"),
-    ("2099-12-31", "1,000,000", "2099-12-31 1000000.00"),
-    (" 2028-02-29 ", " 42.5 ", "2028-02-29 42.50"),
-    ("2026-06-02", "0.500", "2026-06-02 0.50"),
-    ("2026-06-02", "1000.500", "2026-06-02 1000.50"),
-    ("2026-06-02", "1e3", "price"),
-    ("2026-06-02", "999.500", "price"),
-    ("1969-12-31", "42", "date"),
-    ("2100-01-01", "42", "date"),
-    ("2026-06-02", "1,000,000.01", "price"),
-    ("2026-06-02", "-42", "price"),
-    ("2026-06-02", "3.500,00", "price"),
-    ("2026-06-02", "3 500", "price"),
-    ("2026-06-02", "0,500", "price"),
-    ("2026-06-02", "99999999999999999999", "price"),
-  )
-  report = read_report(date, "Kisii", price, "kg") catch mistake {
-    expect mistake.name == wanted
-    return
-  }
-
-  expect "{report.date} {report.price}" == wanted
+  expect read("date,town,price,measure\n\n{row}")
+    == Contents { skipped: [Skipped { row: 3, mistake }] }
 }
 
 test "what's inside a quoted cell doesn't hide the header" {
   cell = each("\"a\t\n\t\n\ta\"", "\"Seen:\nwet; weevils\nlate; rain\nfew; dear\"")
-  expect read("date,town,price,measure\n2026-06-02,Kisii,42,{cell}").reports.size == 1
-  expect read("date,town,price,measure,notes\n2026-06-02,Kisii,42,kg,{cell}").reports.size == 1
+  expect read("date,town,price,measure\n2026-06-02,Kisii,42,{cell}").found.size == 1
+  expect read("date,town,price,measure,notes\n2026-06-02,Kisii,42,kg,{cell}").found.size == 1
 }
 
 test "a file that isn't quotes is refused" {
-  expect read("") fails Mistake.no_header
-  expect read("date,town,price\n") fails Mistake.no_header
-  expect read("date,town,price,measure\n\"2026") fails Mistake.not_csv
+  expect read("") fails Refusal.no_header(_)
+  expect read("date,town,price\n") fails Refusal.no_header(_)
+  expect read("date,town,price,measure\n\"2026") fails Refusal.not_csv
 }
 
 test "a file with two of a column that's read is refused, but other columns may repeat" {
@@ -81,13 +58,13 @@ test "a file with two of a column that's read is refused, but other columns may 
   again = each("{name}", " {name.upper_ascii()} ")
   header = each("date,town,price,measure,{again}", "{again},date,town,price,measure")
   separator = each(",", ";")
-  expect read(header.replace(",", separator)) fails RepeatedColumn { name }
-  expect read("date,town,price,measure,note,note,,\n2026-06-02,Kisii,42,kg,a,b,,").reports.size == 1
+  expect read(header.replace(",", separator)) fails Refusal.repeated_column(name)
+  expect read("date,town,price,measure,note,note,,\n2026-06-02,Kisii,42,kg,a,b,,").found.size == 1
 }
 
 test "a town's second quote for a day is counted as a repeat" {
-  expect read("date,town,price,measure\n2026-06-02,Kisii,42,kg\n2026-06-02,KISII,43,kg").repeats
-    == 1
+  contents = read("date,town,price,measure\n2026-06-02,Kisii,42,kg\n2026-06-02,KISII,43,kg")
+  expect count_repeats(Survey {}, contents.found) == 1
 }
 
 test "what's written reads back the same" (quotes: List<(u8, u8, Price, u8)>) {
@@ -101,7 +78,7 @@ test "what's written reads back the same" (quotes: List<(u8, u8, Price, u8)>) {
     measure: measures[measure % 5],
   }))
 
-  editing.add_reports(edit again, read(write(survey)).reports)
+  editing.add_reports(edit again, read(write(survey)).found)
   expect again.towns.map(it => (it.name, it.entries))
     == survey.towns.map(it => (it.name, it.entries))
 }
@@ -142,34 +119,8 @@ test "any names that are taken come back the same from storage and from a file" 
   expect json.try_decode<Survey>(json.encode(survey)) == survey
   file = SurveyFile { survey, home: "", farmer: Farmer {} }
   expect survey_file.read(survey_file.write(file)) == file
-  editing.add_reports(edit again, read(write(survey)).reports)
+  editing.add_reports(edit again, read(write(survey)).found)
   expect again.towns == survey.towns
-}
-
-// The digits are drawn apart from their size, since the round figures are the ones that get
-// misread.
-type Digits = Int where 1 <= it <= 9999
-type Zeros = Int where 0 <= it <= 4
-
-test "a price is read as it was meant or not at all, whoever wrote it" (
-  digits: Digits,
-  zeros: Zeros,
-) {
-  price = Price.units(digits * 10.pow(zeros))
-  (plain, short) = ("{price}", words.decimal(price))
-  for written in [plain, "{plain}00", plain.with_commas(), short, short.replace(",", "")] {
-    expect read_price(written) == price
-  }
-
-  (thousands, point) = each((".", ","), (" ", ","), ("", ","), (" ", "."), ("'", "."))
-  foreign = short.split(',').list().map(part => part.replace(".", point)).join(thousands)
-  expect (read_price(foreign) else price) == price
-}
-
-test "a price with a letter for one of its digits is refused" (digits: Digits, at: u8) {
-  text = "{digits}"
-  (slip, letter) = (Int(at) % text.size, each("e", "E", "o", "l", "x"))
-  expect read_price("{text[..slip]}{letter}{text[slip + 1..]}") is none
 }
 
 table Mark | text: Str {
@@ -223,9 +174,9 @@ test "a quote goes to the town with its spelling, or else the first that differs
       quotes[(place, day)] = price
     }
 
-    reports = read(text).reports
+    reports = read(text).found
     expect reports.map(it => survey.has_quote(it.town, it.date)) == replaces
-    expect editing.count_repeats(survey, reports) == rows.size - filled.size
+    expect count_repeats(survey, reports) == rows.size - filled.size
     editing.add_reports(edit survey, reports)
     expect survey.towns.map(town => town.name) == towns.map(it => it.text())
     expect survey.towns.sum(town => town.entries.size) == quotes.size

@@ -1,33 +1,66 @@
-// What the page's CSV files have in common: columns that are found by name, and how cells are read.
+// How the page reads a CSV file, whatever its rows hold. The columns are found by name, and a row
+// with a mistake is skipped.
 import csv
-import time
 import unicode
 
-import ./survey { SurveyDate }
+import ./written { Mistake }
 
 const separators: List<csv.Separator> = [',', ';', '\t', '|']
 
-// The header has this column twice, and either could be the one that was meant.
-pub data RepeatedColumn { name: Text }
+// Why no row of a file can be used. Either of a repeated column could be the one that was meant.
+pub type Refusal = not_csv | no_header(wanted: List<Text>) | repeated_column(Text)
 
-pub fn RepeatedColumn.message(self) -> Text {
-  "That file has more than one {@name} column. Rename or remove all but one."
+pub fn Refusal.message(self) -> Text {
+  match self {
+    :not_csv => "That isn’t a CSV file, or it has a quotation mark out of place."
+    :no_header(names) => {
+      last = names.size - 1
+      "The first row has to name the columns {names[..last].join(", ")} and {names[last]}."
+    }
+    :repeated_column(name) =>
+      "That file has more than one {name} column. Rename or remove all but one."
+  }
 }
 
-// `cells` are in the order that their columns were asked for. A row with a cell too many or too few
-// has none, since an unquoted 3,500 would otherwise be read as 3.
-pub data Row { number: Int, cells: List<Text>? }
+pub data Skipped { key row: Int, mistake: Mistake }
 
-// The rows that aren't blank, or none if the first row doesn't name all of the columns.
-pub fn read_rows(text: Str, column_names: [Text]) -> List<Row>?
-    fails RepeatedColumn | csv.ParseError {
+pub data Contents<T> { found: List<T> = [], skipped: List<Skipped> = [] }
+
+// `read_row` is given each row's cells, in the order of `column_names`.
+pub fn read<T: Owned>(
+  text: Str,
+  column_names: [Text],
+  read_row: fn([Text]) -> T fails Mistake,
+) -> Contents<T> fails Refusal {
+  rows = read_rows(text, column_names) catch csv.ParseError(_) { fail Refusal.not_csv }
+  var contents = Contents<T> {}
+  for row in rows {
+    item = {
+      read_row(row.cells else fail Mistake.cell_count)
+    } catch mistake {
+      contents.skipped.push(Skipped { row: row.number, mistake })
+      continue
+    }
+
+    contents.found.push(item)
+  }
+
+  contents
+}
+
+// A row with a cell too many or too few has none, since an unquoted 3,500 would otherwise be read
+// as 3.
+data Row { number: Int, cells: List<Text>? }
+
+// Blank rows are left out.
+fn read_rows(text: Str, column_names: [Text]) -> List<Row> fails Refusal | csv.ParseError {
   var reader = csv.reader(text, separator_in(text, column_names))
-  if not reader.next() { return none }
+  if not reader.next() { fail Refusal.no_header(column_names) }
   header = reader.row.map(name => unicode.name_key(name))
   places = column_names.filter_map(name => header.find(name))
-  if places.size < column_names.size { return none }
+  if places.size < column_names.size { fail Refusal.no_header(column_names) }
   for name in column_names {
-    if header.count(it => it == name) > 1 { fail RepeatedColumn { name } }
+    if header.count(it => it == name) > 1 { fail Refusal.repeated_column(name) }
   }
 
   var rows = List<Row>()
@@ -55,19 +88,4 @@ fn has_header(text: Str, separator: csv.Separator, column_names: [Text]) -> Bool
   var reader = csv.reader(text, separator)
   has_row = reader.next() catch csv.ParseError(_) { false }
   has_row and column_names.all(name => reader.row.any(cell => unicode.name_key(cell) == name))
-}
-
-// Only this form is read, since 3/4/2026 is two different days in Nairobi and New York.
-pub fn read_date(text: Str) -> SurveyDate? { SurveyDate.of(try time.Date.parse(text.trim())) }
-
-// A comma may only separate thousands, so 4,50 isn't read as 450.
-pub fn read_whole_number(written: Str) -> Int? {
-  text = written.trim()
-  number = try text.replace(",", "").parse_digits(10)
-  if text.has(',') and text != number.with_commas() { none } else { number }
-}
-
-pub fn read_name(text: Str) -> Text? {
-  name: Text = unicode.trim(csv.unescape_formula(text))
-  if name.is_empty() { none } else { name }
 }

@@ -4,19 +4,19 @@ import widgets/toasts
 
 import ../state/saved
 import ../state/study
-import ../survey/change_file { Written }
 import ../survey/editing { RoadChange }
+import ../survey/written { WrittenChange, read_change }
 import ../words
 import ./town_select { TownSelect }
 
 pub view ChangeForm(home: Str, mistaken: RoadChange?, on.close) {
-  var written = mistaken.map(as_written)
-    else Written { from: home, to: study.other_towns.first() else "" }
+  var draft = mistaken.map(as_written)
+    else WrittenChange { from: home, to: study.other_towns.first() else "" }
   var problem = ""
 
   fn submit() {
     towns = Map.of(saved.survey.towns, town => (town.name, town.name))
-    entered = change_file.read_change(@written, towns) catch mistake {
+    entered = read_change(@draft, towns) catch mistake {
       @problem = mistake.message()
       return
     }
@@ -30,12 +30,12 @@ pub view ChangeForm(home: Str, mistaken: RoadChange?, on.close) {
   <dialog.Dialog aria-label={title} on.close={on.close()}>
     <form class="paired" on.submit={submit()}>
       <h2>{title}</h2>
-      <TownSelect label="Between" town={edit @written.from}/>
-      <TownSelect label="And" town={edit @written.to}/>
-      <label>"From" <input type="date" value={edit @written.date}/></label>
-      <FigureField label="Days" text={edit @written.days}/>
-      <FigureField label="Hauling per 90 kg, KSh" text={edit @written.hauling}/>
-      <FigureField label="Fare, KSh" text={edit @written.fare}/>
+      <TownSelect label="Between" town={edit @draft.from}/>
+      <TownSelect label="And" town={edit @draft.to}/>
+      <label>"From" <input type="date" value={edit @draft.date}/></label>
+      <FigureField label="Days" text={edit @draft.days}/>
+      <FigureField label="Hauling per 90 kg, KSh" text={edit @draft.hauling}/>
+      <FigureField label="Fare, KSh" text={edit @draft.fare}/>
       <p class="note">"A road has one change for a date, so this replaces any that’s there."</p>
       if @problem != "" { <p class="lost" role="alert">{@problem}</p> }
       <footer>
@@ -50,8 +50,8 @@ view FigureField(label: Str, edit text: Text) {
   <label>{label} <input inputmode="numeric" placeholder="As before" value={edit @text}/></label>
 }
 
-fn as_written(entered: RoadChange) -> Written {
-  Written {
+fn as_written(entered: RoadChange) -> WrittenChange {
+  WrittenChange {
     date: "{entered.date}",
     from: entered.ends.0,
     to: entered.ends.1,

@@ -2,27 +2,28 @@
 import widgets/dialog
 
 import ../state/saved
-import ../survey/change_file { Contents }
-import ../survey/editing
+import ../survey/change_file
+import ../survey/editing { RoadChange }
+import ../survey/sheet { Contents, Skipped }
 import ../words
 
-pub view ChangePreview(contents: Contents, on.close) {
-  live repeats = contents.count_repeats()
-  live replaced = contents.changes.count(it => saved.survey.has_change(it.ends, it.date))
+pub view ChangePreview(contents: Contents<RoadChange>, on.close) {
+  live repeats = change_file.count_repeats(contents.found)
+  live replaced = contents.found.count(it => saved.survey.has_change(it.ends, it.date))
 
   fn add() {
-    changes = contents.changes
+    changes = contents.found
     saved.edit_survey(it => editing.add_changes(edit it, changes))
     on.close()
   }
 
   <dialog.Dialog aria-label="The file’s changes" on.close={on.close()}>
     <div class="stack">
-      <h2>"{words.counted(contents.changes.size, "change")} found"</h2>
+      <h2>"{words.counted(contents.found.size, "change")} found"</h2>
       if not contents.skipped.is_empty() {
         <p class="lost">"{words.counted(contents.skipped.size, "row")} will be skipped."</p>
         <ul aria-label="Skipped rows" tabindex="0">
-          for (row, mistake) in contents.skipped key row {
+          for Skipped { row, mistake } in contents.skipped key row {
             <li>"Row {row}: {mistake.message()}"</li>
           }
         </ul>
@@ -36,7 +37,7 @@ pub view ChangePreview(contents: Contents, on.close) {
         <p>"Adding replaces what’s here for {words.counted(@replaced, "row")}."</p>
       }
       <div class="row">
-        <button class="primary" disabled={contents.changes.is_empty()} on.click={add()}>
+        <button class="primary" disabled={contents.found.is_empty()} on.click={add()}>
           "Add these changes"
         </button>
         <button class="ghost" autofocus on.click={on.close()}>"Cancel"</button>

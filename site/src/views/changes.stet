@@ -7,9 +7,9 @@ import extra/data_table
 import ../rules/money { Charge }
 import ../rules/trip { Days }
 import ../state/saved
-import ../survey/change_file { Contents, Mistake }
+import ../survey/change_file
 import ../survey/editing { RoadChange }
-import ../survey/sheet { RepeatedColumn }
+import ../survey/sheet { Contents }
 import ../survey/survey { Change, Road, SurveyDate }
 import ../words
 import ./change_form { ChangeForm }
@@ -54,7 +54,7 @@ const columns = [
 pub view Changes(home: Str) {
   var is_adding = false
   var mistaken: RoadChange? = none
-  var pending: Contents? = none
+  var pending: Contents<RoadChange>? = none
   var problem = ""
 
   action open_file(files: List<File>) {
@@ -64,10 +64,7 @@ pub view Changes(home: Str) {
     [file] = files else return refuse("Open one file at a time.")
     text = await Files.read_text(file) else return refuse("That file isn’t UTF-8 text.")
     @pending = change_file.read(text, saved.survey) catch refusal {
-      return match refusal {
-        Mistake(mistake) => refuse(mistake.message())
-        RepeatedColumn(column) => refuse(column.message())
-      }
+      return refuse(refusal.message())
     }
   }
 

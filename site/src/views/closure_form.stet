@@ -4,8 +4,8 @@ import widgets/dialog
 import ../state/saved
 import ../state/study
 import ../survey/editing { Site }
-import ../survey/sheet { read_date }
 import ../survey/survey { Closure }
+import ../survey/written { Mistake, read_date }
 import ./town_select { TownSelect }
 
 pub type Kind = road | market
@@ -23,7 +23,7 @@ pub view ClosureForm(kind: Kind, home: Str, on.close) {
       return refuse("That town has been removed.")
     }
 
-    if kind == :road and @near == @far { return refuse("A road needs two different towns.") }
+    if kind == :road and @near == @far { return refuse(Mistake.same_town.message()) }
     (some(first), some(last)) = (read_date(@first_day), read_date(@last_day))
       else return refuse("Enter a first and a last day, from 1970 to 2099.")
     if last < first { return refuse("A closure can’t end before it begins.") }

@@ -5,7 +5,7 @@ import ../rules/money { Charge }
 import ../state/saved
 import ../state/shown
 import ../state/study
-import ../survey/sheet
+import ../survey/written { read_whole_number }
 
 pub view FarmerBar() {
   <div class="farmer" role="group" aria-label="The farmer">
@@ -56,7 +56,7 @@ pub view FarmerBar() {
 
 // The field holds text, since one that holds a number gives no reason when it refuses an entry.
 fn enter_night_cost(text: Str) {
-  if sheet.read_whole_number(text) is some(number) and Charge.of(number) is some(cost) {
+  if read_whole_number(text) is some(number) and Charge.of(number) is some(cost) {
     shown.edit_farmer(it => it.night_cost = cost)
   } else {
     toasts.show("A night away has to cost from 0 to 1,000,000 whole shillings.", kind: :error)

@@ -5,10 +5,10 @@ import widgets/dialog
 
 import ../state/saved
 import ../state/screen
-import ../survey/editing
-import ../survey/quote_file { Contents, Mistake }
+import ../survey/editing { Report }
+import ../survey/quote_file
 import ../survey/sample
-import ../survey/sheet { RepeatedColumn }
+import ../survey/sheet { Contents, Skipped }
 import ../survey/survey { Survey }
 import ../survey/survey_file { SurveyFile }
 import ../words
@@ -16,7 +16,7 @@ import ../words
 const most_rows_explained = 5
 
 pub view FilePanel() {
-  var pending: Contents? = none
+  var pending: Contents<Report>? = none
   var problem = ""
 
   action open_file(files: List<File>) {
@@ -27,9 +27,9 @@ pub view FilePanel() {
     text = await Files.read_text(file) else return refuse("That file isn’t UTF-8 text.")
     @pending = quote_file.read(text) catch refusal {
       return match refusal {
-        Mistake(_) if survey_file.could_be(Files.name(file), text) => open_survey(text)
-        Mistake(mistake) => refuse(mistake.message)
-        RepeatedColumn(column) => refuse(column.message())
+        :not_csv | :no_header(_) if survey_file.could_be(Files.name(file), text) =>
+          open_survey(text)
+        else => refuse(refusal.message())
       }
     }
   }
@@ -79,39 +79,42 @@ pub view FilePanel() {
   }
 }
 
-view Preview(contents: Contents, on.close) {
-  live replaced = contents.reports.count(it => saved.survey.has_quote(it.town, it.date))
-  live repeats_if_added = editing.count_repeats(saved.survey, contents.reports)
+view Preview(contents: Contents<Report>, on.close) {
+  live replaced = contents.found.count(it => saved.survey.has_quote(it.town, it.date))
+  live repeats = quote_file.count_repeats(Survey {}, contents.found)
+  live repeats_if_added = quote_file.count_repeats(saved.survey, contents.found)
 
   fn add() {
-    reports = contents.reports
+    reports = contents.found
     saved.edit_survey(it => editing.add_reports(edit it, reports))
     screen.open_whole_chart()
   }
 
   fn start_afresh() {
     var fresh = Survey {}
-    editing.add_reports(edit fresh, contents.reports)
+    editing.add_reports(edit fresh, contents.found)
     saved.edit_survey(it => it = copy fresh)
     screen.open_whole_chart()
   }
 
   <dialog.Dialog aria-label="The file’s quotes" on.close={on.close()}>
     <div class="stack">
-      <h2>"{words.counted(contents.reports.size, "quote")} found"</h2>
+      <h2>"{words.counted(contents.found.size, "quote")} found"</h2>
       if not contents.skipped.is_empty() {
         <p class="lost">"{words.counted(contents.skipped.size, "row")} will be skipped."</p>
         <ul>
-          for (row, mistake) in contents.skipped[..min(contents.skipped.size, most_rows_explained)]
+          for Skipped { row, mistake } in contents.skipped[
+            ..min(contents.skipped.size, most_rows_explained)
+          ]
               key row {
-            <li>"Row {row}: {mistake.message}"</li>
+            <li>"Row {row}: {mistake.message()}"</li>
           }
         </ul>
       }
-      if contents.repeats > 0 {
+      if @repeats > 0 {
         <p>
-          "A town has one quote a day, so {words.counted(contents.repeats, "row")} will give way to a later one."
-          if @repeats_if_added != contents.repeats {
+          "A town has one quote a day, so {words.counted(@repeats, "row")} will give way to a later one."
+          if @repeats_if_added != @repeats {
             " The survey that’s here keeps two spellings apart, so adding to it makes that {@repeats_if_added.with_commas()}."
           }
         </p>
@@ -123,14 +126,14 @@ view Preview(contents: Contents, on.close) {
       <div class="row">
         <button
           class.primary={saved.survey.has_invented_quotes}
-          disabled={contents.reports.is_empty()}
+          disabled={contents.found.is_empty()}
           on.click={start_afresh()}
         >
           "Start a new survey"
         </button>
         <button
           class.primary={not saved.survey.has_invented_quotes}
-          disabled={contents.reports.is_empty()}
+          disabled={contents.found.is_empty()}
           on.click={add()}
         >
           "Add to this one"

@@ -7,6 +7,7 @@ import ../steps {
   open_june, open_with, rows_of, saved_survey, shut_market, shut_narok_road,
 }
 import ../survey/survey { Town }
+import ../survey/written
 
 with test_tabs
 
@@ -276,7 +277,7 @@ test "a damaged survey file is refused with a reason, and changes nothing" {
 test "names that mean something to a browser's JSON come back from a survey file" {
   var survey = june_survey()
   for name in ["__proto__", "2", "\"é\\"] {
-    editing.add_reports(edit survey, [quote_file.read_report("2026-06-02", name, "42.05", name)])
+    editing.add_reports(edit survey, [written.read_report("2026-06-02", name, "42.05", name)])
     editing.set_local_weight(edit survey, "Kisii", name, 0.29)
   }
 

@@ -9,8 +9,8 @@ import ../steps {
   open_with, rows_of, saved_survey,
 }
 import ../survey/editing
-import ../survey/quote_file
 import ../survey/survey_file { SurveyFile }
+import ../survey/written
 
 with test_tabs
 
@@ -89,7 +89,7 @@ test "days guessed from all of a town's quotes are saved, and stand in while non
 test "a survey that was saved with a day guessed from an unweighed quote opens without it" {
   set_time_limit(120s)
   var survey = june_survey()
-  editing.add_reports(edit survey, [quote_file.read_report("2026-06-29", "Narok", "700", "debe")])
+  editing.add_reports(edit survey, [written.read_report("2026-06-29", "Narok", "700", "debe")])
   expect survey.towns[2].schedule() == :guessed(MarketDays { weekdays: [0, 2] })
   expect headline(open_with(survey)) == "28% 5 13 10"
 

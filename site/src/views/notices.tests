@@ -7,6 +7,7 @@ import ../steps {
 import ../survey/editing
 import ../survey/quote_file
 import ../survey/survey { Survey }
+import ../survey/written
 
 with test_tabs
 
@@ -47,7 +48,7 @@ test "news that's always stale is pointed out" {
 
 test "one quote with no weight is enough for the notice, and judges no trip" {
   var survey = june_survey()
-  editing.add_reports(edit survey, [quote_file.read_report("2026-06-19", "Kisii", "900", "debe")])
+  editing.add_reports(edit survey, [written.read_report("2026-06-19", "Kisii", "900", "debe")])
   tab = open_with(survey)
   expect tab.texts(css(".alert span"))
     == ["1 quote can’t be converted, for want of a measure’s weight."]

@@ -5,8 +5,8 @@ import widgets/toasts
 
 import ../state/saved
 import ../survey/editing { Report }
-import ../survey/quote_file
 import ../survey/survey { kilogram }
+import ../survey/written { read_report }
 import ../words
 
 // These are outside the view, so that they outlast a visit to another screen.
@@ -20,8 +20,8 @@ pub view QuoteForm() {
 
   // All but the price are kept, since the next quote is likely to share them.
   fn submit() {
-    report = quote_file.read_report(@date, @town, @price, @measure) catch mistake {
-      @problem = mistake.message
+    report = read_report(@date, @town, @price, @measure) catch mistake {
+      @problem = mistake.message()
       return
     }
 
