@@ -4,8 +4,9 @@ import widgets/dialog
 import ../state/saved
 import ../survey/change_file
 import ../survey/editing { RoadChange }
-import ../survey/sheet { Contents, Skipped }
+import ../survey/sheet { Contents }
 import ../words
+import ./importing { ReplacedRows, SkippedRows }
 
 pub view ChangePreview(contents: Contents<RoadChange>, on.close) {
   live repeats = change_file.count_repeats(contents.found)
@@ -20,22 +21,13 @@ pub view ChangePreview(contents: Contents<RoadChange>, on.close) {
   <dialog.Dialog aria-label="The file’s changes" on.close={on.close()}>
     <div class="stack">
       <h2>"{words.counted(contents.found.size, "change")} found"</h2>
-      if not contents.skipped.is_empty() {
-        <p class="lost">"{words.counted(contents.skipped.size, "row")} will be skipped."</p>
-        <ul aria-label="Skipped rows" tabindex="0">
-          for Skipped { row, mistake } in contents.skipped key row {
-            <li>"Row {row}: {mistake.message()}"</li>
-          }
-        </ul>
-      }
+      <SkippedRows skipped={contents.skipped}/>
       if @repeats > 0 {
         <p>
           "A road has one change for a date, so {words.counted(@repeats, "row")} will give way to a later one."
         </p>
       }
-      if @replaced > 0 {
-        <p>"Adding replaces what’s here for {words.counted(@replaced, "row")}."</p>
-      }
+      <ReplacedRows count={@replaced}/>
       <div class="row">
         <button class="primary" disabled={contents.found.is_empty()} on.click={add()}>
           "Add these changes"

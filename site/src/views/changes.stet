@@ -14,6 +14,7 @@ import ../survey/survey { Change, Road, SurveyDate }
 import ../words
 import ./change_form { ChangeForm }
 import ./change_preview { ChangePreview }
+import ./importing { OpenedFile, file_opener }
 
 data Row is fields.Fields {
   date: SurveyDate,
@@ -55,29 +56,22 @@ pub view Changes(home: Str) {
   var is_adding = false
   var mistaken: RoadChange? = none
   var pending: Contents<RoadChange>? = none
-  var problem = ""
+  live opener = file_opener(on.open: read_file(value))
 
-  action open_file(files: List<File>) {
-    restart if running
-
-    @problem = ""
-    [file] = files else return refuse("Open one file at a time.")
-    text = await Files.read_text(file) else return refuse("That file isn’t UTF-8 text.")
-    @pending = change_file.read(text, saved.survey) catch refusal {
-      return refuse(refusal.message())
+  fn read_file(file: OpenedFile) {
+    @pending = change_file.read(file.text, saved.survey) catch refusal {
+      return @opener.refuse(refusal.message())
     }
   }
 
-  fn refuse(reason: Str) { @problem = reason }
-
-  <uploads.DropZone class="panel changes" on.files={open_file(value)}>
+  <uploads.DropZone class="panel changes" on.files={@opener.open(value)}>
     <header>
       <h2>"Changes to roads"</h2>
       <div class="row">
         <button disabled={saved.survey.towns.size < 2} on.click={@is_adding = true}>
           <Icon name={icons.plus}/>"Add a change"
         </button>
-        <uploads.FileButton accept=".csv,.tsv,.txt" multiple={false} on.files={open_file(value)}>
+        <uploads.FileButton accept=".csv,.tsv,.txt" multiple={false} on.files={@opener.open(value)}>
           <Icon name={icons.upload}/>"Open a CSV file"
         </uploads.FileButton>
       </div>
@@ -86,7 +80,7 @@ pub view Changes(home: Str) {
       "A figure holds both ways, from its date until it’s next changed. A trip uses the figures of the "
       "day it leaves. A file needs the columns date, from, to, days, hauling and fare."
     </p>
-    if @problem != "" { <p class="lost" role="alert">{@problem}</p> }
+    if @opener.problem != "" { <p class="lost" role="alert">{@opener.problem}</p> }
     <ChangeTable on.correct={@mistaken = value}/>
   </uploads.DropZone>
   if @is_adding or @mistaken is not none {

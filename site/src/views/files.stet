@@ -8,43 +8,37 @@ import ../state/screen
 import ../survey/editing { Report }
 import ../survey/quote_file
 import ../survey/sample
-import ../survey/sheet { Contents, Skipped }
+import ../survey/sheet { Contents }
 import ../survey/survey { Survey }
 import ../survey/survey_file { SurveyFile }
 import ../words
-
-const most_rows_explained = 5
+import ./importing { OpenedFile, file_opener }
+import ./quote_preview { QuotePreview }
 
 pub view FilePanel() {
   var pending: Contents<Report>? = none
-  var problem = ""
+  live opener = file_opener(on.open: read_file(value))
 
-  action open_file(files: List<File>) {
-    restart if running
-
-    @problem = ""
-    [file] = files else return refuse("Open one file at a time.")
-    text = await Files.read_text(file) else return refuse("That file isn’t UTF-8 text.")
-    @pending = quote_file.read(text) catch refusal {
-      return match refusal {
-        :not_csv | :no_header(_) if survey_file.could_be(Files.name(file), text) =>
-          open_survey(text)
-        else => refuse(refusal.message())
+  // This panel takes a survey file too, which is known by its not having a header for quotes.
+  fn read_file(file: OpenedFile) {
+    @pending = quote_file.read(file.text) catch refusal {
+      if refusal is :not_csv | :no_header(_) and survey_file.could_be(file.name, file.text) {
+        return open_survey(file.text)
       }
+
+      return @opener.refuse(refusal.message())
     }
   }
 
   fn open_survey(text: Str) {
     file = survey_file.read(text) catch damage {
-      return refuse("That survey file can’t be opened. {damage.reason}")
+      return @opener.refuse("That survey file can’t be opened. {damage.reason}")
     }
 
     offer_to_replace(file)
   }
 
-  fn refuse(reason: Str) { @problem = reason }
-
-  <uploads.DropZone class="panel files" on.files={open_file(value)}>
+  <uploads.DropZone class="panel files" on.files={@opener.open(value)}>
     <h2>"Bring your own quotes"</h2>
     <p class="note">
       "Open or drop a saved survey, or a CSV file like this one. It stays in your browser."
@@ -57,14 +51,14 @@ pub view FilePanel() {
         class="primary"
         accept=".csv,.tsv,.txt,.json"
         multiple={false}
-        on.files={open_file(value)}
+        on.files={@opener.open(value)}
       >
         <Icon name={icons.upload}/>"Open a file"
       </uploads.FileButton>
       <button on.click={save_survey()}><Icon name={icons.download}/>"Save survey"</button>
       <button on.click={save_quotes()}><Icon name={icons.download}/>"Save quotes"</button>
     </div>
-    if @problem != "" { <p class="lost" role="alert">{@problem}</p> }
+    if @opener.problem != "" { <p class="lost" role="alert">{@opener.problem}</p> }
     <div class="row">
       <button class="link" on.click={start_over("Clear everything?", Survey {})}>
         "Clear everything"
@@ -75,73 +69,8 @@ pub view FilePanel() {
     </div>
   </uploads.DropZone>
   if @pending is some(contents) {
-    <Preview contents={contents} on.close={@pending = none}/>
+    <QuotePreview contents={contents} on.close={@pending = none}/>
   }
-}
-
-view Preview(contents: Contents<Report>, on.close) {
-  live replaced = contents.found.count(it => saved.survey.has_quote(it.town, it.date))
-  live repeats = quote_file.count_repeats(Survey {}, contents.found)
-  live repeats_if_added = quote_file.count_repeats(saved.survey, contents.found)
-
-  fn add() {
-    reports = contents.found
-    saved.edit_survey(it => editing.add_reports(edit it, reports))
-    screen.open_whole_chart()
-  }
-
-  fn start_afresh() {
-    var fresh = Survey {}
-    editing.add_reports(edit fresh, contents.found)
-    saved.edit_survey(it => it = copy fresh)
-    screen.open_whole_chart()
-  }
-
-  <dialog.Dialog aria-label="The file’s quotes" on.close={on.close()}>
-    <div class="stack">
-      <h2>"{words.counted(contents.found.size, "quote")} found"</h2>
-      if not contents.skipped.is_empty() {
-        <p class="lost">"{words.counted(contents.skipped.size, "row")} will be skipped."</p>
-        <ul>
-          for Skipped { row, mistake } in contents.skipped[
-            ..min(contents.skipped.size, most_rows_explained)
-          ]
-              key row {
-            <li>"Row {row}: {mistake.message()}"</li>
-          }
-        </ul>
-      }
-      if @repeats > 0 {
-        <p>
-          "A town has one quote a day, so {words.counted(@repeats, "row")} will give way to a later one."
-          if @repeats_if_added != @repeats {
-            " The survey that’s here keeps two spellings apart, so adding to it makes that {@repeats_if_added.with_commas()}."
-          }
-        </p>
-      }
-      if @replaced > 0 {
-        <p>"Adding replaces what’s here for {words.counted(@replaced, "row")}."</p>
-      }
-      <p class="muted">"A new survey drops the quotes, measures and roads that are here now."</p>
-      <div class="row">
-        <button
-          class.primary={saved.survey.has_invented_quotes}
-          disabled={contents.found.is_empty()}
-          on.click={start_afresh()}
-        >
-          "Start a new survey"
-        </button>
-        <button
-          class.primary={not saved.survey.has_invented_quotes}
-          disabled={contents.found.is_empty()}
-          on.click={add()}
-        >
-          "Add to this one"
-        </button>
-        <button class="ghost" autofocus on.click={on.close()}>"Cancel"</button>
-      </div>
-    </div>
-  </dialog.Dialog>
 }
 
 pub fn save_survey() {
