@@ -1,8 +1,10 @@
-// The whole survey as one file, which gives the same figures in another browser.
+// The whole survey as one file, which gives the same figures in another browser. Its older formats
+// are in formats.stet.
 import json { Json }
 import unicode
 
 import ../rules/trip { Farmer }
+import ./formats
 import ./survey { Survey, kilogram, road_key }
 
 pub data SurveyFile { survey: Survey, home: Text, farmer: Farmer }
@@ -33,41 +35,10 @@ fn read_whole(text: Str) -> SurveyFile {
   file = json.decode_strict<SurveyFile>(text)
 
   // A field that's missing would otherwise take its default, as if the analyst had entered that.
-  if not has_every_field(text, file) { fail Damage { reason: "A part of it is missing." } }
+  if not formats.has_every_field(text, file) { fail Damage { reason: "A part of it is missing." } }
 
   if flaw_in(file.survey) is some(reason) { fail Damage { reason } }
   file
-}
-
-fn has_every_field(text: Str, file: SurveyFile) -> Bool {
-  var forms: List<Text> = [json.encode(file)]
-  if text == forms[0] { return true }
-  if in_second_format(forms[0]) is some(second) {
-    if in_first_format(file.survey, second) is some(first) { forms.push(first) }
-    forms.push(second)
-  }
-
-  if forms.has(text) { return true }
-  given = json.normalize(text)
-  forms.any(form => given == json.normalize(form))
-}
-
-// A file from before nights were counted lacks the farmer's last field, which ends the file.
-fn in_second_format(complete: Str) -> Text? {
-  (try complete.strip_suffix(`,"night_cost":0}}`)) + "}}"
-}
-
-// A file from before roads could change or shut has none of the fields for that. A quotation mark
-// in a name is escaped, so only those fields can match here.
-fn in_first_format(survey: Survey, second: Str) -> Text? {
-  if survey.towns.any(town => not town.closures.is_empty())
-      or survey.roads.any(
-        (_, road) => not road.changes.is_empty() or not road.closures.is_empty()
-      ) {
-    return none
-  }
-
-  second.replace(`,"closures":[]`, "").replace(`,"changes":{}`, "").replace(`"changes":{}`, "")
 }
 
 // The types hold each figure to its limits. These are the rules that editing keeps between parts.

@@ -2,9 +2,9 @@ import ../june { date_in_june }
 import ../rules/calendar { MarketDays }
 import ./survey { Change, Closure, Entry, Measure, Road, Town }
 
-// People keep these files, so all of these have to go on opening. A field that's added later will
-// be missing from them, and `read` then has to allow for that.
-const first_format = `{"survey":{"towns":[`
+// People keep these files, so all of these have to go on opening. They're the formats that
+// formats.stet lists, oldest first.
+const before_changes = `{"survey":{"towns":[`
   + `{"name":"Bomet","market_days":{"weekdays":[0]},"has_guessed_days":true,"cess_per_bag":0,`
   + `"local_weights":{},"entries":{"2026-06-01":{"price":42.50,"measure":"kg"}}},`
   + `{"name":"Kisii","market_days":{"weekdays":[1,4]},"has_guessed_days":false,"cess_per_bag":40,`
@@ -14,7 +14,7 @@ const first_format = `{"survey":{"towns":[`
   + `"has_invented_quotes":true},`
   + `"home":"Kisii","farmer":{"bags":7,"news_delay":2,"shelf_life":9}}`
 
-const second_format = first_format
+const before_nights = before_changes
   .replace(`"kg"}}`, `"kg"}},"closures":[]`)
   .replace(`"tin"}}`, `"tin"}},"closures":[{"first":"2026-06-12","last":"2026-06-12"}]`)
   .replace(
@@ -23,7 +23,7 @@ const second_format = first_format
       + `"closures":[{"first":"2026-06-15","last":"2026-06-16"}]`,
   )
 
-const third_format = second_format.replace(`"shelf_life":9`, `"shelf_life":9,"night_cost":300`)
+const newest = before_nights.replace(`"shelf_life":9`, `"shelf_life":9,"night_cost":300`)
 
 fn two_towns() -> SurveyFile {
   var bomet = Town("Bomet", :guessed(MarketDays { weekdays: [0] }))
@@ -60,37 +60,42 @@ fn reason_for(text: Str) -> Text {
 test "a file has every part of the survey, however it's been laid out since" {
   var file = two_changing_towns()
   file.farmer.night_cost = 300
-  expect write(file) == third_format
-  expect read(each(third_format, json.pretty(third_format))) == file
+  expect write(file) == newest
+  expect read(each(newest, json.pretty(newest))) == file
 }
 
 test "a file from before nights were counted opens with them at 0" {
-  file = read(each(second_format, json.pretty(second_format)))
+  file = read(each(before_nights, json.pretty(before_nights)))
   expect file == two_changing_towns() and file.farmer.night_cost == 0
 }
 
 test "a file's night may cost 0 to 1,000,000 whole shillings, and nothing else" {
   for cost in [0, 1_000_000] {
-    expect read(third_format.replace(":300", ":{cost}")).farmer.night_cost == cost
+    expect read(newest.replace(":300", ":{cost}")).farmer.night_cost == cost
   }
 
   for bad in ["-1", "2.5", "1000001", "null"] {
-    expect reason_for(third_format.replace(":300", ":{bad}")).contains("night_cost")
+    expect reason_for(newest.replace(":300", ":{bad}")).contains("night_cost")
   }
 }
 
 test "an older file opens even if a measure is named like the newer field" {
-  text = each(first_format, second_format).replace(`"tin":2.00`, `"tin":2.00,"night_cost":0.50`)
+  text = each(before_changes, before_nights).replace(`"tin":2.00`, `"tin":2.00,"night_cost":0.50`)
   expect read(text).survey.towns[1].local_weights["night_cost"] == 0.5
 }
 
+test "a file opens even if its newest field is spelled with an escape" {
+  expect read(newest.replace("night_cost", `\u006eight_cost`)).farmer.night_cost == 300
+}
+
 test "a file from before roads could change opens with the same figures" {
-  expect read(each(first_format, json.pretty(first_format), first_format.replace("42.50", "42.5")))
-    == two_towns()
+  expect read(
+    each(before_changes, json.pretty(before_changes), before_changes.replace("42.50", "42.5"))
+  ) == two_towns()
 }
 
 test "an older file opens with a road that's all blanks" {
-  file = read(first_format.replace(`{"travel_days":1,"haul_per_bag":200}`, "\{}"))
+  file = read(before_changes.replace(`{"travel_days":1,"haul_per_bag":200}`, "\{}"))
   expect file.survey.roads.values() == [Road {}]
 }
 
@@ -102,11 +107,11 @@ test "a change that the page would refuse is refused in a file" {
     (`"travel_days":3,"fare":850`, ""),
     (`{"2026-06-14"`, `{"2026-06-14":{"fare":1},"2026-06-14"`),
   )
-  expect reason_for(second_format.replace(good, bad)).contains("changes")
+  expect reason_for(before_nights.replace(good, bad)).contains("changes")
 }
 
 test "a closure that ends before it begins, or too late, is refused in a file" {
-  text = second_format.replace("2026-06-16", each("2026-06-14", "2100-01-01"))
+  text = before_nights.replace("2026-06-16", each("2026-06-14", "2100-01-01"))
   expect reason_for(text).contains("closures")
 }
 
@@ -117,12 +122,35 @@ test "a newer file that has lost its changes or closures isn't taken for an olde
     `,"closures":[{"first":"2026-06-15","last":"2026-06-16"}]`,
     `,"changes":{"2026-06-14":{"travel_days":3,"fare":850}}`,
   )
-  expect reason_for(each(second_format, third_format).replace(lost, ""))
-    == "A part of it is missing."
+  expect reason_for(each(before_nights, newest).replace(lost, "")) == "A part of it is missing."
+}
+
+test "of the fields that were added later, a file may lack just those that some format lacks" {
+  added = [
+    (`"kg"}},"closures":[]`, `"kg"}}`),
+    (`"tin"}},"closures":[]`, `"tin"}}`),
+    (`,"changes":{}`, ""),
+    (`,"closures":[]}]]`, "}]]"),
+    (`,"night_cost":0`, ""),
+  ]
+  for lacked in 0..32 {
+    var text = write(two_towns())
+    for i, (with_it, without_it) in added {
+      if lacked & (1 << i) != 0 { text = text.replace(with_it, without_it) }
+    }
+
+    wanted = if lacked is 0b00000 | 0b10000 | 0b11111 {
+      "It was read."
+    } else {
+      "A part of it is missing."
+    }
+
+    expect reason_for(text) == wanted and reason_for(json.pretty(text)) == wanted
+  }
 }
 
 test "a file that's cut off anywhere is refused" {
-  text = each(first_format, second_format, third_format)
+  text = each(before_changes, before_nights, newest)
   for size in 1..text.size {
     expect could_be("renamed.txt", text[..size])
     expect reason_for(text[..size]) == "It’s cut short or garbled."
@@ -148,7 +176,7 @@ test "a figure outside the page's limits is refused, and the reason says where i
     (`delay":2`, `delay":91`, "news_delay"),
     (":9", ":-1", "shelf_life"),
   )
-  expect reason_for(first_format.replace(good, bad)).contains(place)
+  expect reason_for(before_changes.replace(good, bad)).contains(place)
 }
 
 test "a part that's missing, misspelled or repeated isn't made up for" {
@@ -170,7 +198,7 @@ test "a part that's missing, misspelled or repeated isn't made up for" {
     (`["Bomet","Kisii"]`, `["Kisii","Bomet"]`, "A road"),
     (`"measure":"tin"`, `"measure":"tim"`, "A quote for Kisii"),
   )
-  expect reason_for(first_format.replace(good, bad)).contains(reason)
+  expect reason_for(before_changes.replace(good, bad)).contains(reason)
 }
 
 test "other JSON isn't taken for an empty survey" {
