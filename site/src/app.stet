@@ -8,6 +8,7 @@ import ./state/saved
 import ./state/screen { Screen }
 import ./state/shown
 import ./state/study
+import ./state/undo
 import ./views/findings { Findings }
 import ./views/notices { NoQuotes, NoWeights, SampleBadge, UnreadSurveys, Unstored }
 import ./views/quotes { Quotes }
@@ -53,8 +54,8 @@ view Masthead() {
         class="icon ghost"
         aria-label="Undo"
         data-tip="Undo a change to the data"
-        disabled={not saved.can_undo}
-        on.click={saved.undo_edit()}
+        disabled={not undo.can_undo}
+        on.click={undo.undo_edit()}
       >
         <Icon name={icons.undo_2}/>
       </button>
@@ -62,8 +63,8 @@ view Masthead() {
         class="icon ghost"
         aria-label="Redo"
         data-tip="Redo it"
-        disabled={not saved.can_redo}
-        on.click={saved.redo_edit()}
+        disabled={not undo.can_redo}
+        on.click={undo.redo_edit()}
       >
         <Icon name={icons.redo_2}/>
       </button>

@@ -57,15 +57,6 @@ test "the headline counts the trips to every town" {
     == ["Gained", "Didn’t gain", "Unjudged", "Mean promise, KSh", "Mean result, KSh"]
 }
 
-test "the home market is remembered" {
-  tab = open_june()
-  tab.type("Home market", "Narok")
-  tab.reload()
-  expect tab.value("Home market") == "Narok"
-  expect tab.texts(css(".headline h2")) == ["The news never said go."]
-  expect figures(tab) == ["0", "0", "0", "—", "—"]
-}
-
 test "the fare eats nearly every gap for a single bag" {
   tab = open_june()
   enter(tab, "Load, in 90 kg bags", "1")

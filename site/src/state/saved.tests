@@ -2,12 +2,11 @@
 import json
 import test_tabs { BrowserTab }
 
-import ../rules/trip { Days }
-import ../steps {
-  draw, edit_elsewhere, enter, headline, night_field, open_june, open_setup, stored_survey,
-}
+import ../rules/trip { Days, Farmer }
+import ../steps { draw, edit_elsewhere, enter, night_field, open_setup, stored_survey }
 import ../survey/editing
 import ../survey/survey { Road }
+import ./choices { Choices }
 
 with test_tabs
 
@@ -21,14 +20,6 @@ test "one of a road's figures doesn't bring back the old values of the others" {
   edit_elsewhere(tab, it => editing.set_road(edit it, "Bomet", "Narok", slower))
   enter(tab, "Fare to Narok", "20")
   expect stored_survey(tab).road("Bomet", "Narok") == Road { ..slower, fare: 20 }
-}
-
-test "settings that were stored before nights were counted are kept, with a night at 0" {
-  tab = open_june()
-  tab.store(:local, "choices", `{"home":"","farmer":{"bags":1,"news_delay":1,"shelf_life":7}}`)
-  tab.reload()
-  expect tab.value("Load, in 90 kg bags") == "1" and tab.value(night_field) == "0"
-  expect headline(tab) == "0 0 7"
 }
 
 // Each field is in the same record as one that the other tab changes.

@@ -2,15 +2,15 @@
 // something else, and if the page moved at that moment, the click would miss. So the old figures
 // stay until the pointer is up.
 import ../rules/trip { Farmer }
-import ./saved
+import ./choices
 
 var held: Farmer? = none
 
-pub live farmer = @held else saved.farmer
+pub live farmer = @held else choices.farmer
 
 pub fn edit_farmer(make_edit: pure fn(edit Farmer)) {
   hold_during_press()
-  saved.edit_farmer(make_edit)
+  choices.edit_farmer(make_edit)
 }
 
 pub action follow_press() {

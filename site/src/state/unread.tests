@@ -3,7 +3,10 @@ import json
 import test_tabs { BrowserTab, css, open_tab }
 
 import ../june { with_narok_road_shut }
-import ../steps { drop_survey, enter, figures, headline, open_june, saved_survey, text_saved_by }
+import ../steps {
+  drop_survey, enter, figures, headline, open_june, open_setup, saved_survey, stored_survey,
+  text_saved_by,
+}
 
 with test_tabs
 
@@ -79,7 +82,7 @@ test "opening a survey file mends the storage, even if it's the survey that's sh
   expect text_saved_by(tab, "Save its text") == cut_short
 }
 
-fn discard(tab: BrowserTab, button: Str) {
+fn discard_by(tab: BrowserTab, button: Str) {
   tab.click(button)
   tab.click("Go ahead")
 }
@@ -104,7 +107,7 @@ test "an unreadable survey's text is discarded only after asking, and the survey
   tab.click("Cancel")
   expect text_saved_by(tab, "Save its text") == cut_short and holds_text(tab, cut_short)
 
-  discard(tab, "Discard its text")
+  discard_by(tab, "Discard its text")
   expect tab.count(css(".alert")) == 0 and headline(tab) == shown
   expect tab.is_enabled("Undo") == is_edited
   tab.reload()
@@ -112,12 +115,21 @@ test "an unreadable survey's text is discarded only after asking, and the survey
   expect not holds_text(tab, cut_short)
 }
 
+test "discarding a text that's still in the survey's place keeps an edit, but ends its Undo" {
+  tab = open_setup()
+  enter(tab, "Fare to Narok", "20")
+  tab.store(:local, "survey", cut_short)
+  expect tab.is_enabled("Undo")
+  discard_by(tab, "Discard its text")
+  expect stored_survey(tab).road("Bomet", "Narok").fare == 20 and tab.is_disabled("Undo")
+}
+
 test "discarding one text leaves the other on offer, in every tab" {
   set_time_limit(120s)
   (tab, other) = (open_june(), open_tab("/"))
   tab.store(:local, "survey.unread", cut_short)
   tab.store(:local, "survey.unread.2", "not JSON")
-  discard(tab, "Discard text 1")
+  discard_by(tab, "Discard text 1")
   expect [tab, other].map(it => text_saved_by(it, "Save its text")) == ["not JSON", "not JSON"]
 }
 
@@ -143,7 +155,7 @@ test "discarding keeps an edit that there was no room to save, and saves it if t
   enter(tab, "Fare to Narok", "20")
   is_still_full = each(false, true)
   tab.set_storage_full(is_still_full)
-  discard(tab, "Discard its text")
+  discard_by(tab, "Discard its text")
   expect not holds_text(tab, cut_short) and not tab.is_visible("Save its text")
   if not is_still_full {
     tab.reload()

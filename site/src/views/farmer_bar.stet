@@ -2,6 +2,7 @@
 import widgets/toasts
 
 import ../rules/money { Charge }
+import ../state/choices
 import ../state/saved
 import ../state/shown
 import ../state/study
@@ -19,7 +20,7 @@ pub view FarmerBar() {
         type="number"
         min="1"
         max="1000"
-        value={saved.farmer.bags}
+        value={choices.farmer.bags}
         on.change={shown.edit_farmer(it => it.bags = value)}
       />
     </label>
@@ -27,7 +28,7 @@ pub view FarmerBar() {
       "Cost of a night away, KSh"
       <input
         inputmode="numeric"
-        value="{saved.farmer.night_cost}"
+        value="{choices.farmer.night_cost}"
         on.change={enter_night_cost(value)}
       />
     </label>
@@ -37,7 +38,7 @@ pub view FarmerBar() {
         type="number"
         min="0"
         max="90"
-        value={saved.farmer.news_delay}
+        value={choices.farmer.news_delay}
         on.change={shown.edit_farmer(it => it.news_delay = value)}
       />
     </label>
@@ -47,7 +48,7 @@ pub view FarmerBar() {
         type="number"
         min="0"
         max="90"
-        value={saved.farmer.shelf_life}
+        value={choices.farmer.shelf_life}
         on.change={shown.edit_farmer(it => it.shelf_life = value)}
       />
     </label>
@@ -64,7 +65,7 @@ fn enter_night_cost(text: Str) {
 }
 
 pub view HomeSelect(...select) {
-  <select value={study.home?.name else ""} on.change={saved.set_home(value)} ...>
+  <select value={study.home?.name else ""} on.change={choices.set_home(value)} ...>
     for town in saved.survey.towns { <option value={town.name}>{town.name}</option> }
   </select>
 }

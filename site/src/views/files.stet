@@ -3,6 +3,7 @@ import icons { Icon }
 import uploads
 import widgets/dialog
 
+import ../state/backup
 import ../state/saved
 import ../state/screen
 import ../survey/editing { Report }
@@ -74,7 +75,7 @@ pub view FilePanel() {
 }
 
 pub fn save_survey() {
-  download("survey.json", "application/json", survey_file.write(saved.as_file()))
+  download("survey.json", "application/json", survey_file.write(backup.as_file()))
 }
 
 fn save_quotes() {
@@ -94,7 +95,7 @@ action offer_to_replace(file: SurveyFile) {
     + "It replaces the quotes, measures and roads that are here now, and the home market, the load, "
     + "the cost of a night and the days for news."
   if await dialog.confirm("Open this survey?", detail, accept: "Go ahead", is_destructive: true) {
-    saved.replace_with(file)
+    backup.replace_with(file)
     screen.open_whole_chart()
   }
 }

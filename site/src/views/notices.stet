@@ -1,10 +1,12 @@
 // What the chart is leaving out, and where to put that right.
 import widgets/dialog
 
+import ../state/backup
 import ../state/saved
 import ../state/screen
 import ../state/shown
 import ../state/study
+import ../state/unread
 import ../words
 import ./files { save_survey }
 
@@ -42,7 +44,7 @@ pub view Notices(home: Str) {
 // This stays at the foot of the window, so that it's seen from any field, and moves nothing from
 // under a click as it appears.
 pub view Unstored() {
-  if saved.is_unstored {
+  if backup.is_needed {
     <p class="alert danger unstored" role="alert">
       <span>
         "This survey isn’t stored in this browser, so a reload would lose its changes. "
@@ -55,7 +57,7 @@ pub view Unstored() {
 
 // This is on every screen, since the survey that took its place may have no chart.
 pub view UnreadSurveys() {
-  if not saved.unread_texts.is_empty() {
+  if not unread.texts.is_empty() {
     <p class="alert" class.danger={saved.is_unreadable}>
       <span>
         if saved.is_unreadable and saved.has_read_survey {
@@ -66,13 +68,13 @@ pub view UnreadSurveys() {
           "An earlier survey couldn’t be read, and its text has been kept."
         }
       </span>
-      for i, text in saved.unread_texts key i {
+      for i, text in unread.texts key i {
         name = if i == 0 { "unread-survey.txt" } else { "unread-survey-{i + 1}.txt" }
         <button class="link" on.click={Files.download(Files.from_bytes(name, "text/plain", text))}>
-          if saved.unread_texts.size == 1 { "Save its text" } else { "Save text {i + 1}" }
+          if unread.texts.size == 1 { "Save its text" } else { "Save text {i + 1}" }
         </button>
         <button class="link" on.click={offer_to_discard(text)}>
-          if saved.unread_texts.size == 1 { "Discard its text" } else { "Discard text {i + 1}" }
+          if unread.texts.size == 1 { "Discard its text" } else { "Discard text {i + 1}" }
         </button>
       }
     </p>
@@ -85,7 +87,7 @@ action offer_to_discard(text: Text) {
   question = "Discard the unreadable survey’s text?"
   detail = "Undo won’t bring it back. The survey on the screen stays as it is."
   if await dialog.confirm(question, detail, accept: "Go ahead", is_destructive: true) {
-    saved.discard_unread_text(text)
+    unread.discard(text)
   }
 }
 
